@@ -50,6 +50,16 @@ pub fn run_before(text: [u8], stop: Int) -> Run {
   Run { size: at, count }
 }
 
+// Returns the longest run at the start of `text` that's no larger than `room`.
+pub fn run_within(text: [u8], room: Size) -> Run {
+  var run = run_before(text, (room - max_size).clamp(0, text.size))
+  while run.size < text.size and size_at(text, run.size) is some(size) and run.size + size <= room {
+    run = Run { size: run.size + size, count: run.count + 1 }
+  }
+
+  run
+}
+
 test "each code point is one character, however it's written" {
   text = each("a", "é", "😀", `\n`, `\\`, `\"`, `\u00e9`, `\ud83d\uDE00`, `\ud83d`, `\ude00`)
   expect run_before(text, 1) == Run { size: text.size, count: 1 }
@@ -58,4 +68,12 @@ test "each code point is one character, however it's written" {
 test "a run stops at the first thing that isn't a character" {
   text = concat(["aé", each(`"`, "\n", `\x`, `\`, `\u12`, `\u12g4`, `\u+123`)])
   expect run_before(text, text.size) == Run { size: 3, count: 2 }
+}
+
+test "a run never takes part of a character" {
+  text = `a\ud83d\ude00é`
+  expect run_within(text, 0) == Run { size: 0, count: 0 }
+  expect run_within(text, each(1..=12)) == Run { size: 1, count: 1 }
+  expect run_within(text, each(13, 14)) == Run { size: 13, count: 2 }
+  expect run_within(text, each(15, 99)) == Run { size: 15, count: 3 }
 }

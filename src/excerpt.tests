@@ -1,0 +1,51 @@
+table Character | text: Str {
+  letter        | "u"
+  accent        | "é"
+  emoji         | "😀"
+  backslash     | `\\`
+  quote         | `\"`
+  escape        | `\u00e9`
+  pair          | `\ud83d\ude00`
+  lone          | `\ude00`
+}
+
+fn Excerpt.written(self) -> Text {
+  var out = List<u8>()
+  @write(edit out)
+  out.into_text() else panic("an excerpt is UTF-8")
+}
+
+fn alphabet_cut_to(budget: Int) -> Text {
+  var excerpt = Excerpt.new()
+  excerpt.add("abcdefghijklmnopqrstuvwxyz", 26)
+  excerpt.cut(budget)
+  excerpt.written()
+}
+
+expect alphabet_cut_to(28) == `"abcdefghijklmnopqrstuvwxyz"`
+expect alphabet_cut_to(27) == `"abcd[19 chars omitted]xyz"`
+expect alphabet_cut_to(20) == `"[26 chars omitted]"`
+
+test "the ends and the count are right after any series of cuts" (
+  steps: List<(List<Character>, u8)>,
+) {
+  var excerpt = Excerpt.new(), all = List<Str>()
+  for (added, spare) in steps {
+    for character in added {
+      excerpt.add(character.text, 1)
+      all.push(character.text)
+    }
+
+    budget = excerpt.least_size() + spare
+    excerpt.cut(budget)
+    written = excerpt.written()
+    expect written.size == excerpt.size() and written.size <= budget
+
+    note = if excerpt.omitted == 0 { "" } else { "[{excerpt.omitted} chars omitted]" }
+    possible = List.filled_by(all.size - excerpt.omitted + 1, kept => {
+      "\"{all[..kept].join("")}{note}{all[kept + excerpt.omitted..].join("")}\""
+    })
+
+    expect possible.has(written)
+  }
+}
