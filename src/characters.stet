@@ -60,6 +60,46 @@ pub fn run_within(text: [u8], room: Size) -> Run {
   run
 }
 
+// Returns the UTF-8 for a run of valid characters. A lone surrogate becomes U+FFFD.
+pub fn decode(text: [u8]) -> List<u8> {
+  var decoded = List<u8>(), at = 0
+  while at < text.size {
+    size = size_at(text, at) else panic("the lexer has checked the text")
+    character = text[at..at + size]
+    if character[0] == '\\' {
+      decoded.extend("{unescape(character)}")
+    } else {
+      decoded.extend(character)
+    }
+
+    at += size
+  }
+
+  decoded
+}
+
+fn unescape(escape: [u8]) -> Char {
+  first = code_unit_at(escape, 0) else return Char(short_escape_meaning(escape[1]))
+  code = match code_unit_at(escape, 6) {
+    some(second) => 0x10000 + (first - 0xD800) * 0x400 + (second - 0xDC00)
+    none => first
+  }
+
+  Char.of(u32(code)) else '\u{FFFD}'
+}
+
+table short_escape_meaning(letter: u8) -> u8 {
+  'b'  => 8
+  'f'  => 12
+  'n'  => '\n'
+  'r'  => '\r'
+  't'  => '\t'
+  else => letter
+}
+
+expect decode(`é\u00e9\ud83d\ude00\ud83d\"\\\/\b\f\n\r\t`)
+  == "éé😀\u{FFFD}\"\\/\u{8}\u{C}\n\r\t".bytes
+
 test "each code point is one character, however it's written" {
   text = each("a", "é", "😀", `\n`, `\\`, `\"`, `\u00e9`, `\ud83d\uDE00`, `\ud83d`, `\ude00`)
   expect run_before(text, 1) == Run { size: text.size, count: 1 }

@@ -1,0 +1,101 @@
+// Works out each value's rank from its path, a name at a time as the record is read.
+import ./characters
+import ./field_path { FieldPath }
+
+// Lower ranks are worth more. The ranked paths count from 1, and unlisted fields come after them.
+pub type Rank = Size
+pub const protected_rank: Rank = 0
+
+type Rule { path: FieldPath, rank: Rank }
+
+pub type Ranking {
+  rules: List<Rule>,  // Of the rules that match at the same depth, the first wins.
+  pub readonly last_rank: Rank,
+  longest_name: Int,
+}
+
+pub fn Ranking.new(protected: [FieldPath], ranked: [FieldPath]) -> Ranking {
+  var rules = protected.map(path => Rule { path, rank: protected_rank })
+  for index, path in ranked { rules.push(Rule { path, rank: index + 1 }) }
+  rules.sort_by(rule => (rule.rank != protected_rank, rule.path.count(step => step == :any_name)))
+
+  var longest_name = 0
+  for rule in rules {
+    for step in rule.path {
+      if step is :name(name) { longest_name = max(longest_name, name.size) }
+    }
+  }
+
+  Ranking { rules, last_rank: ranked.size + 1, longest_name }
+}
+
+// A rule whose first `matched` steps lead to a place.
+type PartialMatch { rule: Size, matched: Size }
+
+// Where a value is in its record: its rank, and the rules that may yet match something inside it.
+pub type Place { pub readonly rank: Rank, partial_matches: List<PartialMatch> = [] }
+
+pub fn Ranking.root(self) -> Place {
+  partial_matches = List.filled_by(@rules.size, rule => PartialMatch { rule, matched: 0 })
+  Place { rank: @last_rank, partial_matches }
+}
+
+// Takes one step from `place`. Only a * matches a name that's none.
+fn Ranking.step(self, place: Place, name: [u8]?) -> Place {
+  var rank: Rank? = none, partial_matches = List<PartialMatch>()
+  for partial in place.partial_matches {
+    rule = @rules[partial.rule]
+    if rule.path[partial.matched] is :name(wanted) and name != wanted.bytes { continue }
+
+    if partial.matched + 1 < rule.path.size {
+      partial_matches.push(PartialMatch { ..partial, matched: partial.matched + 1 })
+    } else if rank is none {
+      rank = rule.rank
+    }
+  }
+
+  if place.rank == protected_rank or rank == protected_rank {
+    return Place { rank: protected_rank }
+  }
+
+  Place { rank: rank else place.rank, partial_matches }
+}
+
+// Returns the place of an array's elements. A path can pass over the array, or name them with a *.
+pub fn Ranking.elements_of(self, array: Place) -> Place {
+  var place = @step(array, none)
+  if place.rank == protected_rank { return place }
+
+  for partial in array.partial_matches { place.partial_matches.push_unique(partial) }
+  place.partial_matches.sort_by(partial => partial.rule)
+  place
+}
+
+// Returns the best rank that a value here, or anything inside it, could have.
+pub fn Ranking.best_rank_within(self, place: Place) -> Rank {
+  var best = place.rank
+  for partial in place.partial_matches { best = min(best, @rules[partial.rule].rank) }
+  best
+}
+
+// Follows a field's name as it arrives. A dot in it is a step down, so that a path means the same
+// for {"a.b": 1} as for {"a": {"b": 1}}.
+pub type NameMatcher { place: Place, name: List<u8> = [] }
+
+pub fn NameMatcher.new(take object: Place) -> NameMatcher { NameMatcher { place: object } }
+
+// Takes whole characters, as they're written in the JSON.
+pub fn NameMatcher.add(edit self, text: [u8], ranking: Ranking) {
+  if @place.partial_matches.is_empty() { return }
+
+  for byte in characters.decode(text) {
+    if byte == '.' {
+      @place = ranking.step(@place, @name[..])
+      @name.clear()
+    } else if @name.size <= ranking.longest_name {
+      @name.push(byte)  // One byte more than the longest name is enough to match none of them.
+    }
+  }
+}
+
+pub fn NameMatcher.finish(self, ranking: Ranking) -> Place { ranking.step(@place, @name[..]) }

@@ -1,0 +1,51 @@
+fn paths(text: Str) -> List<FieldPath> {
+  if text == "" { [] } else { field_path.parse_list(text) }
+}
+
+// `route` has the names that lead to a value, with spaces between them and [] for an array.
+fn rank_at(route: Str, protect: Str = "", rank: Str = "") -> Rank {
+  ranking = Ranking.new(paths(protect), paths(rank))
+  var place = ranking.root()
+  for name in route.words() {
+    if name == "[]" {
+      place = ranking.elements_of(place)
+    } else {
+      var matcher = NameMatcher.new(place)
+      matcher.add(name, ranking)
+      place = matcher.finish(ranking)
+    }
+  }
+
+  place.rank
+}
+
+test "fields are ranked in the order given, and unlisted ones come last" {
+  expect rank_at("a", rank: "a,b") == 1
+  expect rank_at("b", rank: "a,b") == 2
+  expect rank_at(each("c", "ab", "c a"), rank: "a,b") == 3
+}
+
+test "a rank is inherited until a deeper path overrides it" {
+  expect rank_at("a c [] d", rank: "a,x,a.b") == 1
+  expect rank_at("a b c", rank: "a,x,a.b") == 3
+}
+
+test "a name beats a star, so a star can stand for everything else" {
+  expect rank_at("other", rank: "error,*,body") == 2
+  expect rank_at("body", rank: "error,*,body") == 3
+}
+
+test "protection covers all that's inside, and beats any rank" {
+  expect rank_at(each("a", "a b", "a [] b", "a.b"), protect: "*", rank: "a,a.b") == protected_rank
+}
+
+test "a path goes through arrays, with or without a star" {
+  expect rank_at(each("a [] b", "[] a [] [] b"), protect: each("a.b", "a.*.b")) == protected_rank
+  expect rank_at("a [] c", protect: each("a.b", "a.*.b")) == 1
+}
+
+test "a path matches however the names are spelled" {
+  expect rank_at(each("a.é c", "a é.c", `\u0061\u002e\u00E9.c`), protect: "a.é.c") == protected_rank
+  expect rank_at("x".repeat(999) + ".id", protect: "*.id") == protected_rank
+  expect rank_at("id".repeat(999), protect: "id") == 1
+}
