@@ -3,8 +3,41 @@
 // Returns the note that goes inside a string.
 pub fn characters(count: Int) -> Text { "[{count} chars omitted]" }
 
+// Returns the element that goes where a run of elements was.
+pub fn elements(count: Int) -> Text { "\"[{count} {element_noun(count)} omitted]\"" }
+
+// Returns the field that goes at the end of an object. `variant` is from `free_variant`.
+pub fn fields(count: Int, variant: Int) -> Text { "\"{field_name(variant)}\":{count}" }
+
+fn element_noun(count: Int) -> Str {
+  if count == 1 { "element" } else { "elements" }
+}
+
+pub const field_prefix = "_omitted_fields"
+
+fn field_name(variant: Int) -> Text {
+  if variant == 1 { field_prefix } else { "{field_prefix}_{variant}" }
+}
+
+// Chooses a name for an object's note that none of its own fields has, since a reader would keep
+// only one of the two.
+pub fn free_variant(taken_names: Set<List<u8>>) -> Int {
+  var variant = 1
+  while not taken_names.is_empty() and taken_names.has(field_name(variant).bytes) { variant += 1 }
+  variant
+}
+
 // The sizes are needed far more often than the notes, so they're worked out without the text.
 pub fn characters_size(count: Int) -> Size { digit_count(count) + "[ chars omitted]".size }
+
+pub fn elements_size(count: Int) -> Size {
+  digit_count(count) + element_noun(count).size + `"[  omitted]"`.size
+}
+
+pub fn fields_size(count: Int, variant: Int) -> Size {
+  suffix_size = if variant == 1 { 0 } else { 1 + digit_count(variant) }
+  field_prefix.size + suffix_size + `"":`.size + digit_count(count)
+}
 
 fn digit_count(number: Int) -> Int {
   var count = 1, rest = number
@@ -19,4 +52,7 @@ fn digit_count(number: Int) -> Int {
 test "the sizes are those of the notes" {
   count = each(1, 2, 9, 10, 99, 100, 12_345, Int.max_value())
   expect characters_size(count) == characters(count).size
+  expect elements_size(count) == elements(count).size
+  variant = each(1, 2, 10)
+  expect fields_size(count, variant) == fields(count, variant).size
 }

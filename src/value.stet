@@ -1,0 +1,172 @@
+// What's left of a JSON value, with exact counts of all that has been removed from it.
+import ./characters
+import ./excerpt { Excerpt }
+import ./notes
+import ./ranking { Rank, protected_rank }
+
+pub type Value = block(Block) | text(Rank, Excerpt) | branch(Branch)
+
+// Compact JSON that's kept whole or not at all: a number, a literal, a protected value or a very
+// deep branch. Once `json` is gone, the summary is written in its place.
+pub data Block { rank: Rank, json: List<u8>?, summary: Summary }
+pub type Summary = characters(Int) | elements(Int) | fields(Int)
+
+// A field or an element. `label` is a field's quoted name and its colon, and is empty for an
+// element. `position` is its index in the original.
+pub data Child { position: Int, label: List<u8>, value: Value }
+
+// An object or an array. Its notes are worked out from `total` and the children's positions, so
+// dropping a child can't leave a count wrong.
+pub type Branch {
+  pub readonly is_object: Bool,
+  pub readonly rank: Rank,
+  pub readonly total: Int,  // How many children the original had.
+  pub readonly children: List<Child>,
+  note_variant: Int,
+  best_rank: Rank,
+  needs: List<Int>,  // What `Value.need` returns for each rank, as far as the worst one inside.
+}
+
+pub fn Branch.new(is_object: Bool, rank: Rank, total: Int, take children: List<Child>) -> Branch {
+  var best_rank = rank, worst_rank = rank
+  for child in children {
+    best_rank = min(best_rank, child.value.best_rank())
+    worst_rank = max(worst_rank, child.value.worst_rank())
+  }
+
+  note_variant = notes.free_variant(note_like_names(children))
+  var branch = Branch { is_object, rank, total, children, note_variant, best_rank, needs: [] }
+  var needs = List.filled_by(worst_rank + 1, level => {
+    branch.size_with(index => branch.children[index].value.need_if_kept(level))
+  })
+
+  // Keeping more can take less room, because a short value is smaller than its note.
+  for level in reverse 0..worst_rank { needs[level] = min(needs[level], needs[level + 1]) }
+  branch.needs = needs
+  branch
+}
+
+fn note_like_names(children: [Child]) -> Set<List<u8>> {
+  var names = Set<List<u8>>()
+  for child in children {
+    if child.label.contains(notes.field_prefix) or child.label.has('\\') {
+      names.add(characters.decode(child.label[1..child.label.size - 2]))
+    }
+  }
+
+  names
+}
+
+pub fn Branch.into_children(take self) -> List<Child> { take @children }
+
+// Returns the size that the branch would have if each child's value had the size that `size_of`
+// gives for its index. A child is left out if that's none.
+pub fn Branch.size_with(self, size_of: fn(Int) -> Int?) -> Int {
+  // Each child and note is counted with the comma or bracket that follows it.
+  var size = 1, kept = 0, next_position = 0
+  for index, child in @children {
+    value_size = size_of(index) else continue
+    size += @gap_size(child.position - next_position) + child.label.size + value_size + 1
+    kept += 1
+    next_position = child.position + 1
+  }
+
+  size += @gap_size(@total - next_position)
+  if @is_object and kept < @total { size += notes.fields_size(@total - kept, @note_variant) + 1 }
+  if @total == 0 { size + 1 } else { size }
+}
+
+fn Branch.gap_size(self, missing: Int) -> Int {
+  if @is_object or missing == 0 { 0 } else { notes.elements_size(missing) + 1 }
+}
+
+fn Branch.write(self, edit out: List<u8>) {
+  out.push(if @is_object { '{' } else { '[' })
+  var next_position = 0
+  for child in @children {
+    @write_gap(child.position - next_position, edit out)
+    out.extend(child.label)
+    child.value.write(edit out)
+    out.push(',')
+    next_position = child.position + 1
+  }
+
+  @write_gap(@total - next_position, edit out)
+  if @is_object and @children.size < @total {
+    out.extend("{notes.fields(@total - @children.size, @note_variant)},")
+  }
+
+  if @total > 0 { out.truncate(out.size - 1) }  // The last item has no comma.
+  out.push(if @is_object { '}' } else { ']' })
+}
+
+fn Branch.write_gap(self, missing: Int, edit out: List<u8>) {
+  if not @is_object and missing > 0 { out.extend("{notes.elements(missing)},") }
+}
+
+fn Summary.json(self) -> Text {
+  match self {
+    :characters(count) => "\"{notes.characters(count)}\""
+    :elements(count) => "[{notes.elements(count)}]"
+    :fields(count) => "\{{notes.fields(count, 1)}}"
+  }
+}
+
+fn Summary.size(self) -> Int {
+  2 + match self {
+    :characters(count) => notes.characters_size(count)
+    :elements(count) => notes.elements_size(count)
+    :fields(count) => notes.fields_size(count, 1)
+  }
+}
+
+pub fn Value.best_rank(self) -> Rank {
+  match self {
+    :block(block) => block.rank
+    :text(rank, _) => rank
+    :branch(branch) => branch.best_rank
+  }
+}
+
+pub fn Value.worst_rank(self) -> Rank {
+  if self is :branch(branch) { branch.needs.size - 1 } else { @best_rank() }
+}
+
+// Returns the fewest bytes in which the value can keep all that it has of this rank or better.
+pub fn Value.need(self, level: Rank) -> Int {
+  match self {
+    :block(block) => {
+      json = block.json else return block.summary.size()
+      if block.rank <= level { json.size } else { min(json.size, block.summary.size()) }
+    }
+    :text(rank, excerpt) => if rank <= level { excerpt.size() } else { excerpt.least_size() }
+    :branch(branch) => branch.needs[min(level, branch.needs.size - 1)]
+  }
+}
+
+// Returns none if the value has nothing of this rank or better, and so could be left out.
+pub fn Value.need_if_kept(self, level: Rank) -> Int? {
+  if @best_rank() <= level { @need(level) } else { none }
+}
+
+pub fn Value.size(self) -> Int { @need(@worst_rank()) }
+pub fn Value.least_size(self) -> Int { @need(protected_rank) }
+pub fn Value.has_protected(self) -> Bool { @best_rank() == protected_rank }
+
+pub fn Value.write(self, edit out: List<u8>) {
+  match self {
+    :block(block) => if block.json is some(json) {
+      out.extend(json)
+    } else {
+      out.extend(block.summary.json())
+    }
+    :text(_, excerpt) => excerpt.write(edit out)
+    :branch(branch) => branch.write(edit out)
+  }
+}
+
+pub fn Value.json(self) -> List<u8> {
+  var out = List<u8>()
+  @write(edit out)
+  out
+}

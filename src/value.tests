@@ -1,0 +1,60 @@
+fn digit(position: Int, label: Str = "", rank: Rank = 1) -> Child {
+  block = Block { rank, json: copy "{position}".bytes, summary: :characters(1) }
+  Child { position, label: label.bytes, value: :block(block) }
+}
+
+fn array(total: Int, take children: List<Child>) -> Value {
+  :branch(Branch(false, 1, total, children))
+}
+
+fn object(total: Int, take children: List<Child>) -> Value {
+  :branch(Branch(true, 1, total, children))
+}
+
+fn expect_json(value: Value, expected: Str) {
+  expect value.json().utf8() == expected
+  expect value.size() == expected.size
+}
+
+test "an array has a note for each gap" {
+  expect_json(array(0, []), "[]")
+  expect_json(array(2, [digit(0), digit(1)]), "[0,1]")
+  expect_json(array(9, [digit(0), digit(8)]), `[0,"[7 elements omitted]",8]`)
+  expect_json(array(4, [digit(1)]), `["[1 element omitted]",1,"[2 elements omitted]"]`)
+}
+
+test "an object has one note, at its end" {
+  expect_json(object(0, []), "\{}")
+  expect_json(object(1, [digit(0, `"a":`)]), `{"a":0}`)
+  expect_json(object(5, [digit(1, `"a":`), digit(3, `"b":`)]), `{"a":1,"b":3,"_omitted_fields":3}`)
+}
+
+test "a note never has the name of a field beside it" {
+  expect_json(
+    object(3, [digit(0, `"_omitted_fields":`), digit(1, `"_omitted_field\u0073_2":`)]),
+    `{"_omitted_fields":0,"_omitted_field\u0073_2":1,"_omitted_fields_3":1}`,
+  )
+}
+
+test "a block that's gone leaves a summary" {
+  expect_json(
+    :block(Block { rank: 1, json: none, summary: :characters(70) }),
+    `"[70 chars omitted]"`,
+  )
+  expect_json(
+    :block(Block { rank: 1, json: none, summary: :elements(7) }),
+    `["[7 elements omitted]"]`,
+  )
+  expect_json(:block(Block { rank: 1, json: none, summary: :fields(7) }), `{"_omitted_fields":7}`)
+}
+
+test "a branch needs room for the better ranks, and a note for the rest" {
+  long_label = "\"{"x".repeat(50)}\":"
+  value = object(2, [digit(0, `"a":`, protected_rank), digit(1, long_label, 2)])
+  expect value.need(each(0, 1)) == `{"a":0,"_omitted_fields":1}`.size
+  expect value.need(each(2, 3)) == value.json().size
+}
+
+test "a branch that's smaller than its note needs only its own size" {
+  expect array(2, [digit(0), digit(1)]).least_size() == "[0,1]".size
+}
