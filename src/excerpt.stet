@@ -41,7 +41,7 @@ pub fn Excerpt.cut(edit self, budget: Int) {
   skipped = characters.run_before(ending, max(ending.size - (room - start.size), 0))
   tail = copy ending[skipped.size..]
   @omitted = @total - start.count - characters.run_before(tail, tail.size).count
-  @head = @head[..start.size]
+  @head = copy @head[..start.size]  // Unlike truncating, this gives the memory back.
   @tail = tail
 }
 

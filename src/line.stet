@@ -1,42 +1,59 @@
 // Takes one line of input a piece at a time, and decides what becomes of it.
+import ./builder { Builder, Policy, ProtectedTooLarge }
 import ./lexer { Lexer }
+import ./value { Value }
 
-pub type Limit = Size where it >= 1
-
-pub type Rejection = not_json(offset: Int) | too_large
+pub type Rejection = not_json(offset: Int) | protected_too_large | limit_too_small
 pub type Outcome = blank | record(List<u8>) | rejected(Rejection)
 
 pub type Line {
-  limit: Limit,
-  pending: List<u8> = [],  // The bytes that haven't been parsed yet.
-  parser: Lexer? = none,   // Most lines fit, so parsing only starts once this one is known not to.
+  pending: List<u8> = [],      // The bytes that haven't been parsed yet.
+  is_oversized: Bool = false,  // Most lines fit, so no Value is built until this is true.
+  lexer: Lexer = Lexer.new(),
+  builder: Builder = Builder.new(),
   rejection: Rejection? = none,
 }
 
-pub fn Line.new(limit: Limit) -> Line { Line { limit } }
+pub fn Line.new() -> Line { Line {} }
 
-pub fn Line.add(edit self, piece: [u8]) {
+pub fn Line.add(edit self, piece: [u8], policy: Policy) {
   if @rejection is not none { return }
 
   @pending.extend(piece)
-  if @parser is none and @pending.size <= @limit { return }
-  @parse_pending(false) catch rejection { @rejection = rejection }
+  if @pending.size > policy.limit { @is_oversized = true }
+  if @is_oversized {
+    @parse_pending(false, policy) catch rejection { @rejection = rejection }
+  }
 }
 
-fn Line.parse_pending(edit self, is_last: Bool) {
-  if @parser is none { @parser = Lexer.new() }
-  edit parser = @parser else panic("the parser was just started")
-  used = parser.scan(@pending, is_last, (_, _) => {}) catch invalid {
-    fail Rejection.not_json(invalid.offset)
+fn Line.parse_pending(edit self, is_last: Bool, policy: Policy) {
+  used = @lexer.scan(
+    @pending,
+    is_last,
+    (token, bytes) => @builder.add(token, bytes, policy),
+  ) catch e {
+    match e {
+      lexer.Invalid(invalid) => fail Rejection.not_json(invalid.offset)
+      ProtectedTooLarge(_) => fail Rejection.protected_too_large
+    }
   }
 
   @pending.remove_range(0, used)
 }
 
-pub fn Line.finish(take self) -> Outcome {
+pub fn Line.finish(take self, policy: Policy) -> Outcome {
   if @rejection is some(rejection) { return :rejected(rejection) }
-  if @parser is none and lexer.is_json(@pending) { return :record(@pending) }
+  if not @is_oversized and lexer.is_json(@pending) { return :record(take @pending) }
 
-  @parse_pending(true) catch rejection { return :rejected(rejection) }
-  if @parser is some(parser) and parser.has_begun() { :rejected(:too_large) } else { :blank }
+  @parse_pending(true, policy) catch rejection { return :rejected(rejection) }
+  root = @builder.finish() else return :blank
+  fit(root, policy.limit)
+}
+
+fn fit(take root: Value, limit: Size) -> Outcome {
+  if root.size() > limit {
+    return :rejected(if root.has_protected() { :protected_too_large } else { :limit_too_small })
+  }
+
+  :record(root.json())
 }

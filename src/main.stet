@@ -2,7 +2,9 @@
 import cli
 import io
 import settings
-import ./line { Limit, Line, Rejection }
+import ./builder { Limit, Policy }
+import ./line { Line, Rejection }
+import ./ranking { Ranking }
 
 // Fits each line of JSON within a byte limit.
 data Options {
@@ -36,10 +38,10 @@ fn skip_byte_order_mark(edit input: io.Reader) {
 }
 
 // Passes `line` the input up to the next LF, without ever holding all of it.
-fn read_line(edit input: io.Reader, edit line: Line) {
+fn read_line(edit input: io.Reader, edit line: Line, policy: Policy) {
   while input.fill(1) > 0 {
     end = input.buffered().find_or_end('\n')
-    line.add(input.buffered()[..end])
+    line.add(input.buffered()[..end], policy)
     if end < input.buffered().size { return input.skip(end + 1) }
     input.skip(end)
   }
@@ -48,20 +50,22 @@ fn read_line(edit input: io.Reader, edit line: Line) {
 fn describe(rejection: Rejection, limit: Limit) -> Text {
   match rejection {
     :not_json(offset) => "invalid JSON at byte {offset + 1}"
-    :too_large => "it can't be shrunk to {limit.with_noun("byte", "bytes")}"
+    :protected_too_large => "its protected fields don't fit in {limit.with_noun("byte", "bytes")}"
+    :limit_too_small => "it can't be shrunk to {limit.with_noun("byte", "bytes")}"
   }
 }
 
 // Returns false if any record was rejected.
 fn filter(options: Options, write: fn([u8]) fails io.Error) -> Bool {
   limit = options.limit.bytes
+  policy = Policy { limit, ranking: Ranking.new([], []) }
   var input = io.reader_or_stdin(options.file?.path()), line_number = 0, is_complete = true
   skip_byte_order_mark(edit input)
   while input.fill(1) > 0 {
-    var line = Line.new(limit)
-    read_line(edit input, edit line)
+    var line = Line.new()
+    read_line(edit input, edit line, policy)
     line_number += 1
-    match line.finish() {
+    match line.finish(policy) {
       :blank => {}
       :record(record) => {
         write(record)

@@ -1,10 +1,8 @@
-fn paths(text: Str) -> List<FieldPath> {
-  if text == "" { [] } else { field_path.parse_list(text) }
-}
+import ./helpers { policy_of }
 
 // `route` has the names that lead to a value, with spaces between them and [] for an array.
 fn rank_at(route: Str, protect: Str = "", rank: Str = "") -> Rank {
-  ranking = Ranking.new(paths(protect), paths(rank))
+  ranking = policy_of(1, protect, rank).ranking
   var place = ranking.root()
   for name in route.words() {
     if name == "[]" {

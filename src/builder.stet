@@ -1,0 +1,159 @@
+// Builds a Value from a record's tokens.
+import ./excerpt { Excerpt }
+import ./lexer { Kind, Token }
+import ./ranking { NameMatcher, Place, Rank, Ranking, protected_rank }
+import ./value { Block, Branch, Child, Summary, Value }
+
+pub type Limit = Size where it >= 1
+pub data Policy { limit: Limit, ranking: Ranking }
+
+// The record's protected fields can't fit in the limit.
+pub data ProtectedTooLarge {}
+
+// A branch inside this many others is read as a block. That bounds the memory and the recursion.
+const max_levels = 32
+
+// An object or an array whose end hasn't come yet.
+type OpenBranch {
+  is_object: Bool,
+  place: Place,
+  child_place: Place,           // The place of the child that's being read.
+  child_label: List<u8>? = [],  // Its label, or none if that alone is over the limit.
+  total: Int = 0,
+  children: List<Child> = [],
+}
+
+type OpenName { label: List<u8>?, matcher: NameMatcher }
+type OpenBlock { kind: Kind, rank: Rank, json: List<u8>?, depth: Int = 1, count: Int = 0 }
+type OpenLeaf = name(OpenName) | text(Rank, Excerpt) | block(OpenBlock)
+
+pub type Builder { branches: List<OpenBranch> = [], leaf: OpenLeaf? = none, root: Value? = none }
+
+pub fn Builder.new() -> Builder { Builder {} }
+
+// Returns none if there were no tokens.
+pub fn Builder.finish(take self) -> Value? { take @root }
+
+pub fn Builder.add(edit self, token: Token, bytes: [u8], policy: Policy) {
+  if edit @leaf is some(leaf) {
+    if leaf.add(token, bytes, policy) { @end_leaf(policy) }
+    return
+  }
+
+  match token {
+    :begin(kind) => @begin(kind, bytes, policy)
+    :end => {
+      branch = @branches.pop() else panic("the lexer matches brackets")
+      @add_value(branch.into_value())
+    }
+    :separator => {}
+    :content(_) => panic("content only comes inside a leaf")
+  }
+}
+
+fn Builder.begin(edit self, kind: Kind, bytes: [u8], policy: Policy) {
+  if kind == :name {
+    object = @branches.last() else panic("a name is inside an object")
+    @leaf = :name(OpenName { label: copy bytes, matcher: NameMatcher.new(object.place) })
+    return
+  }
+
+  place = if @branches.last() is some(parent) {
+    copy parent.child_place
+  } else {
+    policy.ranking.root()
+  }
+
+  if place.rank == protected_rank or kind == :scalar {
+    @leaf = :block(OpenBlock { kind, rank: place.rank, json: copy bytes })
+  } else if kind == :text {
+    @leaf = :text(place.rank, Excerpt.new())
+  } else if @branches.size == max_levels {
+    // Paths aren't followed any deeper, so assume that those that could still match do.
+    @leaf =
+      :block(OpenBlock { kind, rank: policy.ranking.best_rank_within(place), json: copy bytes })
+  } else {
+    child_place = if kind == :array { policy.ranking.elements_of(place) } else { copy place }
+    @branches.push(OpenBranch { is_object: kind == :object, place, child_place })
+  }
+}
+
+// Returns true if the token is the leaf's last.
+fn OpenLeaf.add(edit self, token: Token, bytes: [u8], policy: Policy) -> Bool {
+  match edit self {
+    :name(name) => {
+      extend_within(edit name.label, bytes, policy.limit)
+      if token is :content(_) { name.matcher.add(bytes, policy.ranking) }
+      token is :end
+    }
+    :text(_, excerpt) => {
+      if token is :content(count) { excerpt.add(bytes, count) }
+      token is :end
+    }
+    :block(block) => {
+      extend_within(edit block.json, bytes, policy.limit)
+      block.count_token(token)
+      block.depth == 0
+    }
+  }
+}
+
+// What's over the limit can never be written, so it's dropped as soon as it gets there.
+fn extend_within(edit kept: List<u8>?, bytes: [u8], limit: Limit) {
+  edit list = kept else return
+  if list.size + bytes.size <= limit { list.extend(bytes) } else { kept = none }
+}
+
+// Counts the block's own characters or children, and not those of anything inside it.
+fn OpenBlock.count_token(edit self, token: Token) {
+  match token {
+    :begin(kind) => {
+      if @depth == 1 and kind != :name { @count += 1 }
+      @depth += 1
+    }
+    :content(characters) => if @depth == 1 { @count += characters }
+    :end => @depth -= 1
+    :separator => {}
+  }
+}
+
+fn Builder.end_leaf(edit self, policy: Policy) {
+  match take (@leaf.take() else panic("a leaf is open")) {
+    :name(name) => {
+      edit object = @branches.last() else panic("a name is inside an object")
+      object.child_place = name.matcher.finish(policy.ranking)
+      object.child_label = take name.label
+      extend_within(edit object.child_label, ":", policy.limit)
+    }
+    :text(rank, excerpt) => @add_value(:text(rank, excerpt))
+    :block(block) => {
+      if block.rank == protected_rank and block.json is none { fail ProtectedTooLarge {} }
+      summary: Summary = match block.kind {
+        :object => :fields(block.count)
+        :array => :elements(block.count)
+        :name | :text | :scalar => :characters(block.count)
+      }
+
+      @add_value(:block(Block { rank: block.rank, json: take block.json, summary }))
+    }
+  }
+}
+
+fn Builder.add_value(edit self, take value: Value) {
+  if edit @branches.last() is some(parent) { parent.add(value) } else { @root = value }
+}
+
+fn OpenBranch.add(edit self, take value: Value) {
+  position = @total
+  @total += 1
+  label = replace(edit @child_label, []) else {
+    if value.has_protected() { fail ProtectedTooLarge {} }
+    return
+  }
+
+  @children.push(Child { position, label, value })
+}
+
+fn OpenBranch.into_value(take self) -> Value {
+  :branch(Branch.new(@is_object, @place.rank, @total, take @children))
+}

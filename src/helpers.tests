@@ -1,0 +1,19 @@
+import ./builder { Policy }
+import ./field_path { FieldPath }
+import ./line { Line, Outcome }
+import ./ranking { Ranking }
+
+fn paths(text: Str) -> List<FieldPath> {
+  if text == "" { [] } else { field_path.parse_list(text) }
+}
+
+pub fn policy_of(limit: Int, protect: Str = "", rank: Str = "") -> Policy {
+  Policy { limit, ranking: Ranking.new(paths(protect), paths(rank)) }
+}
+
+// Passes a line through in pieces of this size.
+pub fn run(input: [u8], policy: Policy, piece_size: Int = 4096) -> Outcome {
+  var line = Line.new()
+  for piece in input.chunks(piece_size) { line.add(piece, policy) }
+  line.finish(policy)
+}
