@@ -1,6 +1,7 @@
 // Takes one line of input a piece at a time, and decides what becomes of it.
 import ./builder { Builder, Policy, ProtectedTooLarge }
 import ./lexer { Lexer }
+import ./trim
 import ./value { Value }
 
 pub type Rejection = not_json(offset: Int) | protected_too_large | limit_too_small
@@ -51,9 +52,9 @@ pub fn Line.finish(take self, policy: Policy) -> Outcome {
 }
 
 fn fit(take root: Value, limit: Size) -> Outcome {
-  if root.size() > limit {
+  if root.least_size() > limit {
     return :rejected(if root.has_protected() { :protected_too_large } else { :limit_too_small })
   }
 
-  :record(root.json())
+  :record(trim.trim(root, limit).json())
 }

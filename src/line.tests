@@ -40,3 +40,67 @@ test "a very deep branch is protected if a protected path could lead into it" {
   input = "{"[".repeat(40)}\{\"id\":1,\"b\":{quoted("x", 999)}}{"]".repeat(40)}"
   expect outcome(input, 200, protect: "id") == :rejected(:protected_too_large)
 }
+
+fn numbers(count: Int) -> Text { "[{List.filled_by(count, index => "{index}").join(",")}]" }
+
+// Writes an object from its names and its values' JSON.
+fn object(fields: [(Str, Text)]) -> Text {
+  "\{{fields.map(((name, json)) => "\"{name}\":{json}").join(",")}}"
+}
+
+test "a long string loses its middle, and its short neighbors stay" {
+  expect shrunk(object([("level", `"error"`), ("text", quoted("x", 500)), ("n", "7")]), 64)
+    == `{"level":"error","text":"xxxxxx[488 chars omitted]xxxxxx","n":7}`
+}
+
+test "a long array keeps its ends" {
+  expect shrunk(numbers(100), 43) == `[0,1,2,3,"[93 elements omitted]",97,98,99]`
+}
+
+test "bulky fields of one rank get equal shares" {
+  expect shrunk(object([("a", quoted("a", 200)), ("b", quoted("b", 900))]), 61)
+    == `{"a":"aa[196 chars omitted]aa","b":"bb[896 chars omitted]bb"}`
+}
+
+test "bulky elements are cut, so that both ends can stay" {
+  expect shrunk("[{quoted("a", 200)},{quoted("b", 900)}]", 200).contains(`a","b`)
+}
+
+test "a branch becomes a summary where its share runs out" {
+  nested = object([("a", object([("b", object([("c", numbers(99)), ("d", numbers(99))]))]))])
+  expect shrunk(nested, 45) == `{"a":{"b":{"_omitted_fields":2}}}`
+}
+
+test "an object with too many fields drops the bulkiest" {
+  input = object([("a", quoted("a", 30)), ("b", "1"), ("c", quoted("c", 30)), ("d", "2")])
+  expect shrunk(input, 40) == `{"b":1,"d":2,"_omitted_fields":2}`
+}
+
+test "a lower rank is cut first, even if it's smaller" {
+  input = object([("a", quoted("a", 50)), ("b", object([("c", quoted("c", 100))]))])
+  expect shrunk(input, 141, rank: "b.c")
+    == object([("a", `"a[48 chars omitted]a"`), ("b", object([("c", quoted("c", 100))]))])
+}
+
+test "a huge field of the first rank leaves room for short ones below it" {
+  input = object([("stack", quoted("s", 900)), ("level", `"error"`), ("time", "1700000000")])
+  expect shrunk(input, 300, rank: "stack").ends_with(`s","level":"error","time":1700000000}`)
+}
+
+test "a protected field stays whole to the last byte, and then the record is rejected" {
+  input = object([("junk", quoted("j", 99)), ("id", numbers(20))])
+  expected = "\{\"id\":{numbers(20)},\"_omitted_fields\":1}"
+  expect shrunk(input, expected.size, protect: "id") == expected
+  expect outcome(input, expected.size - 1, protect: "id") == :rejected(:protected_too_large)
+}
+
+test "an element with a protected field stays, even in the middle" {
+  padding = "{quoted("x", 99)},".repeat(5)
+  expect shrunk("[{padding}\{\"id\":7},{padding}0]", 56, protect: "id")
+    == `["[5 elements omitted]",{"id":7},"[6 elements omitted]"]`
+}
+
+test "a record is rejected if even its summary is over the limit" {
+  expect shrunk(numbers(50), 25) == `["[50 elements omitted]"]`
+  expect outcome(numbers(50), 24) == :rejected(:limit_too_small)
+}

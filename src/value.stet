@@ -57,6 +57,9 @@ fn note_like_names(children: [Child]) -> Set<List<u8>> {
   names
 }
 
+pub fn Branch.worst_rank(self) -> Rank { @needs.size - 1 }
+pub fn Branch.need(self, level: Rank) -> Int { @needs[min(level, @worst_rank())] }
+
 pub fn Branch.into_children(take self) -> List<Child> { take @children }
 
 // Returns the size that the branch would have if each child's value had the size that `size_of`
@@ -129,7 +132,7 @@ pub fn Value.best_rank(self) -> Rank {
 }
 
 pub fn Value.worst_rank(self) -> Rank {
-  if self is :branch(branch) { branch.needs.size - 1 } else { @best_rank() }
+  if self is :branch(branch) { branch.worst_rank() } else { @best_rank() }
 }
 
 // Returns the fewest bytes in which the value can keep all that it has of this rank or better.
@@ -140,7 +143,7 @@ pub fn Value.need(self, level: Rank) -> Int {
       if block.rank <= level { json.size } else { min(json.size, block.summary.size()) }
     }
     :text(rank, excerpt) => if rank <= level { excerpt.size() } else { excerpt.least_size() }
-    :branch(branch) => branch.needs[min(level, branch.needs.size - 1)]
+    :branch(branch) => branch.need(level)
   }
 }
 

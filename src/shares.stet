@@ -1,0 +1,161 @@
+// Divides a branch's bytes among its children.
+import ./ranking { Rank }
+import ./value { Branch, Child, Value }
+
+// What a value gets beyond its note if it's to be worth showing: enough for an id or a timestamp.
+const glimpse_size = 48
+
+// How many bytes each child's value may take, or none if the child is dropped.
+pub type Grants = List<Int?>
+
+// Returns the most that anyone can have, if those who want less than that get all they want.
+fn fair_share(wants: [Size], available: Size) -> Size {
+  var low = 0, high = Int(available)
+  while low < high {
+    middle = high - (high - low) / 2
+    if wants.sum(want => min(want, middle)) <= available { low = middle } else { high = middle - 1 }
+  }
+
+  low
+}
+
+// The best ranks are kept whole for as long as they fit. The rest then share what's left, one rank
+// after another. The branch must be too large for the budget.
+pub fn divide(branch: Branch, budget: Int) -> Grants {
+  require branch.need(ranking.protected_rank) <= budget < branch.need(branch.worst_rank())
+
+  var whole_rank = ranking.protected_rank
+  while branch.need(whole_rank + 1) <= budget { whole_rank += 1 }
+
+  var grants = branch.children.map(child => child.value.need_if_kept(whole_rank))
+  if branch.is_object {
+    reserve_glimpses(branch, edit grants, whole_rank + 1, budget)
+  }
+
+  for level in whole_rank + 1..=branch.worst_rank() {
+    if branch.is_object {
+      admit_fields(branch, edit grants, level, budget)
+    } else {
+      admit_ends(branch, edit grants, level, budget)
+    }
+
+    top_up(branch, edit grants, level, budget)
+  }
+
+  grants
+}
+
+pub fn spare(branch: Branch, grants: Grants, budget: Int) -> Int {
+  budget - branch.size_with(index => grants[index])
+}
+
+// Raising a child's grant to `size` takes at most `cost` more bytes. It may take fewer, since a
+// note gets shorter or goes away when there's less for it to count.
+type Offer { index: Int, size: Int, cost: Int }
+
+fn offer(branch: Branch, grants: Grants, index: Int, size: Int) -> Offer {
+  cost = match grants[index] {
+    some(granted) => size - granted
+    none => branch.children[index].label.size + size + 1
+  }
+
+  Offer { index, size, cost }
+}
+
+// Accepts the offers that the allowance covers: best rank first, and within a rank, cheapest first.
+fn accept(branch: Branch, edit grants: Grants, take offers: List<Offer>, allowance: Int) {
+  offers.sort_by(each => (branch.children[each.index].value.best_rank(), each.cost))
+  var left = allowance
+  for each in offers {
+    if each.cost > left { continue }
+    grants[each.index] = each.size
+    left -= each.cost
+  }
+}
+
+// The fields of `cut_rank` would use any amount of room and still be cut, so they give up to a
+// quarter of it to those below them. That keeps a record's level and time beside a huge stack
+// trace.
+fn reserve_glimpses(object: Branch, edit grants: Grants, cut_rank: Rank, budget: Int) {
+  var offers = List<Offer>()
+  for index, child in object.children {
+    is_below = child.value.need_if_kept(cut_rank) == grants[index]
+    if not is_below { continue }
+
+    size = min(child.value.size(), (grants[index] else child.value.least_size()) + glimpse_size)
+    offers.push(offer(object, grants, index, size))
+  }
+
+  accept(object, edit grants, offers, spare(object, grants, budget) / 4)
+}
+
+// Keeps all the fields of this level if there's room for their names and notes. If there isn't,
+// it's more use to keep fewer, and show something of each.
+fn admit_fields(object: Branch, edit grants: Grants, level: Rank, budget: Int) {
+  var with_all = copy grants, offers = List<Offer>()
+  for index, child in object.children {
+    if grants[index] is not none { continue }
+
+    need = child.value.need_if_kept(level) else continue
+    least = child.value.least_size()
+    with_all[index] = least
+    offers.push(offer(object, grants, index, min(need, least + glimpse_size)))
+  }
+
+  if spare(object, with_all, budget) >= 0 {
+    grants = with_all
+  } else {
+    accept(object, edit grants, offers, spare(object, grants, budget))
+  }
+}
+
+// One end of an array, as it grows toward the middle.
+type End { index: Int, position: Int, step: Int, spent: Int = 0, is_open: Bool = true }
+
+// Keeps elements from both ends, with about as many bytes at each. An element comes in whole unless
+// it would take over a quarter of the room.
+fn admit_ends(array: Branch, edit grants: Grants, level: Rank, budget: Int) {
+  var left = spare(array, grants, budget)
+  portion = left / 4 - 1
+  var front = End { index: 0, position: 0, step: 1 }
+  var back = End { index: array.children.size - 1, position: array.total - 1, step: -1 }
+  while front.index <= back.index and (front.is_open or back.is_open) {
+    is_front = front.is_open and (front.spent <= back.spent or not back.is_open)
+    edit end = if is_front { front } else { back }
+    child = array.children[end.index]
+    if grants[end.index] is none {
+      size = min(child.value.need(level), max(portion, child.value.least_size() + glimpse_size))
+      cost = offer(array, grants, end.index, size).cost
+
+      // An end stops at an earlier gap, since going past it would take a second note.
+      if child.position != end.position or cost > left {
+        end.is_open = false
+        continue
+      }
+
+      grants[end.index] = size
+      left -= cost
+      end.spent += cost
+    }
+
+    end.index += end.step
+    end.position = child.position + end.step
+  }
+}
+
+// Shares the spare bytes evenly among the kept children, so the bulkiest are the ones left short.
+fn top_up(branch: Branch, edit grants: Grants, level: Rank, budget: Int) {
+  var wanting = List<(Int, Size)>()
+  for index, child in branch.children {
+    want = child.value.need(level) - (grants[index] else continue)
+    if want > 0 { wanting.push((index, want)) }
+  }
+
+  share = fair_share(wanting.map(((_, want)) => want), spare(branch, grants, budget))
+  for (index, want) in wanting {
+    if edit grants[index] is some(granted) { granted += min(want, share) }
+  }
+}
+
+expect fair_share([10, 500, 900], 210) == 100
+expect fair_share([10, 20], 5) == 2

@@ -1,0 +1,41 @@
+// Cuts a value down to a number of bytes, by passing shares of them down through its branches.
+import ./shares
+import ./value { Block, Branch, Child, Value }
+
+pub fn trim(take value: Value, budget: Int) -> Value {
+  require value.least_size() <= budget
+
+  if value.size() <= budget { return value }
+  match take value {
+    :block(block) => :block(Block { ..block, json: none })
+    :text(rank, excerpt) => {
+      var shorter = excerpt
+      shorter.cut(budget)
+      :text(rank, shorter)
+    }
+    :branch(branch) => :branch(trim_branch(branch, budget))
+  }
+}
+
+pub fn trim_branch(take branch: Branch, budget: Int) -> Branch {
+  grants = shares.divide(branch, budget)
+  var unused = shares.spare(branch, grants, budget)
+  (is_object, rank, total) = (branch.is_object, branch.rank, branch.total)
+
+  var kept = List<Child>(), too_large = List<(Child, Int)>()
+  for index, child in take branch.into_children() {
+    grant = grants[index] else continue
+    if child.value.size() <= grant { kept.push(child) } else { too_large.push((child, grant)) }
+  }
+
+  // What one child can't use goes to the next. Strings can use any amount, so they come last.
+  too_large.sort_by(((child, _)) => (child.value is :text(..), child.value.best_rank()))
+  for (child, grant) in take too_large {
+    value = trim(take child.value, grant + unused)
+    unused += grant - value.size()
+    kept.push(Child { position: child.position, label: take child.label, value })
+  }
+
+  kept.sort_by_int(child => child.position)
+  Branch.new(is_object, rank, total, kept)
+}
