@@ -3,7 +3,7 @@
 pub type Step = any_name | name(Text)
 pub type FieldPath = List<Step> where it.size > 0
 
-pub table Mistake | message: Str {
+pub table Mistake | message: LogLine {
   empty_name      | "has an empty name"
   bracket         | "has a bracket. A path goes through arrays by itself, as in errors.code"
   partial_star    | "has a * inside a name. It can only stand for a whole name"

@@ -3,6 +3,7 @@ import cli
 import io
 import settings
 import ./builder { Limit, Policy }
+import ./field_path { FieldPath }
 import ./line { Line, Rejection }
 import ./ranking { Ranking }
 
@@ -10,9 +11,16 @@ import ./ranking { Ranking }
 data Options {
   file: cli.FileOrDash?,  // the records, one on each line (default: standard input)
   limit: ByteCount,       // the most bytes in a record, such as 900, 16K or 1M
+  protect: List<Text>,    // fields to keep whole or else reject the record, such as id,error.code
+  rank: List<Text>,       // fields from most to least valued, such as 'error,*,request.body'
 }
 
-Options is cli.Cli { file as "FILE", limit as "-l --limit BYTES" }
+Options is cli.Cli {
+  file as "FILE",
+  limit as "-l --limit BYTES",
+  protect as "-p --protect PATHS",
+  rank as "-r --rank PATHS"
+}
 
 type ByteCount { bytes: Limit }
 
@@ -26,6 +34,17 @@ ByteCount is FromText {
   fn read(text: Str) -> ByteCount? {
     ByteCount { bytes: try Limit.of(try settings.SizeBase.binary.parse_size(text)) }
   }
+}
+
+fn parse_paths(option: Str, lists: [Text]) -> List<FieldPath> {
+  lists.flat_map(list => field_path.parse_list(list)) catch mistake {
+    fail cli.invalid("logfit", "a path in {option} {mistake.message}")
+  }
+}
+
+fn Options.policy(self) -> Policy {
+  ranking = Ranking.new(parse_paths("--protect", @protect), parse_paths("--rank", @rank))
+  Policy { limit: @limit.bytes, ranking }
 }
 
 const byte_order_mark = "\u{FEFF}"
@@ -56,10 +75,8 @@ fn describe(rejection: Rejection, limit: Limit) -> Text {
 }
 
 // Returns false if any record was rejected.
-fn filter(options: Options, write: fn([u8]) fails io.Error) -> Bool {
-  limit = options.limit.bytes
-  policy = Policy { limit, ranking: Ranking.new([], []) }
-  var input = io.reader_or_stdin(options.file?.path()), line_number = 0, is_complete = true
+fn filter(file: Path?, policy: Policy, write: fn([u8]) fails io.Error) -> Bool {
+  var input = io.reader_or_stdin(file), line_number = 0, is_complete = true
   skip_byte_order_mark(edit input)
   while input.fill(1) > 0 {
     var line = Line.new()
@@ -72,7 +89,7 @@ fn filter(options: Options, write: fn([u8]) fails io.Error) -> Bool {
         write("\n")
       }
       :rejected(rejection) => {
-        io.print_error("logfit: line {line_number} rejected: {describe(rejection, limit)}")
+        io.print_error("logfit: line {line_number} rejected: {describe(rejection, policy.limit)}")
         is_complete = false
       }
     }
@@ -83,8 +100,9 @@ fn filter(options: Options, write: fn([u8]) fails io.Error) -> Bool {
 
 fn main() -> u8 {
   options = cli.read<Options>("logfit") catch e { return cli.report(e) }
+  policy = options.policy() catch e { return cli.report(e) }
   var is_complete = false
-  io.with_stdout(write => is_complete = filter(options, write)) catch e {
+  io.with_stdout(write => is_complete = filter(options.file?.path(), policy, write)) catch e {
     return io.report(2, "logfit: {e}")
   }
 

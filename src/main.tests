@@ -59,3 +59,26 @@ test "a reader that goes away ends the tool with 141" with scenarios {
     expect process.wait_for_exit(1m) == 141
   })
 }
+
+test "fields are protected and ranked, by lists or by repeated options" with scenarios {
+  long = "x".repeat(30)
+  input = "\{\"a\":\"{long}\",\"b\":\"{long}\",\"c\":\"{long}{long}\"}\n"
+  with_tool(() => {
+    expect run_command(
+      "-l 99 " + each("-p a,b", "-p a -p b", "-r a,b,c", "-r '*' -r c"),
+      input: input,
+    ) == CommandResult { stdout: "\{\"a\":\"{long}\",\"b\":\"{long}\",\"_omitted_fields\":1}\n" }
+    expect run_command("-l 99 -p a,c", input: input) == CommandResult {
+      exit_code: 1,
+      stderr: "logfit: line 1 rejected: its protected fields don't fit in 99 bytes\n",
+    }
+  })
+}
+
+test "a malformed path is an error" with scenarios {
+  with_tool(() => {
+    result = run_command("-l 9 -p a..b in")
+    expect result.exit_code == 2 and result.stdout == ""
+    expect result.stderr.contains("a path in --protect has an empty name")
+  })
+}
