@@ -1,11 +1,20 @@
-// Builds a Value from a record's tokens.
+// Builds a Value from a record's tokens, and trims it on the way, so that the memory it takes
+// depends on the limit and not on the record.
 import ./excerpt { Excerpt }
 import ./lexer { Kind, Token }
 import ./ranking { NameMatcher, Place, Rank, Ranking, protected_rank }
+import ./trim
 import ./value { Block, Branch, Child, Summary, Value }
 
 pub type Limit = Size where it >= 1
 pub data Policy { limit: Limit, ranking: Ranking }
+
+// An open string or branch is trimmed whenever it grows past this size.
+fn Policy.high_water(self) -> Int { 3 * @limit }
+
+// It's trimmed to well over the limit, so that what was cut still counts as too large when the
+// final shares are worked out, and there's enough left to fill them.
+fn Policy.low_water(self) -> Int { 2 * @limit }
 
 // The record's protected fields can't fit in the limit.
 pub data ProtectedTooLarge {}
@@ -21,6 +30,7 @@ type OpenBranch {
   child_label: List<u8>? = [],  // Its label, or none if that alone is over the limit.
   total: Int = 0,
   children: List<Child> = [],
+  held_size: Int = 0,  // The sum of the children's sizes.
 }
 
 type OpenName { label: List<u8>?, matcher: NameMatcher }
@@ -43,8 +53,8 @@ pub fn Builder.add(edit self, token: Token, bytes: [u8], policy: Policy) {
   match token {
     :begin(kind) => @begin(kind, bytes, policy)
     :end => {
-      branch = @branches.pop() else panic("the lexer matches brackets")
-      @add_value(branch.into_value())
+      var branch = @branches.pop() else panic("the lexer matches brackets")
+      @add_value(:branch(branch.take_branch()), policy)
     }
     :separator => {}
     :content(_) => panic("content only comes inside a leaf")
@@ -88,6 +98,10 @@ fn OpenLeaf.add(edit self, token: Token, bytes: [u8], policy: Policy) -> Bool {
     }
     :text(_, excerpt) => {
       if token is :content(count) { excerpt.add(bytes, count) }
+      if excerpt.size() > policy.high_water() {
+        excerpt.cut(max(policy.low_water(), excerpt.least_size()))
+      }
+
       token is :end
     }
     :block(block) => {
@@ -125,7 +139,7 @@ fn Builder.end_leaf(edit self, policy: Policy) {
       object.child_label = take name.label
       extend_within(edit object.child_label, ":", policy.limit)
     }
-    :text(rank, excerpt) => @add_value(:text(rank, excerpt))
+    :text(rank, excerpt) => @add_value(:text(rank, excerpt), policy)
     :block(block) => {
       if block.rank == protected_rank and block.json is none { fail ProtectedTooLarge {} }
       summary: Summary = match block.kind {
@@ -134,16 +148,16 @@ fn Builder.end_leaf(edit self, policy: Policy) {
         :name | :text | :scalar => :characters(block.count)
       }
 
-      @add_value(:block(Block { rank: block.rank, json: take block.json, summary }))
+      @add_value(:block(Block { rank: block.rank, json: take block.json, summary }), policy)
     }
   }
 }
 
-fn Builder.add_value(edit self, take value: Value) {
-  if edit @branches.last() is some(parent) { parent.add(value) } else { @root = value }
+fn Builder.add_value(edit self, take value: Value, policy: Policy) {
+  if edit @branches.last() is some(parent) { parent.add(value, policy) } else { @root = value }
 }
 
-fn OpenBranch.add(edit self, take value: Value) {
+fn OpenBranch.add(edit self, take value: Value, policy: Policy) {
   position = @total
   @total += 1
   label = replace(edit @child_label, []) else {
@@ -151,9 +165,24 @@ fn OpenBranch.add(edit self, take value: Value) {
     return
   }
 
-  @children.push(Child { position, label, value })
+  child = Child { position, label, value }
+  @held_size += size_with_comma(child)
+  @children.push(child)
+  if @held_size > policy.high_water() { @make_room(policy) }
 }
 
-fn OpenBranch.into_value(take self) -> Value {
-  :branch(Branch.new(@is_object, @place.rank, @total, take @children))
+fn size_with_comma(child: Child) -> Int { child.label.size + child.value.size() + 1 }
+
+fn OpenBranch.make_room(edit self, policy: Policy) {
+  branch = @take_branch()
+  least_size = branch.need(protected_rank)
+  if branch.best_rank == protected_rank and least_size > policy.limit { fail ProtectedTooLarge {} }
+
+  @children = trim.trim_branch(branch, max(policy.low_water(), least_size)).into_children()
+  @held_size = @children.sum(child => size_with_comma(child))
+}
+
+// Returns the children so far as a Branch, and leaves none behind.
+fn OpenBranch.take_branch(edit self) -> Branch {
+  Branch.new(@is_object, @place.rank, @total, replace(edit @children, []))
 }

@@ -104,3 +104,18 @@ test "a record is rejected if even its summary is over the limit" {
   expect shrunk(numbers(50), 25) == `["[50 elements omitted]"]`
   expect outcome(numbers(50), 24) == :rejected(:limit_too_small)
 }
+
+test "a string that's cut many times as it arrives ends up as if it were cut once" {
+  input = "\"{"a".repeat(5000)}{"b".repeat(5000)}\""
+  expect run(input, policy_of(29), each(1, 7, 100, 99_999))
+    == :record(copy `"aaa[9994 chars omitted]bbb"`.bytes)
+}
+
+test "an array that's trimmed many times as it arrives has one gap" {
+  expect shrunk(numbers(5000), 50) == `[0,1,2,3,4,5,"[4992 elements omitted]",4998,4999]`
+}
+
+test "fields that come after a huge one still get their share" {
+  input = object([("stack", quoted("s", 90_000)), ("blob", quoted("b", 90_000)), ("n", "1")])
+  expect shrunk(input, 500, rank: "stack").ends_with(`bbb","n":1}`)
+}

@@ -22,7 +22,7 @@ fn fair_share(wants: [Size], available: Size) -> Size {
 // The best ranks are kept whole for as long as they fit. The rest then share what's left, one rank
 // after another. The branch must be too large for the budget.
 pub fn divide(branch: Branch, budget: Int) -> Grants {
-  require branch.need(ranking.protected_rank) <= budget < branch.need(branch.worst_rank())
+  require branch.need(ranking.protected_rank) <= budget < branch.size()
 
   var whole_rank = ranking.protected_rank
   while branch.need(whole_rank + 1) <= budget { whole_rank += 1 }

@@ -18,6 +18,8 @@ pub fn trim(take value: Value, budget: Int) -> Value {
 }
 
 pub fn trim_branch(take branch: Branch, budget: Int) -> Branch {
+  if branch.size() <= budget { return branch }
+
   grants = shares.divide(branch, budget)
   var unused = shares.spare(branch, grants, budget)
   (is_object, rank, total) = (branch.is_object, branch.rank, branch.total)

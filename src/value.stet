@@ -22,8 +22,8 @@ pub type Branch {
   pub readonly rank: Rank,
   pub readonly total: Int,  // How many children the original had.
   pub readonly children: List<Child>,
+  pub readonly best_rank: Rank,
   note_variant: Int,
-  best_rank: Rank,
   needs: List<Int>,  // What `Value.need` returns for each rank, as far as the worst one inside.
 }
 
@@ -59,6 +59,7 @@ fn note_like_names(children: [Child]) -> Set<List<u8>> {
 
 pub fn Branch.worst_rank(self) -> Rank { @needs.size - 1 }
 pub fn Branch.need(self, level: Rank) -> Int { @needs[min(level, @worst_rank())] }
+pub fn Branch.size(self) -> Int { @need(@worst_rank()) }
 
 pub fn Branch.into_children(take self) -> List<Child> { take @children }
 

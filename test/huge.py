@@ -1,0 +1,66 @@
+#!/usr/bin/env python3
+"""Pipes huge records of each shape through $PROGRAM, and checks their counts and its memory."""
+import json
+import os
+import re
+import subprocess
+
+LIMIT = 4096
+MAX_MEMORY_KB = 40_000  # Less than most of the records, and far less than a tree of any of them.
+
+
+def peak_memory_kb(pid):
+    with open(f"/proc/{pid}/status") as status:
+        return int(re.search(r"VmHWM:\s*(\d+)", status.read())[1])
+
+
+def shrink(*parts):
+    """Sends {"id":7,"x":X,"level":"error"} and returns what X became. Each part is (text, times)."""
+    command = [os.environ["PROGRAM"], "--limit", str(LIMIT), "--protect", "id", "--rank", "level"]
+    with subprocess.Popen(command, stdin=subprocess.PIPE, stdout=subprocess.PIPE) as program:
+        for text, times in [('{"id":7,"x":', 1), *parts, (',"level":"error"}\n', 1)]:
+            batch = max(1, 1_000_000 // len(text))
+            for done in range(0, times, batch):
+                program.stdin.write(text.encode() * min(batch, times - done))
+        program.stdin.flush()
+        line = program.stdout.readline()
+        if os.path.exists("/proc"):
+            assert peak_memory_kb(program.pid) < MAX_MEMORY_KB, peak_memory_kb(program.pid)
+    assert program.returncode == 0 and len(line) <= LIMIT + 1
+    record = json.loads(line)
+    assert record["id"] == 7 and record["level"] == "error"
+    return record["x"]
+
+
+def characters_in(text):
+    head, omitted, tail = re.fullmatch(r"(?s)(.*)\[(\d+) chars omitted\](.*)", text).groups()
+    return len(head) + int(omitted) + len(tail)
+
+
+def elements_in(array):
+    [note] = [item for item in array if isinstance(item, str)]
+    return len(array) - 1 + int(re.fullmatch(r"\[(\d+) elements omitted\]", note)[1])
+
+
+attachment = shrink(('"start', 1), ("QUJD", 250_000_000), ('end"', 1))
+assert characters_in(attachment) == 1_000_000_008 and len(attachment) > 0.95 * LIMIT
+assert attachment.startswith("start") and attachment.endswith("end")
+
+escapes = shrink(('"', 1), (r"é\n\\\ud83d\ude00", 4_000_000), ('"', 1))
+assert characters_in(escapes) == 16_000_000
+
+array = shrink(("[1", 1), (",2", 3_000_000), (",3]", 1))
+assert elements_in(array) == 3_000_002 and array[0] == 1 and array[-1] == 3 and len(array) > 1900
+
+rows = shrink(("[{}", 1), (',{"a":[1,2],"b":"%s"}' % ("b" * 80), 500_000), ("]", 1))
+assert elements_in(rows) == 500_001
+
+fields = shrink(('{"a":1', 1), (',"a":1', 2_000_000), ("}", 1))
+assert 1_999_000 < fields["_omitted_fields"] < 2_000_001
+
+deep = shrink(("[", 25_000_000), ("]", 25_000_000))
+assert json.dumps(deep) == "[" * 32 + '"[1 element omitted]"' + "]" * 32
+
+assert shrink(("9", 100_000_000)) == "[100000000 chars omitted]"
+assert shrink(('{"', 1), ("k", 100_000_000), ('":1}', 1)) == {"_omitted_fields": 1}
+assert shrink((" ", 100_000_000), ("1", 1)) == 1
