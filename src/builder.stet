@@ -178,7 +178,8 @@ fn OpenBranch.make_room(edit self, policy: Policy) {
   least_size = branch.need(protected_rank)
   if branch.best_rank == protected_rank and least_size > policy.limit { fail ProtectedTooLarge {} }
 
-  @children = trim.trim_branch(branch, max(policy.low_water(), least_size)).into_children()
+  budget = max(policy.low_water(), least_size)
+  @children = trim.trim_branch(branch, budget, policy.limit).into_children()
   @held_size = @children.sum(child => size_with_comma(child))
 }
 

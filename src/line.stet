@@ -56,5 +56,5 @@ fn fit(take root: Value, limit: Size) -> Outcome {
     return :rejected(if root.has_protected() { :protected_too_large } else { :limit_too_small })
   }
 
-  :record(trim.trim(root, limit).json())
+  :record(trim.trim(root, limit, limit).json())
 }

@@ -119,3 +119,9 @@ test "fields that come after a huge one still get their share" {
   input = object([("stack", quoted("s", 90_000)), ("blob", quoted("b", 90_000)), ("n", "1")])
   expect shrunk(input, 500, rank: "stack").ends_with(`bbb","n":1}`)
 }
+
+test "short fields before a first-ranked one stay, whatever its size" {
+  stack = quoted("s", each(500..2000))
+  input = object([("level", `"error"`), ("stack", stack), ("blob", quoted("b", 9000))])
+  expect shrunk(input, 500, rank: "stack").starts_with(`{"level":"error","stack":"sss`)
+}

@@ -21,11 +21,14 @@ fn fair_share(wants: [Size], available: Size) -> Size {
 
 // The best ranks are kept whole for as long as they fit. The rest then share what's left, one rank
 // after another. The branch must be too large for the budget.
-pub fn divide(branch: Branch, budget: Int) -> Grants {
+//
+// While a record is still being read, the budget may be above the record's limit. A rank that's
+// over the limit will be cut in the end, so it mustn't crowd out the others in the meantime.
+pub fn divide(branch: Branch, budget: Int, limit: Int) -> Grants {
   require branch.need(ranking.protected_rank) <= budget < branch.size()
 
   var whole_rank = ranking.protected_rank
-  while branch.need(whole_rank + 1) <= budget { whole_rank += 1 }
+  while branch.need(whole_rank + 1) <= min(budget, limit) { whole_rank += 1 }
 
   var grants = branch.children.map(child => child.value.need_if_kept(whole_rank))
   if branch.is_object {

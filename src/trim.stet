@@ -2,7 +2,8 @@
 import ./shares
 import ./value { Block, Branch, Child, Value }
 
-pub fn trim(take value: Value, budget: Int) -> Value {
+// `limit` is the size that the whole record will have to fit in the end.
+pub fn trim(take value: Value, budget: Int, limit: Int) -> Value {
   require value.least_size() <= budget
 
   if value.size() <= budget { return value }
@@ -13,14 +14,14 @@ pub fn trim(take value: Value, budget: Int) -> Value {
       shorter.cut(budget)
       :text(rank, shorter)
     }
-    :branch(branch) => :branch(trim_branch(branch, budget))
+    :branch(branch) => :branch(trim_branch(branch, budget, limit))
   }
 }
 
-pub fn trim_branch(take branch: Branch, budget: Int) -> Branch {
+pub fn trim_branch(take branch: Branch, budget: Int, limit: Int) -> Branch {
   if branch.size() <= budget { return branch }
 
-  grants = shares.divide(branch, budget)
+  grants = shares.divide(branch, budget, limit)
   var unused = shares.spare(branch, grants, budget)
   (is_object, rank, total) = (branch.is_object, branch.rank, branch.total)
 
@@ -33,7 +34,7 @@ pub fn trim_branch(take branch: Branch, budget: Int) -> Branch {
   // What one child can't use goes to the next. Strings can use any amount, so they come last.
   too_large.sort_by(((child, _)) => (child.value is :text(..), child.value.best_rank()))
   for (child, grant) in take too_large {
-    value = trim(take child.value, grant + unused)
+    value = trim(take child.value, grant + unused, limit)
     unused += grant - value.size()
     kept.push(Child { position: child.position, label: take child.label, value })
   }
