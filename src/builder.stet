@@ -166,12 +166,10 @@ fn OpenBranch.add(edit self, take value: Value, policy: Policy) {
   }
 
   child = Child { position, label, value }
-  @held_size += size_with_comma(child)
+  @held_size += child.size()
   @children.push(child)
   if @held_size > policy.high_water() { @make_room(policy) }
 }
-
-fn size_with_comma(child: Child) -> Int { child.label.size + child.value.size() + 1 }
 
 fn OpenBranch.make_room(edit self, policy: Policy) {
   branch = @take_branch()
@@ -180,7 +178,7 @@ fn OpenBranch.make_room(edit self, policy: Policy) {
 
   budget = max(policy.low_water(), least_size)
   @children = trim.trim_branch(branch, budget, policy.limit).into_children()
-  @held_size = @children.sum(child => size_with_comma(child))
+  @held_size = @children.sum(child => child.size())
 }
 
 // Returns the children so far as a Branch, and leaves none behind.

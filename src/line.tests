@@ -125,3 +125,9 @@ test "short fields before a first-ranked one stay, whatever its size" {
   input = object([("level", `"error"`), ("stack", stack), ("blob", quoted("b", 9000))])
   expect shrunk(input, 500, rank: "stack").starts_with(`{"level":"error","stack":"sss`)
 }
+
+test "bytes that a cut field can't use bring back a dropped one" {
+  rows = "[{"{quoted("r", 60)},".repeat(20)}0]"
+  expect shrunk(object([("time", quoted("t", 30)), ("rows", rows)]), 100, rank: "rows")
+    == object([("time", quoted("t", 30)), ("rows", `["[20 elements omitted]",0]`)])
+}

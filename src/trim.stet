@@ -25,10 +25,13 @@ pub fn trim_branch(take branch: Branch, budget: Int, limit: Int) -> Branch {
   var unused = shares.spare(branch, grants, budget)
   (is_object, rank, total) = (branch.is_object, branch.rank, branch.total)
 
-  var kept = List<Child>(), too_large = List<(Child, Int)>()
+  var kept = List<Child>(), too_large = List<(Child, Int)>(), dropped = List<Child>()
   for index, child in take branch.into_children() {
-    grant = grants[index] else continue
-    if child.value.size() <= grant { kept.push(child) } else { too_large.push((child, grant)) }
+    match grants[index] {
+      some(grant) if child.value.size() <= grant => kept.push(child)
+      some(grant) => too_large.push((child, grant))
+      none => if is_object { dropped.push(child) }
+    }
   }
 
   // What one child can't use goes to the next. Strings can use any amount, so they come last.
@@ -39,6 +42,22 @@ pub fn trim_branch(take branch: Branch, budget: Int, limit: Int) -> Branch {
     kept.push(Child { position: child.position, label: take child.label, value })
   }
 
+  kept.append(fields_within(dropped, unused))
   kept.sort_by_int(child => child.position)
   Branch.new(is_object, rank, total, kept)
+}
+
+// Returns the fields that fit whole in `room`: best rank first, and within a rank, smallest first.
+fn fields_within(take fields: List<Child>, room: Int) -> List<Child> {
+  fields.retain(field => field.size() <= room)
+  fields.sort_by(field => (field.value.best_rank(), field.size()))
+
+  var chosen = List<Child>(), left = room
+  for field in take fields {
+    if field.size() > left { continue }
+    left -= field.size()
+    chosen.push(field)
+  }
+
+  chosen
 }

@@ -15,6 +15,9 @@ pub type Summary = characters(Int) | elements(Int) | fields(Int)
 // element. `position` is its index in the original.
 pub data Child { position: Int, label: List<u8>, value: Value }
 
+// This counts the comma after it.
+pub fn Child.size(self) -> Int { @label.size + @value.size() + 1 }
+
 // An object or an array. Its notes are worked out from `total` and the children's positions, so
 // dropping a child can't leave a count wrong.
 pub type Branch {
