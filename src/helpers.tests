@@ -13,7 +13,7 @@ pub fn policy_of(limit: Int, protect: Str = "", rank: Str = "") -> Policy {
 
 // Passes a line through in pieces of this size.
 pub fn run(input: [u8], policy: Policy, piece_size: Int = 4096) -> Outcome {
-  var line = Line.new()
-  for piece in input.chunks(piece_size) { line.add(piece, policy) }
-  line.finish(policy)
+  var line = Line.new(policy)
+  for piece in input.chunks(piece_size) { line.add(piece) }
+  line.finish()
 }

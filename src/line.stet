@@ -1,6 +1,6 @@
 // Takes one line of input a piece at a time, and decides what becomes of it.
 import ./builder { Builder, Policy, ProtectedTooLarge }
-import ./lexer { Lexer }
+import ./lexer { Invalid, Lexer, is_json }
 import ./trim
 import ./value { Value }
 
@@ -8,47 +8,76 @@ pub type Rejection = not_json(offset: Int) | protected_too_large | limit_too_sma
 pub type Outcome = blank | record(List<u8>) | rejected(Rejection)
 
 pub type Line {
-  pending: List<u8> = [],      // The bytes that haven't been parsed yet.
-  is_oversized: Bool = false,  // Most lines fit, so no Value is built until this is true.
+  policy: read Policy,
+  seen: ProofOnly<List<u8>> = proof_only([]),  // The whole line so far.
+  pending: List<u8> = [],                      // The bytes that haven't been parsed yet.
+  is_oversized: Bool = false,                  // Most lines fit, and need no Value to be built.
   lexer: Lexer = Lexer.new(),
   builder: Builder = Builder.new(),
   rejection: Rejection? = none,
 }
+  claim @is_oversized == (@seen.size > @policy.limit)
+  claim if not @is_oversized { @pending == @seen and @rejection is none }
 
-pub fn Line.new() -> Line { Line {} }
+pub fn Line.new(policy: Policy) -> Line {
+  claim result.seen.size == 0 and result.policy.limit == policy.limit
 
-pub fn Line.add(edit self, piece: [u8], policy: Policy) {
+  Line { policy }
+}
+
+pub fn Line.add(edit self, piece: [u8]) {
+  claim @seen == old @seen + piece and @policy.limit == old @policy.limit
+
+  @seen = proof_only(@seen + piece)
   if @rejection is not none { return }
 
   @pending.extend(piece)
-  if @pending.size > policy.limit { @is_oversized = true }
-  if @is_oversized {
-    @parse_pending(false, policy) catch rejection { @rejection = rejection }
-  }
-}
+  if @pending.size > @policy.limit { @is_oversized = true }
+  if not @is_oversized { return }
 
-fn Line.parse_pending(edit self, is_last: Bool, policy: Policy) {
-  used = @lexer.scan(
-    @pending,
-    is_last,
-    (token, bytes) => @builder.add(token, bytes, policy),
-  ) catch e {
-    match e {
-      lexer.Invalid(invalid) => fail Rejection.not_json(invalid.offset)
-      ProtectedTooLarge(_) => fail Rejection.protected_too_large
-    }
+  used = parse(edit @lexer, edit @builder, @pending, false, @policy) catch rejection {
+    @rejection = rejection
+    return
   }
 
   @pending.remove_range(0, used)
 }
 
-pub fn Line.finish(take self, policy: Policy) -> Outcome {
-  if @rejection is some(rejection) { return :rejected(rejection) }
-  if not @is_oversized and lexer.is_json(@pending) { return :record(take @pending) }
+pub fn Line.finish(take self) -> Outcome {
+  // A record that already fits is untouched.
+  claim if old @seen.size <= old @policy.limit and is_json(old @seen) {
+    result == :record(old @seen)
+  }
 
-  @parse_pending(true, policy) catch rejection { return :rejected(rejection) }
-  root = @builder.finish() else return :blank
-  fit(root, policy.limit)
+  // Every record that comes out is valid JSON within the limit.
+  claim if result is :record(bytes) { bytes.size <= old @policy.limit and is_json(bytes) }
+
+  if @rejection is some(rejection) { return :rejected(rejection) }
+  if not @is_oversized and is_json(@pending) { return :record(take @pending) }
+
+  var lexer = take @lexer, builder = take @builder
+  _ = parse(edit lexer, edit builder, @pending, true, @policy) catch rejection {
+    return :rejected(rejection)
+  }
+
+  root = builder.finish() else return :blank
+  fit(root, @policy.limit)
+}
+
+// Returns how many bytes were used, as `Lexer.scan` does.
+fn parse(
+  edit lexer: Lexer,
+  edit builder: Builder,
+  input: [u8],
+  is_last: Bool,
+  policy: Policy,
+) -> Int {
+  lexer.scan(input, is_last, (token, bytes) => builder.add(token, bytes, policy)) catch e {
+    match e {
+      Invalid(invalid) => fail Rejection.not_json(invalid.offset)
+      ProtectedTooLarge(_) => fail Rejection.protected_too_large
+    }
+  }
 }
 
 fn fit(take root: Value, limit: Size) -> Outcome {
@@ -56,5 +85,8 @@ fn fit(take root: Value, limit: Size) -> Outcome {
     return :rejected(if root.has_protected() { :protected_too_large } else { :limit_too_small })
   }
 
-  :record(trim.trim(root, limit, limit).json())
+  // The record is small by now, so it costs little to make sure of it.
+  record = trim.trim(root, limit, limit).json()
+  if record.size > limit or not is_json(record) { panic("trimming made a bad record") }
+  :record(record)
 }

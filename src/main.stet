@@ -57,10 +57,10 @@ fn skip_byte_order_mark(edit input: io.Reader) {
 }
 
 // Passes `line` the input up to the next LF, without ever holding all of it.
-fn read_line(edit input: io.Reader, edit line: Line, policy: Policy) {
+fn read_line(edit input: io.Reader, edit line: Line) {
   while input.fill(1) > 0 {
     end = input.buffered().find_or_end('\n')
-    line.add(input.buffered()[..end], policy)
+    line.add(input.buffered()[..end])
     if end < input.buffered().size { return input.skip(end + 1) }
     input.skip(end)
   }
@@ -79,10 +79,10 @@ fn filter(file: Path?, policy: Policy, write: fn([u8]) fails io.Error) -> Bool {
   var input = io.reader_or_stdin(file), line_number = 0, is_complete = true
   skip_byte_order_mark(edit input)
   while input.fill(1) > 0 {
-    var line = Line.new()
-    read_line(edit input, edit line, policy)
+    var line = Line.new(policy)
+    read_line(edit input, edit line)
     line_number += 1
-    match line.finish(policy) {
+    match line.finish() {
       :blank => {}
       :record(record) => {
         write(record)
