@@ -34,6 +34,7 @@ fn size_at(text: [u8], at: Int) -> Int? {
 // of them may end after it.
 pub fn run_before(text: [u8], stop: Int) -> Run {
   require 0 <= stop <= text.size
+  claim 0 <= result.count <= result.size <= text.size and result.size < stop + max_size
 
   var at = 0, count = 0
   while at < stop {
@@ -52,6 +53,8 @@ pub fn run_before(text: [u8], stop: Int) -> Run {
 
 // Returns the longest run at the start of `text` that's no larger than `room`.
 pub fn run_within(text: [u8], room: Size) -> Run {
+  claim 0 <= result.size <= min(text.size, room)
+
   var run = run_before(text, (room - max_size).clamp(0, text.size))
   while run.size < text.size and size_at(text, run.size) is some(size) and run.size + size <= room {
     run = Run { size: run.size + size, count: run.count + 1 }

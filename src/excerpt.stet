@@ -9,7 +9,7 @@ pub type Excerpt {
   tail: List<u8> = [],
   pub readonly total: Int = 0,    // How many characters the whole string has.
   pub readonly omitted: Int = 0,  // How many of them are missing between `head` and `tail`.
-}
+} where omitted > 0 or tail.is_empty()
 
 const quotes_size = 2
 
@@ -31,6 +31,10 @@ pub fn Excerpt.least_size(self) -> Int { min(@size(), quotes_size + notes.charac
 
 pub fn Excerpt.cut(edit self, budget: Int) {
   require budget >= @least_size()
+
+  // What's kept is the string's own start and its own end.
+  claim (old @head).starts_with(@head)
+  claim if old @size() > budget { (old @head + old @tail).ends_with(@tail) }
 
   if @size() <= budget { return }
 

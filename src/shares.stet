@@ -8,10 +8,23 @@ const glimpse_size = 48
 // How many bytes each child's value may take, or none if the child is dropped.
 pub type Grants = List<Int?>
 
+spec fn drops_none(before: [Int?], after: [Int?]) -> Bool {
+  after.size == before.size and every index in 0..before.size {
+    if before[index] is not none { after[index] is not none }
+  }
+}
+
 // Returns the most that anyone can have, if those who want less than that get all they want.
 fn fair_share(wants: [Size], available: Size) -> Size {
+  // No more is handed out than there is, and a byte more each would be too much.
+  claim wants.sum(want => min(want, result)) <= available
+  claim result == available or wants.sum(want => min(want, result + 1)) > available
+
   var low = 0, high = Int(available)
   while low < high {
+    invariant wants.sum(want => min(want, low)) <= available
+    invariant high == available or wants.sum(want => min(want, high + 1)) > available
+
     middle = high - (high - low) / 2
     if wants.sum(want => min(want, middle)) <= available { low = middle } else { high = middle - 1 }
   }
@@ -26,6 +39,12 @@ fn fair_share(wants: [Size], available: Size) -> Size {
 // over the limit will be cut in the end, so it mustn't crowd out the others in the meantime.
 pub fn divide(branch: Branch, budget: Int, limit: Int) -> Grants {
   require branch.need(ranking.protected_rank) <= budget < branch.size()
+
+  // A child that holds a protected field is never dropped.
+  claim result.size == branch.children.size
+  claim every index, child in branch.children {
+    if child.value.has_protected() { result[index] is not none }
+  }
 
   var whole_rank = ranking.protected_rank
   while branch.need(whole_rank + 1) <= min(budget, limit) { whole_rank += 1 }
@@ -67,6 +86,8 @@ fn offer(branch: Branch, grants: Grants, index: Int, size: Int) -> Offer {
 
 // Accepts the offers that the allowance covers: best rank first, and within a rank, cheapest first.
 fn accept(branch: Branch, edit grants: Grants, take offers: List<Offer>, allowance: Int) {
+  claim drops_none(old grants, grants)
+
   offers.sort_by(each => (branch.children[each.index].value.best_rank(), each.cost))
   var left = allowance
   for each in offers {
@@ -80,6 +101,8 @@ fn accept(branch: Branch, edit grants: Grants, take offers: List<Offer>, allowan
 // quarter of it to those below them. That keeps a record's level and time beside a huge stack
 // trace.
 fn reserve_glimpses(object: Branch, edit grants: Grants, cut_rank: Rank, budget: Int) {
+  claim drops_none(old grants, grants)
+
   var offers = List<Offer>()
   for index, child in object.children {
     is_below = child.value.need_if_kept(cut_rank) == grants[index]
@@ -95,6 +118,8 @@ fn reserve_glimpses(object: Branch, edit grants: Grants, cut_rank: Rank, budget:
 // Keeps all the fields of this level if there's room for their names and notes. If there isn't,
 // it's more use to keep fewer, and show something of each.
 fn admit_fields(object: Branch, edit grants: Grants, level: Rank, budget: Int) {
+  claim drops_none(old grants, grants)
+
   var with_all = copy grants, offers = List<Offer>()
   for index, child in object.children {
     if grants[index] is not none { continue }
@@ -118,6 +143,8 @@ type End { index: Int, position: Int, step: Int, spent: Int = 0, is_open: Bool =
 // Keeps elements from both ends, with about as many bytes at each. An element comes in whole unless
 // it would take over a quarter of the room.
 fn admit_ends(array: Branch, edit grants: Grants, level: Rank, budget: Int) {
+  claim drops_none(old grants, grants)
+
   var left = spare(array, grants, budget)
   portion = left / 4 - 1
   var front = End { index: 0, position: 0, step: 1 }
@@ -148,6 +175,8 @@ fn admit_ends(array: Branch, edit grants: Grants, level: Rank, budget: Int) {
 
 // Shares the spare bytes evenly among the kept children, so the bulkiest are the ones left short.
 fn top_up(branch: Branch, edit grants: Grants, level: Rank, budget: Int) {
+  claim drops_none(old grants, grants)
+
   var wanting = List<(Int, Size)>()
   for index, child in branch.children {
     want = child.value.need(level) - (grants[index] else continue)
