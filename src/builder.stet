@@ -9,7 +9,7 @@ import ./value { Block, Branch, Child, Summary, Value }
 pub type Limit = Size where it >= 1
 pub data Policy { limit: Limit, ranking: Ranking }
 
-// An open string or branch is trimmed whenever it grows past this size.
+// An open string, or the record so far, is trimmed whenever it grows past this size.
 fn Policy.high_water(self) -> Int { 3 * @limit }
 
 // It's trimmed to well over the limit, so that what was cut still counts as too large when the
@@ -19,7 +19,7 @@ fn Policy.low_water(self) -> Int { 2 * @limit }
 // The record's protected fields can't fit in the limit.
 pub data ProtectedTooLarge {}
 
-// A branch inside this many others is read as a block. That bounds the memory and the recursion.
+// A branch inside this many others is read as a block. That bounds the recursion.
 const max_levels = 32
 
 // An object or an array whose end hasn't come yet.
@@ -30,7 +30,7 @@ type OpenBranch {
   child_label: List<u8>? = [],  // Its label, or none if that alone is over the limit.
   total: Int = 0,
   children: List<Child> = [],
-  held_size: Int = 0,  // The sum of the children's sizes.
+  held_size: Int,  // The size of its children, and those of the open branches around it.
 }
 
 type OpenName { label: List<u8>?, matcher: NameMatcher }
@@ -84,7 +84,8 @@ fn Builder.begin(edit self, kind: Kind, bytes: [u8], policy: Policy) {
       :block(OpenBlock { kind, rank: policy.ranking.best_rank_within(place), json: copy bytes })
   } else {
     child_place = if kind == :array { policy.ranking.elements_of(place) } else { copy place }
-    @branches.push(OpenBranch { is_object: kind == :object, place, child_place })
+    held_size = @branches.last()?.held_size else 0
+    @branches.push(OpenBranch { is_object: kind == :object, place, child_place, held_size })
   }
 }
 
@@ -154,34 +155,59 @@ fn Builder.end_leaf(edit self, policy: Policy) {
 }
 
 fn Builder.add_value(edit self, take value: Value, policy: Policy) {
-  if edit @branches.last() is some(parent) { parent.add(value, policy) } else { @root = value }
-}
-
-fn OpenBranch.add(edit self, take value: Value, policy: Policy) {
-  position = @total
-  @total += 1
-  label = replace(edit @child_label, []) else {
-    if value.has_protected() { fail ProtectedTooLarge {} }
+  edit parent = @branches.last() else {
+    @root = value
     return
   }
 
-  child = Child { position, label, value }
+  parent.add(value, replace(edit parent.child_label, []))
+  parent.total += 1
+  if parent.held_size > policy.high_water() { @make_room(policy) }
+}
+
+// Trims the record as if it ended here, and then opens its branches again. Trimming each open
+// branch by itself would let every level of a deep record hold as much as the whole should.
+fn Builder.make_room(edit self, policy: Policy) {
+  var root = (@branches.last() else panic("a branch is open")).take_branch()
+  for index in reverse 0..@branches.size - 1 { root = @branches[index].close_around(root) }
+
+  least_size = root.need(protected_rank)
+  if root.best_rank == protected_rank and least_size > policy.limit { fail ProtectedTooLarge {} }
+
+  var rest: Branch? = trim.trim_branch(root, max(policy.low_water(), least_size), policy.limit)
+  var held_size = 0
+  for edit branch in @branches {
+    rest = branch.reopen(rest)
+    held_size += branch.children.sum(child => child.size())
+    branch.held_size = held_size
+  }
+}
+
+// Adds the child that's being read. It's left out if it has no label.
+fn OpenBranch.add(edit self, take value: Value, take label: List<u8>?) {
+  if label is none and value.has_protected() { fail ProtectedTooLarge {} }
+
+  child = Child { position: @total, label: take label else return, value }
   @held_size += child.size()
   @children.push(child)
-  if @held_size > policy.high_water() { @make_room(policy) }
 }
 
-fn OpenBranch.make_room(edit self, policy: Policy) {
-  branch = @take_branch()
-  least_size = branch.need(protected_rank)
-  if branch.best_rank == protected_rank and least_size > policy.limit { fail ProtectedTooLarge {} }
-
-  budget = max(policy.low_water(), least_size)
-  @children = trim.trim_branch(branch, budget, policy.limit).into_children()
-  @held_size = @children.sum(child => child.size())
+// Returns the children so far as a Branch, and leaves none behind. `unfinished` counts as one more.
+fn OpenBranch.take_branch(edit self, unfinished: Int = 0) -> Branch {
+  Branch.new(@is_object, @place.rank, @total + unfinished, replace(edit @children, []))
 }
 
-// Returns the children so far as a Branch, and leaves none behind.
-fn OpenBranch.take_branch(edit self) -> Branch {
-  Branch.new(@is_object, @place.rank, @total, replace(edit @children, []))
+fn OpenBranch.close_around(edit self, take unfinished_child: Branch) -> Branch {
+  @add(:branch(unfinished_child), copy @child_label)
+  @take_branch(unfinished: 1)
+}
+
+// Takes back what's left of its children, and returns what's left of the unfinished one. If that
+// was dropped, it goes on from nothing, and its total still counts all that it had.
+fn OpenBranch.reopen(edit self, take trimmed: Branch?) -> Branch? {
+  @children = (try take trimmed).into_children()
+  if @children.last()?.position != @total { return none }
+
+  :branch(unfinished) = take (try @children.pop()).value else panic("only a branch is left open")
+  unfinished
 }

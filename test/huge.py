@@ -14,9 +14,9 @@ def peak_memory_kb(pid):
         return int(re.search(r"VmHWM:\s*(\d+)", status.read())[1])
 
 
-def shrink(*parts):
+def shrink(*parts, limit=LIMIT):
     """Sends {"id":7,"x":X,"level":"error"} and returns what X became. Each part is (text, times)."""
-    command = [os.environ["PROGRAM"], "--limit", str(LIMIT), "--protect", "id", "--rank", "level"]
+    command = [os.environ["PROGRAM"], "--limit", str(limit), "--protect", "id", "--rank", "level"]
     with subprocess.Popen(command, stdin=subprocess.PIPE, stdout=subprocess.PIPE) as program:
         for text, times in [('{"id":7,"x":', 1), *parts, (',"level":"error"}\n', 1)]:
             batch = max(1, 1_000_000 // len(text))
@@ -26,7 +26,7 @@ def shrink(*parts):
         line = program.stdout.readline()
         if os.path.exists("/proc"):
             assert peak_memory_kb(program.pid) < MAX_MEMORY_KB, peak_memory_kb(program.pid)
-    assert program.returncode == 0 and len(line) <= LIMIT + 1
+    assert program.returncode == 0 and len(line) <= limit + 1
     record = json.loads(line)
     assert record["id"] == 7 and record["level"] == "error"
     return record["x"]
@@ -57,6 +57,10 @@ assert elements_in(rows) == 500_001
 
 fields = shrink(('{"a":1', 1), (',"a":1', 2_000_000), ("}", 1))
 assert 1_999_000 < fields["_omitted_fields"] < 2_000_001
+
+# Each of these arrays is just too small to be trimmed by itself.
+stairs = shrink(("[" + "1," * 24_000, 30), ("2", 1), ("]", 30), limit=16_384)
+assert stairs[0] == 1 and elements_in(stairs) == 24_001
 
 deep = shrink(("[", 25_000_000), ("]", 25_000_000))
 assert json.dumps(deep) == "[" * 32 + '"[1 element omitted]"' + "]" * 32
