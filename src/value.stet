@@ -31,17 +31,19 @@ pub type Branch {
 }
 
 pub fn Branch.new(is_object: Bool, rank: Rank, total: Int, take children: List<Child>) -> Branch {
-  var best_rank = rank, worst_rank = rank
+  var best_child_rank = Int.max_value(), worst_rank = rank
   for child in children {
-    best_rank = min(best_rank, child.value.best_rank())
+    best_child_rank = min(best_child_rank, child.value.best_rank())
     worst_rank = max(worst_rank, child.value.worst_rank())
   }
 
-  note_variant = notes.free_variant(note_like_names(children))
+  best_rank = min(rank, best_child_rank)
+  note_variant = if is_object { notes.free_variant(note_like_names(children)) } else { 1 }
   var branch = Branch { is_object, rank, total, children, note_variant, best_rank, needs: [] }
-  var needs = List.filled_by(worst_rank + 1, level => {
-    branch.size_with(index => branch.children[index].value.need_if_kept(level))
-  })
+  var needs = List.filled(worst_rank + 1, branch.size_with(_ => none))
+  for level in best_child_rank..needs.size {
+    needs[level] = branch.size_with(index => branch.children[index].value.need_if_kept(level))
+  }
 
   // Keeping more can take less room, because a short value is smaller than its note.
   for level in reverse 0..worst_rank { needs[level] = min(needs[level], needs[level + 1]) }
