@@ -21,3 +21,25 @@
 6. A field is never cut to make room for lower-ranked ones, if it could have been kept whole along
    with all those of its rank and above.
 7. A huge record doesn't need a huge amount of memory.
+
+## Other rules that a user would notice
+- A record is rejected if it isn't valid JSON in UTF-8, if its protected fields don't fit along with
+  the notes for everything else, or if even its shortest summary doesn't fit.
+- Any JSON value can be a record. Repeated names and escaped lone surrogates are accepted.
+- Blank lines, and a byte-order mark at the start of the input, are skipped. The last record gets an
+  LF if it had none.
+- A CR before the LF is part of the record. It counts toward the limit, and goes with the other
+  whitespace if the record is too large.
+- A shrunk record keeps its order, and the spelling of its names, numbers and escapes. It loses the
+  whitespace between tokens, even inside a protected field, and that gets no note.
+- A note counts a branch's own fields or elements, and not what was nested in them.
+- A number is never shortened. If it can't stay, it becomes a string such as `"[400 chars omitted]"`.
+  A name is never shortened either, so its field stays or goes.
+- A branch that's inside 32 others is kept whole or summarized. Paths aren't followed into it, so it
+  counts as protected, or as ranked, if such a path could lead there.
+- An array can have several gaps, when elements in its middle hold protected or better-ranked fields.
+- If an object keeps a field named `_omitted_fields`, its note is `_omitted_fields_2`, and so on.
+- Text in the input that looks like a note is ordinary text. So after a second pass with a lower
+  limit, the new notes count the old ones as characters, elements or fields.
+- A path with an empty name, an unescaped bracket, or a `*` inside a name is refused, since it would
+  otherwise match nothing without saying so. Spaces around a path are ignored.
