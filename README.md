@@ -55,7 +55,8 @@ seconds, where a 200 MB string took a fifth of a second.
 - A record that already fits is kept byte for byte, in whatever pieces it arrives.
 - When a branch's bytes are divided, a child that's marked as holding a protected field always gets
   a share. Marking it, and the size of its share, are only tested.
-- The even share is the largest that the spare bytes allow.
+- Given what some fields want and the spare bytes, the even share is the largest that those bytes
+  allow. Working out those two is only tested.
 - One cut of a string keeps only a start and an end of what it had.
 
 **Checked on every record**
