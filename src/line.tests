@@ -9,6 +9,8 @@ fn shrunk(input: Str, limit: Int, protect: Str = "", rank: Str = "") -> Text {
   bytes.utf8_lossy()
 }
 
+const one_gone = `"_omitted_fields":1`
+
 fn quoted(letter: Str, count: Int) -> Text { "\"{letter.repeat(count)}\"" }
 
 test "whitespace goes first, and all else keeps its spelling" {
@@ -27,6 +29,22 @@ test "a very deep branch is kept whole or summarized" {
   expect shrunk("{opening}[[1,2]]{closing} ", 71) == "{opening}[[1,2]]{closing}"
   expect shrunk("{opening}\{\"a\":[1,2],\"b\":{quoted("x", 999)}}{closing}", 200)
     == "{opening}\{\"_omitted_fields\":2}{closing}"
+}
+
+// Puts a value inside 32 arrays.
+fn deep(json: Str) -> Text { "{"[".repeat(32)}{json}{"]".repeat(32)}" }
+
+test "a very deep branch's note counts each of its own children once" {
+  children = [quoted("x", 999), "123", "null", `{"a":1,"b":"bb"}`, "\{}", "[1,[2,3]]", `""`]
+  expect shrunk(deep("[{children.join(",")}]"), 200) == deep(`["[7 elements omitted]"]`)
+  expect shrunk(deep(object(children.map(json => ("name", json)))), 200)
+    == deep(`{"_omitted_fields":7}`)
+}
+
+test "a very deep branch is ranked if a ranked path could lead into it" {
+  branch = deep("[{quoted("x", 200)}]")
+  input = object([("a", branch), ("b", quoted("b", 250))])
+  expect shrunk(input, 320, rank: "a.id,b").contains(branch)
 }
 
 test "a protected field that's over the limit rejects the record" {
@@ -130,4 +148,24 @@ test "bytes that a cut field can't use bring back a dropped one" {
   rows = "[{"{quoted("r", 60)},".repeat(20)}0]"
   expect shrunk(object([("time", quoted("t", 30)), ("rows", rows)]), 100, rank: "rows")
     == object([("time", quoted("t", 30)), ("rows", `["[20 elements omitted]",0]`)])
+}
+
+test "of the short fields below a huge one, the better-ranked stays, even if it's longer" {
+  input = object([("stack", quoted("s", 500)), ("a", quoted("a", 20)), ("b", quoted("b", 30))])
+  expect shrunk(input, 200, rank: "stack,b").ends_with("s\",\"b\":{quoted("b", 30)},{one_gone}}")
+}
+
+test "of the dropped fields, the better-ranked comes back, even if it's longer" {
+  rows = "[{"{quoted("r", 60)},".repeat(20)}0]"
+  input = object([("a", quoted("a", 20)), ("b", quoted("b", 30)), ("rows", rows)])
+  expect shrunk(input, 105, rank: "rows,b")
+    == "\{\"b\":{quoted("b", 30)},\"rows\":[\"[20 elements omitted]\",0],{one_gone}}"
+}
+
+// Otherwise they would all be held, and be trimmed in vain after each further value.
+test "a record is rejected as soon as its protected fields are too many, before it ends" {
+  policy = policy_of(100, protect: "id")
+  var line = Line.new(policy)
+  line.add("[" + `{"id":1},`.repeat(40))
+  expect line.rejection == :protected_too_large
 }

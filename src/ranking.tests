@@ -42,6 +42,11 @@ test "a path goes through arrays, with or without a star" {
   expect rank_at("a [] c", protect: each("a.b", "a.*.b")) == 1
 }
 
+test "inside an array too, a name beats a star and protection beats a rank" {
+  expect rank_at("a [] b", rank: "a.*.b,a.b") == 2
+  expect rank_at("a [] b", protect: "a.b", rank: "a.*.b") == protected_rank
+}
+
 test "a path matches however the names are spelled" {
   expect rank_at(each("a.é c", "a é.c", `\u0061\u002e\u00E9.c`), protect: "a.é.c") == protected_rank
   expect rank_at("x".repeat(999) + ".id", protect: "*.id") == protected_rank

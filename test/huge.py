@@ -68,3 +68,14 @@ assert json.dumps(deep) == "[" * 32 + '"[1 element omitted]"' + "]" * 32
 assert shrink(("9", 100_000_000)) == "[100000000 chars omitted]"
 assert shrink(('{"', 1), ("k", 100_000_000), ('":1}', 1)) == {"_omitted_fields": 1}
 assert shrink((" ", 100_000_000), ("1", 1)) == 1
+
+# Too many protected fields are rejected at once, and the stream goes on.
+result = subprocess.run(
+    [os.environ["PROGRAM"], "--limit", str(LIMIT), "--protect", "id"],
+    input="[" + '{"id":1},' * 1_000_000 + "1]\n2\n",
+    capture_output=True,
+    text=True,
+    timeout=60,
+)
+assert (result.returncode, result.stdout) == (1, "2\n")
+assert result.stderr == "logfit: line 1 rejected: its protected fields don't fit in 4,096 bytes\n"
