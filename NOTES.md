@@ -25,6 +25,8 @@
 ## Other rules that a user would notice
 - A record is rejected if it isn't valid JSON in UTF-8, if its protected fields don't fit along with
   the notes for everything else, or if even its shortest summary doesn't fit.
+- If a bug ever made a shrunk record invalid or too large, it would be rejected too, with a message
+  that says so, and the other records would go on.
 - Any JSON value can be a record. Repeated names and escaped lone surrogates are accepted.
 - Blank lines, and a byte-order mark at the start of the input, are skipped. The last record gets an
   LF if it had none.

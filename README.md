@@ -61,7 +61,7 @@ seconds, where a 200 MB string took a fifth of a second.
 
 **Checked on every record**
 - What comes out is within the limit and is valid JSON. It's proved that no record gets around this
-  check. If a bug made a shrunk record fail it, the program would stop without writing that record.
+  check. If a bug made a shrunk record fail it, that record would be rejected and the rest go on.
 
 **Only tested**
 - The counts in the notes are exact, protected fields come out whole, ranks are respected, and a

@@ -4,7 +4,8 @@ import ./lexer { Invalid, Lexer, is_json }
 import ./trim
 import ./value { Value }
 
-pub type Rejection = not_json(offset: Int) | protected_too_large | limit_too_small
+// Only a bug in this program can lead to `failed_check`.
+pub type Rejection = not_json(offset: Int) | protected_too_large | limit_too_small | failed_check
 pub type Outcome = blank | record(List<u8>) | rejected(Rejection)
 
 pub type Line {
@@ -85,8 +86,11 @@ fn fit(take root: Value, limit: Size) -> Outcome {
     return :rejected(if root.has_protected() { :protected_too_large } else { :limit_too_small })
   }
 
-  // The record is small by now, so it costs little to make sure of it.
-  record = trim.trim(root, limit, limit).json()
-  if record.size > limit or not is_json(record) { panic("trimming made a bad record") }
-  :record(record)
+  checked(trim.trim(root, limit, limit).json(), limit)
+}
+
+// A shrunk record is small, so it costs little to make sure of it. A bad one is rejected like any
+// other, since a panic would lose all the records after it.
+fn checked(take record: List<u8>, limit: Size) -> Outcome {
+  if record.size <= limit and is_json(record) { :record(record) } else { :rejected(:failed_check) }
 }

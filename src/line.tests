@@ -169,3 +169,8 @@ test "a record is rejected as soon as its protected fields are too many, before 
   line.add("[" + `{"id":1},`.repeat(40))
   expect line.rejection == :protected_too_large
 }
+
+test "a shrunk record that's invalid or too large is rejected, and doesn't stop the program" {
+  expect checked("[1]".bytes, 3) == :record("[1]".bytes)
+  expect checked(each("[12]", "[1", "1,2", "").bytes, 3) == :rejected(:failed_check)
+}

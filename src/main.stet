@@ -71,6 +71,7 @@ fn describe(rejection: Rejection, limit: Limit) -> Text {
     :not_json(offset) => "invalid JSON at byte {offset + 1}"
     :protected_too_large => "its protected fields don't fit in {limit.with_noun("byte", "bytes")}"
     :limit_too_small => "it can't be shrunk to {limit.with_noun("byte", "bytes")}"
+    :failed_check => "a bug in logfit spoiled it. Please report this"
   }
 }
 
