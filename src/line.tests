@@ -174,3 +174,16 @@ test "a shrunk record that's invalid or too large is rejected, and doesn't stop 
   expect checked("[1]".bytes, 3) == :record("[1]".bytes)
   expect checked(each("[12]", "[1", "1,2", "").bytes, 3) == :rejected(:failed_check)
 }
+
+test "a dropped field with a note's name takes no room from those that stay" {
+  input = object([("id", "7"), ("_omitted_fields", quoted("x", 99))])
+  expected = `{"id":7,"_omitted_fields":1}`
+  expect shrunk(input, expected.size, protect: "id") == expected
+  expect shrunk(input, expected.size, rank: "id") == expected
+}
+
+test "a field with a note's name only stays if there's room for the longer note too" {
+  input = object([("_omitted_fields", "7"), ("k".repeat(40), "8")])
+  expect shrunk(input, each(41, 42)) == `{"_omitted_fields":2}`
+  expect shrunk(input, 43) == `{"_omitted_fields":7,"_omitted_fields_2":1}`
+}

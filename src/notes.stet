@@ -35,8 +35,11 @@ pub fn elements_size(count: Int) -> Size {
 }
 
 pub fn fields_size(count: Int, variant: Int) -> Size {
-  suffix_size = if variant == 1 { 0 } else { 1 + digit_count(variant) }
-  field_prefix.size + suffix_size + `"":`.size + digit_count(count)
+  field_prefix.size + suffix_size(variant) + `"":`.size + digit_count(count)
+}
+
+pub fn suffix_size(variant: Int) -> Size {
+  if variant == 1 { 0 } else { 1 + digit_count(variant) }
 }
 
 fn digit_count(number: Int) -> Int {

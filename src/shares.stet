@@ -89,7 +89,7 @@ fn accept(branch: Branch, edit grants: Grants, take offers: List<Offer>, allowan
   claim drops_none(old grants, grants)
 
   offers.sort_by(each => (branch.children[each.index].value.best_rank(), each.cost))
-  var left = allowance
+  var left = allowance - branch.note_growth()
   for each in offers {
     if each.cost > left { continue }
     grants[each.index] = each.size

@@ -24,6 +24,7 @@ pub fn trim_branch(take branch: Branch, budget: Int, limit: Int) -> Branch {
   grants = shares.divide(branch, budget, limit)
   var unused = shares.spare(branch, grants, budget)
   (is_object, rank, total) = (branch.is_object, branch.rank, branch.total)
+  note_growth = branch.note_growth()
 
   var kept = List<Child>(), too_large = List<(Child, Int)>(), dropped = List<Child>()
   for index, child in take branch.into_children() {
@@ -42,7 +43,7 @@ pub fn trim_branch(take branch: Branch, budget: Int, limit: Int) -> Branch {
     kept.push(Child { position: child.position, label: take child.label, value })
   }
 
-  kept.append(fields_within(dropped, unused))
+  kept.append(fields_within(dropped, unused - note_growth))
   kept.sort_by_int(child => child.position)
   Branch.new(is_object, rank, total, kept)
 }

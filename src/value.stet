@@ -38,7 +38,7 @@ pub fn Branch.new(is_object: Bool, rank: Rank, total: Int, take children: List<C
   }
 
   best_rank = min(rank, best_child_rank)
-  note_variant = if is_object { notes.free_variant(note_like_names(children)) } else { 1 }
+  note_variant = if is_object { free_variant(children, _ => true) } else { 1 }
   var branch = Branch { is_object, rank, total, children, note_variant, best_rank, needs: [] }
   var needs = List.filled(worst_rank + 1, branch.size_with(_ => none))
   for level in best_child_rank..needs.size {
@@ -51,16 +51,21 @@ pub fn Branch.new(is_object: Bool, rank: Rank, total: Int, take children: List<C
   branch
 }
 
-fn note_like_names(children: [Child]) -> Set<List<u8>> {
+// Chooses the name of an object's note, given which of its fields are kept.
+fn free_variant(fields: [Child], is_kept: fn(Int) -> Bool) -> Int {
   var names = Set<List<u8>>()
-  for child in children {
-    if child.label.contains(notes.field_prefix) or child.label.has('\\') {
-      names.add(characters.decode(child.label[1..child.label.size - 2]))
+  for index, field in fields {
+    if is_kept(index) and (field.label.contains(notes.field_prefix) or field.label.has('\\')) {
+      names.add(characters.decode(field.label[1..field.label.size - 2]))
     }
   }
 
-  names
+  notes.free_variant(names)
 }
+
+// Returns the most that its note can grow by when more fields are kept. It's 0 unless one of them
+// has the note's name.
+pub fn Branch.note_growth(self) -> Int { notes.suffix_size(@note_variant) }
 
 pub fn Branch.worst_rank(self) -> Rank { @needs.size - 1 }
 pub fn Branch.need(self, level: Rank) -> Int { @needs[min(level, @worst_rank())] }
@@ -81,7 +86,16 @@ pub fn Branch.size_with(self, size_of: fn(Int) -> Int?) -> Int {
   }
 
   size += @gap_size(@total - next_position)
-  if @is_object and kept < @total { size += notes.fields_size(@total - kept, @note_variant) + 1 }
+  if @is_object and kept < @total {
+    variant = if @note_variant == 1 {
+      1
+    } else {
+      free_variant(@children, at => size_of(at) is not none)
+    }
+
+    size += notes.fields_size(@total - kept, variant) + 1
+  }
+
   if @total == 0 { size + 1 } else { size }
 }
 

@@ -1,0 +1,261 @@
+// What README.md and NOTES.md ask of a record, written plainly. It shares no code with the program.
+import json
+import ./samples { Doc }
+
+pub data Wishes { protected: List<Text>, ranked: List<Text> }
+
+// The names that lead to a value, with none for each array.
+type Route = List<Text?>
+
+// Says whether the path's names are those of the route. It may pass over any of the route's arrays.
+fn follows(path: [Str], route: [Text?]) -> Bool {
+  [name, ..] = route else return path.is_empty()
+  is_step = path.first() is some(step) and (step == "*" or name == step)
+  (is_step and follows(path[1..], route[1..])) or (name is none and follows(path, route[1..]))
+}
+
+// Says whether the path's last name is the route's last.
+fn ends_at(path: [Str], route: [Text?]) -> Bool {
+  (path[path.size - 1] == "*" or route[route.size - 1] == path[path.size - 1])
+    and follows(path[..path.size - 1], route[..route.size - 1])
+}
+
+// Each path with its rank, which is 0 if it's protected.
+fn Wishes.rules(self) -> List<(Text, Int)> {
+  @protected.map(path => (path, 0))
+    + List.filled_by(@ranked.size, index => (@ranked[index], index + 1))
+}
+
+fn Wishes.rank_at(self, route: [Text?]) -> Int {
+  var rank = @ranked.size + 1
+  for end in 1..=route.size {
+    matching = @rules().filter(((path, _)) => ends_at(path.split('.').list(), route[..end]))
+    if matching.any(((_, each)) => each == 0) { return 0 }
+    if matching.min_by(((path, _)) => path.count("*")) is some((_, each)) { rank = each }
+  }
+
+  rank
+}
+
+// A very deep branch has the best rank of the paths that could lead into it.
+fn Wishes.deep_rank_at(self, route: [Text?]) -> Int {
+  var rank = @rank_at(route)
+  for (path, each) in @rules() {
+    names = path.split('.').list()
+    for used in 0..names.size {
+      if follows(names[..used], route) { rank = min(rank, each) }
+    }
+  }
+
+  rank
+}
+
+// A value with its rank. One that's `whole` can't be cut, but only replaced by its summary.
+pub data Node { rank: Int, shape: Shape }
+
+pub type Shape =
+  | whole(json: Text, summary: Text)
+  | text(List<Text>)
+  | array(List<Node>)
+  | object(List<(Text, Node)>)
+
+fn decoded(written: Str) -> Text {
+  json.unquote("\"{written}\"") else panic("the samples are valid")
+}
+
+pub fn Wishes.apply(self, doc: Doc, route: Route = [], depth: Int = 0) -> Node {
+  rank = if depth == 32 and doc is :array(_) | :object(_) {
+    @deep_rank_at(route)
+  } else {
+    @rank_at(route)
+  }
+
+  shape: Shape = match doc {
+    :scalar(text) => :whole(text, "\"[{text.size} chars omitted]\"")
+    :text(characters) => :text(characters)
+    :array(items) if depth == 32 => :whole(doc.written(), "[{elements_note(items.size)}]")
+    :array(items) => :array(items.map(item => @apply(item, route + [none], depth + 1)))
+    :object(fields) if depth == 32 => :whole(doc.written(), "\{{fields_note(fields.size)}}")
+    :object(fields) => :object(fields.map(((name, field)) => {
+      var inner = copy route
+      for part in decoded(name).split('.') { inner.push(copy part) }
+      (name, @apply(field, inner, depth + 1))
+    }))
+  }
+
+  Node { rank, shape }
+}
+
+fn elements_note(count: Int) -> Text { "\"[{count.with_noun("element", "elements")} omitted]\"" }
+
+// `beside` has the names of the fields that were kept, as they're written.
+fn fields_note(count: Int, beside: [Text] = []) -> Text {
+  names = beside.map(name => decoded(name))
+  var name = "_omitted_fields", number = 1
+  while names.has(name) {
+    number += 1
+    name = "_omitted_fields_{number}"
+  }
+
+  "\"{name}\":{count}"
+}
+
+// Returns the best rank of the value or anything inside it.
+pub fn Node.best_rank(self) -> Int {
+  inner = match @shape {
+    :array(items) => items.map(item => item.best_rank())
+    :object(fields) => fields.map(((_, field)) => field.best_rank())
+    else => []
+  }
+
+  min(@rank, inner.min() else @rank)
+}
+
+// Writes all of this rank or better, with notes for the rest.
+pub fn Node.pruned(self, level: Int) -> Text {
+  var parts = List<Text>(), missing = 0
+  match @shape {
+    :whole(text, summary) => if @rank <= level { text } else { summary }
+    :text(characters) if @rank <= level => "\"{characters.join("")}\""
+    :text(characters) => "\"[{characters.size} chars omitted]\""
+    :array(items) => {
+      for item in items {
+        if item.best_rank() > level {
+          missing += 1
+          continue
+        }
+
+        if missing > 0 { parts.push(elements_note(missing)) }
+        parts.push(item.pruned(level))
+        missing = 0
+      }
+
+      if missing > 0 { parts.push(elements_note(missing)) }
+      "[{parts.join(",")}]"
+    }
+    :object(fields) => {
+      kept = fields.filter(((_, field)) => field.best_rank() <= level)
+      parts = kept.map(((name, field)) => "\"{name}\":{field.pruned(level)}")
+      note = fields_note(fields.size - kept.size, kept.map(((name, _)) => name))
+      if kept.size < fields.size { parts.push(note) }
+      "\{{parts.join(",")}}"
+    }
+  }
+}
+
+// Splits a compact array or object at its own commas.
+fn parts_of(branch: Str) -> List<Text> {
+  var parts = List<Text>(), start = 1, depth = 0, is_in_text = false, is_escaped = false
+  for at, byte in branch.bytes {
+    if is_in_text {
+      is_in_text = is_escaped or byte != '"'
+      is_escaped = byte == '\\' and not is_escaped
+      continue
+    }
+
+    is_in_text = byte == '"'
+    if byte is '[' | '{' { depth += 1 } else if byte is ']' | '}' { depth -= 1 }
+    if (depth == 0 or (depth == 1 and byte == ',')) and at > start {
+      parts.push(branch[start..at])
+      start = at + 1
+    }
+  }
+
+  parts
+}
+
+// Returns the number after the bracket in a text such as [12 chars omitted].
+fn count_in(note: Str) -> Int? { (try note.strip_prefix("[")).cut(' ').0.to_int() }
+
+fn is_cut_text(characters: [Text], output: Str) -> Bool {
+  var rest = output.strip_prefix("\"") else return false
+  for at, character in characters {
+    if count_in(rest) is some(count) and 0 < count <= characters.size - at {
+      if rest == "[{count} chars omitted]{characters[at + count..].join("")}\"" { return true }
+    }
+
+    rest = rest.strip_prefix(character) else return false
+  }
+
+  false
+}
+
+fn is_cut_array(items: [Node], parts: [Text], level: Int) -> Bool {
+  [part, ..] = parts else return items.is_empty()
+  if items.first() is some(item) and item.allows(part, level) {
+    if is_cut_array(items[1..], parts[1..], level) { return true }
+  }
+
+  count = count_in(part.trim_prefix("\"")) else return false
+  part == elements_note(count)
+    and 0 < count <= items.size
+    and items[..count].all(item => item.best_rank() > level)
+    and is_cut_array(items[count..], parts[1..], level)
+}
+
+// Says whether the parts are some of the fields, in order.
+fn are_kept_fields(fields: [(Text, Node)], parts: [Text], level: Int) -> Bool {
+  // These are the numbers of parts that the fields so far could account for.
+  var counts = Set.of([0])
+  for (name, field) in fields {
+    var next = if field.best_rank() > level { copy counts } else { Set<Int>() }
+    for count in counts {
+      value = parts.get(count)?.strip_prefix("\"{name}\":") else continue
+      if field.allows(value, level) { next.add(count + 1) }
+    }
+
+    counts = next
+  }
+
+  counts.has(parts.size)
+}
+
+fn is_cut_object(fields: [(Text, Node)], parts: [Text], level: Int) -> Bool {
+  if parts.size == fields.size and are_kept_fields(fields, parts, level) { return true }
+  if not 0 < parts.size <= fields.size { return false }
+
+  kept = parts[..parts.size - 1]
+  names = fields
+    .map(((name, _)) => name)
+    .filter(name => kept.any(part => part.starts_with("\"{name}\":")))
+  parts[kept.size] == fields_note(fields.size - kept.size, names)
+    and are_kept_fields(fields, kept, level)
+}
+
+// Says whether `output`, which is valid JSON, is this value as it was spelled, with exact notes for
+// what's gone, and nothing gone of rank `level` or better. Names may be repeated, and the input may
+// look like a note, so it's enough that one reading of the output is right.
+pub fn Node.allows(self, output: Str, level: Int) -> Bool {
+  match @shape {
+    :whole(text, summary) => output == text or (@rank > level and output == summary)
+    :text(characters) =>
+      output == "\"{characters.join("")}\"" or (@rank > level and is_cut_text(characters, output))
+    :array(items) => output.starts_with("[") and is_cut_array(items, parts_of(output), level)
+    :object(fields) => output.starts_with("\{") and is_cut_object(fields, parts_of(output), level)
+  }
+}
+
+test "the model refuses a wrong count, a changed value and a lost protected field" {
+  doc = Doc.object([
+    ("id", :scalar("7")),
+    ("t", :text(["a", `\n`, "c"])),
+    ("a", :array([:scalar("1"), :scalar("2"), :scalar("3")])),
+  ])
+
+  root = Wishes { protected: ["id"], ranked: [] }.apply(doc)
+  expect root.allows(`{"id":7,"t":"a[1 chars omitted]c","a":[1,"[2 elements omitted]"]}`, 0)
+  expect root.allows(`{"id":7,"_omitted_fields":2}`, 0)
+  wrong = each(
+    `{"id":7,"t":"a[2 chars omitted]c","_omitted_fields":1}`,
+    `{"id":7,"a":[1,"[1 element omitted]"],"_omitted_fields":1}`,
+    `{"id":7,"a":[2,"[2 elements omitted]"],"_omitted_fields":1}`,
+    `{"id":7,"t":"a\u000ac","_omitted_fields":1}`,
+    `{"id":7,"_omitted_fields":1}`,
+    `{"id":7,"_omitted_fields_2":2}`,
+    `{"id":7}`,
+    `{"id":"[1 chars omitted]","_omitted_fields":2}`,
+    `{"_omitted_fields":3}`,
+  )
+
+  expect not root.allows(wrong, 0)
+}

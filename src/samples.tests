@@ -1,0 +1,97 @@
+// Makes random records and paths, for the tests of the rules.
+import random { Rng }
+
+// A text is a list of characters as they're written, and a name is as it's written too.
+pub type Doc = scalar(Text) | text(List<Text>) | array(List<Doc>) | object(List<(Text, Doc)>)
+
+const spellings: List<Text> = ["a", "u", " ", "é", "😀", `\n`, `\\`, `\"`, `\u00e9`, `\ud83d\ude00`]
+const scalars: List<Text> = ["0", "-1.50e+3", "true", "null", "1234567890123456789012345678901234"]
+
+const odd_names: List<Text> = [
+  "a",
+  "a.b",
+  "b.a.c",
+  "c.",
+  "ab",
+  "*",
+  "",
+  `\u0061.c`,
+  `b\u002eb`,
+  `a\"`,
+]
+
+const note_names: List<Text> = ["_omitted_fields", `\u005fomitted_fields`, "_omitted_fields_2"]
+const note_texts: List<Text> = ["[1 element omitted]", "[2 elements omitted]", "[3 chars omitted]"]
+const steps: List<Text> = ["a", "a", "b", "b", "c", "*"]
+
+fn pick(edit rng: Rng, choices: [Text]) -> Text { choices[rng.below(choices.size)] }
+
+// Most things are short, and a few are long.
+fn length(edit rng: Rng, most: Int) -> Int {
+  rng.below(if rng.below(4) == 0 { most } else { 5 })
+}
+
+fn random_object(edit rng: Rng, depth: Int) -> Doc {
+  :object(List.filled_by(1 + length(edit rng, 20) - rng.below(2), index => {
+    name = match rng.below(10) {
+      0 | 1 => pick(edit rng, odd_names)
+      2 => pick(edit rng, note_names)
+      else => if index < 3 { "{"abc"[index..index + 1]}" } else { "field{index}" }
+    }
+
+    (name, random_doc(edit rng, depth - 1))
+  }))
+}
+
+fn random_text(edit rng: Rng) -> Doc {
+  if rng.below(10) == 0 {
+    note = pick(edit rng, note_texts).repeat(1 + length(edit rng, 20) / 2)
+    return :text(note.char_list().map(character => "{character}"))
+  }
+
+  :text(List.filled_by(length(edit rng, 400), _ => pick(edit rng, spellings)))
+}
+
+fn random_doc(edit rng: Rng, depth: Int) -> Doc {
+  match rng.below(if depth == 0 { 2 } else { 6 }) {
+    0 => :scalar(pick(edit rng, scalars))
+    1 | 2 => random_text(edit rng)
+    3 => :array(List.filled_by(length(edit rng, 30), _ => random_doc(edit rng, rng.below(depth))))
+    else => random_object(edit rng, depth)
+  }
+}
+
+// Puts a value inside nearly 32 branches, so that some of its own are inside more than that.
+fn buried(edit rng: Rng, take doc: Doc) -> Doc {
+  var outer = doc
+  for _ in 0..27 + rng.below(6) {
+    outer = if rng.below(20) == 0 { :object([("a", outer)]) } else { :array([outer]) }
+  }
+
+  outer
+}
+
+pub fn random_record(edit rng: Rng) -> Doc {
+  match rng.below(8) {
+    0 => random_doc(edit rng, 3)
+    1 | 2 => {
+      inner = random_object(edit rng, 3)
+      :object([("a", buried(edit rng, inner)), ("b", random_doc(edit rng, 2))])
+    }
+    else => random_object(edit rng, 4)
+  }
+}
+
+pub fn random_path(edit rng: Rng) -> Text {
+  List.filled_by(1 + rng.below(3), _ => pick(edit rng, steps)).join(".")
+}
+
+pub fn Doc.written(self, comma: Str = ",") -> Text {
+  match self {
+    :scalar(text) => text
+    :text(characters) => "\"{characters.join("")}\""
+    :array(items) => "[{items.map(item => item.written(comma)).join(comma)}]"
+    :object(fields) =>
+      "\{{fields.map(((name, doc)) => "\"{name}\":{doc.written(comma)}").join(comma)}}"
+  }
+}
