@@ -34,6 +34,9 @@
   whitespace if the record is too large.
 - A shrunk record keeps its order, and the spelling of its names, numbers and escapes. It loses the
   whitespace between tokens, even inside a protected field, and that gets no note.
+- A record that's several times the limit is trimmed as it arrives, so just what's kept can vary a
+  little with the sizes of the reads. So can a rejection, if it turns on short values that take less
+  room than their note would.
 - A note counts a branch's own fields or elements, and not what was nested in them.
 - A number is never shortened. If it can't stay, it becomes a string such as `"[400 chars omitted]"`.
   A name is never shortened either, so its field stays or goes.

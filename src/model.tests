@@ -180,17 +180,31 @@ fn is_cut_text(characters: [Text], output: Str) -> Bool {
   false
 }
 
-fn is_cut_array(items: [Node], parts: [Text], level: Int) -> Bool {
-  [part, ..] = parts else return items.is_empty()
-  if items.first() is some(item) and item.allows(part, level) {
-    if is_cut_array(items[1..], parts[1..], level) { return true }
+// A cut array keeps its ends. So elements only stay between two gaps if one of them is better
+// ranked than those that went on each side.
+fn keeps_ends(items: [Node], kept: [Int]) -> Bool {
+  gone = List.filled_by(items.size, at => at).filter(at => not kept.has(at))
+  for index in 1..gone.size {
+    (before, after) = (gone[index - 1], gone[index])
+    best = items[before + 1..after].map(item => item.best_rank()).min() else continue
+    if best >= min(items[before].best_rank(), items[after].best_rank()) { return false }
+  }
+
+  true
+}
+
+// The earlier parts have accounted for the items before `at`, and `kept` lists those that stayed.
+fn is_cut_array(items: [Node], parts: [Text], level: Int, at: Int = 0, kept: [Int] = []) -> Bool {
+  [part, ..] = parts else return at == items.size and keeps_ends(items, kept)
+  if items.get(at) is some(item) and item.allows(part, level) {
+    if is_cut_array(items, parts[1..], level, at + 1, kept + [at]) { return true }
   }
 
   count = count_in(part.trim_prefix("\"")) else return false
   part == elements_note(count)
-    and 0 < count <= items.size
-    and items[..count].all(item => item.best_rank() > level)
-    and is_cut_array(items[count..], parts[1..], level)
+    and 0 < count <= items.size - at
+    and items[at..at + count].all(item => item.best_rank() > level)
+    and is_cut_array(items, parts[1..], level, at + count, kept)
 }
 
 // Says whether the parts are some of the fields, in order.
@@ -235,7 +249,7 @@ pub fn Node.allows(self, output: Str, level: Int) -> Bool {
   }
 }
 
-test "the model refuses a wrong count, a changed value and a lost protected field" {
+test "the model refuses a wrong count, a changed value, lost ends and a lost protected field" {
   doc = Doc.object([
     ("id", :scalar("7")),
     ("t", :text(["a", `\n`, "c"])),
@@ -249,6 +263,7 @@ test "the model refuses a wrong count, a changed value and a lost protected fiel
     `{"id":7,"t":"a[2 chars omitted]c","_omitted_fields":1}`,
     `{"id":7,"a":[1,"[1 element omitted]"],"_omitted_fields":1}`,
     `{"id":7,"a":[2,"[2 elements omitted]"],"_omitted_fields":1}`,
+    `{"id":7,"a":["[1 element omitted]",2,"[1 element omitted]"],"_omitted_fields":1}`,
     `{"id":7,"t":"a\u000ac","_omitted_fields":1}`,
     `{"id":7,"_omitted_fields":1}`,
     `{"id":7,"_omitted_fields_2":2}`,

@@ -14,8 +14,9 @@ fn expect_rules(input: Str, root: Node, wishes: Wishes, limit: Int, piece_size: 
     if root.pruned(level).size <= limit { whole_rank = level }
   }
 
-  :record(output) = run(input, policy, piece_size) else {
-    expect run(input, policy)
+  outcome = run(input, policy, piece_size)
+  :record(output) = outcome else {
+    expect outcome
       == :rejected(if root.best_rank() == 0 { :protected_too_large } else { :limit_too_small })
     expect whole_rank == -1
     return
