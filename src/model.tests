@@ -111,6 +111,16 @@ pub fn Node.best_rank(self) -> Int {
   min(@rank, inner.min() else @rank)
 }
 
+// Returns the size of the largest thing inside that can't be cut.
+pub fn Node.largest_whole(self) -> Int {
+  match @shape {
+    :whole(text, _) => text.size
+    :text(_) => 0
+    :array(items) => items.map(item => item.largest_whole()).max() else 0
+    :object(fields) => fields.map(((_, field)) => field.largest_whole()).max() else 0
+  }
+}
+
 // Writes all of this rank or better, with notes for the rest.
 pub fn Node.pruned(self, level: Int) -> Text {
   var parts = List<Text>(), missing = 0

@@ -3,7 +3,7 @@ import json
 import random
 import ./helpers { policy_of, run }
 import ./model { Node, Wishes }
-import ./samples { random_path, random_record }
+import ./samples { Doc, random_path, random_record, random_text }
 
 const repeats_allowed = json.Options { allow_duplicates: true }
 
@@ -29,6 +29,12 @@ fn expect_rules(input: Str, root: Node, wishes: Wishes, limit: Int, piece_size: 
   } else {
     expect root.allows(output.utf8_lossy(), max(whole_rank, 0))
   }
+
+  // Room only goes unused if the next thing wouldn't fit in it. That may be an element of up to a
+  // quarter of the limit, something that can't be cut, or a name with a note and a few characters.
+  if whole_rank <= wishes.ranked.size {
+    expect limit - output.size <= max(limit / 4, root.largest_whole()) + 100
+  }
 }
 
 test "a random record keeps the rules at any limit" (seed: u64) {
@@ -42,12 +48,41 @@ test "a random record keeps the rules at any limit" (seed: u64) {
   // The limits where a rank only just fits are the likeliest to show a mistake.
   (input, root) = (doc.written(", "), wishes.apply(doc))
   var limits: List<Int> = [input.size, 1 + rng.below(100), 1 + rng.below(2000)]
+  limits.push(1 + rng.below(input.size))
   for level in 0..=wishes.ranked.size + 1 {
     size = root.pruned(level).size
     limits.extend([max(size - 1, 1), size])
   }
 
   for limit in limits { expect_rules(input, root, wishes, limit, 1 + rng.below(300)) }
+}
+
+fn shrunk(doc: Doc, limit: Int, piece_size: Int) -> Text {
+  :record(output) = run(doc.written(), policy_of(limit), piece_size) else panic("it was rejected")
+  output.utf8_lossy()
+}
+
+test "long strings fill the room, to within a character" (seed: u64) {
+  var rng = random.new(seed)
+  fields: List<(Text, Doc)> = List.filled_by(1 + rng.below(5), _ => ("a", random_text(edit rng)))
+  (long, limit) = (Doc.text(List.filled(1000 + rng.below(9000), "é")), 200 + rng.below(1800))
+  output = shrunk(:object(fields + [("b", long)]), limit, 1 + rng.below(300))
+
+  // The longest character has 12 bytes, and a count can be 3 digits shorter than was allowed for.
+  expect limit - 15 < output.size <= limit
+}
+
+test "a long array fills the room, and keeps as much of one end as of the other" (seed: u64) {
+  var rng = random.new(seed)
+  (count, limit) = (200 + rng.below(800), 50 + rng.below(900))
+  output = shrunk(:array(List.filled(count, Doc.scalar("true"))), limit, 1 + rng.below(300))
+
+  (front, back) = (output.cut('"').0.count("true"), output.cut_last('"').1?.count("true") else 0)
+  expect 0 < back <= front <= back + 1
+
+  // Another element takes 5 bytes, and the count can be a digit or two shorter than was allowed
+  // for.
+  expect limit - 7 < output.size <= limit
 }
 
 test "a damaged record is rejected, or else comes out valid" (seed: u64, new_byte: u8?) {

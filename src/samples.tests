@@ -43,7 +43,7 @@ fn random_object(edit rng: Rng, depth: Int) -> Doc {
   }))
 }
 
-fn random_text(edit rng: Rng) -> Doc {
+pub fn random_text(edit rng: Rng) -> Doc {
   if rng.below(10) == 0 {
     note = pick(edit rng, note_texts).repeat(1 + length(edit rng, 20) / 2)
     return :text(note.char_list().map(character => "{character}"))
