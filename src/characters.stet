@@ -10,8 +10,47 @@ const short_escapes = ascii_set("\"\\/bfnrt")
 // A run of whole characters.
 pub data Run { size: Int, count: Int }
 
+// The number in the escape that's at this offset, if it's one such as \u00e9.
+spec fn escaped_unit(text: [u8], at: Int) -> Int? {
+  if at < 0 or at + 6 > text.size or text[at] != '\\' or text[at + 1] != 'u' { return none }
+  text[at + 2..at + 6].parse_digits(16)
+}
+
+// The size of the character at this offset, by RFC 8259, or none if there isn't one.
+spec fn width_at(text: [u8], at: Int) -> Int? {
+  claim if result is some(width) {
+    0 <= at and 1 <= width <= max_size and at + width <= text.size
+  }
+
+  if not 0 <= at < text.size or text[at] < ' ' or text[at] == '"' { return none }
+  if text[at] != '\\' {
+    return if utf8_whole(text, at) { utf8_width(text[at]) } else { none }
+  }
+
+  if text.get(at + 1) is some('"' | '\\' | '/' | 'b' | 'f' | 'n' | 'r' | 't') { return 2 }
+
+  is_pair = (try escaped_unit(text, at)) is 0xD800..=0xDBFF
+    and escaped_unit(text, at + 6) is some(0xDC00..=0xDFFF)
+  if is_pair { 12 } else { 6 }
+}
+
+// How many characters there are between two offsets. It's none if one of them is invalid, or if
+// `to` is inside one.
+pub spec fn count_between(text: [u8], from: Int, to: Int) -> Int? {
+  decreases to - from
+  claim if result is some(count) { 0 <= count <= to - from and (count == 0) == (from == to) }
+
+  if from >= to {
+    return if from == to { 0 } else { none }
+  }
+
+  1 + try count_between(text, from + try width_at(text, from), to)
+}
+
 // Reads an escape such as \u00e9.
 fn code_unit_at(text: [u8], at: Int) -> Int? {
+  claim result == escaped_unit(text, at)
+
   escape = try text.slice(at, at + 6)
   digits = try escape.strip_prefix("\\u")
   Int(try digits.parse_digits(16))
@@ -20,6 +59,7 @@ fn code_unit_at(text: [u8], at: Int) -> Int? {
 // Returns none if no valid character starts here, as at the closing quote.
 fn size_at(text: [u8], at: Int) -> Int? {
   require 0 <= at < text.size
+  claim result == width_at(text, at)
 
   if plain.has(text[at]) { return 1 }
   if text[at] >= 0x80 { return (try text.decode_char(at)).1 }
@@ -35,17 +75,26 @@ fn size_at(text: [u8], at: Int) -> Int? {
 pub fn run_before(text: [u8], stop: Int) -> Run {
   require 0 <= stop <= text.size
   claim 0 <= result.count <= result.size <= text.size and result.size < stop + max_size
+  claim count_between(text, 0, result.size) == result.count
+  claim result.size >= stop or count_between(text, result.size, text.size) is none
 
   var at = 0, count = 0
   while at < stop {
+    invariant count_between(text, 0, at) == count
+
+    spec start = at
     if plain.has(text[at]) {
       end = text[..stop].skip(at, plain)
+      proof plain_bytes_count_one_each(text, at, end)
       count += end - at
       at = end
     } else {
       at += size_at(text, at) else break
       count += 1
+      prove count_between(text, start, at) == 1
     }
+
+    proof counts_add_up(text, 0, start, at)
   }
 
   Run { size: at, count }
@@ -54,9 +103,14 @@ pub fn run_before(text: [u8], stop: Int) -> Run {
 // Returns the longest run at the start of `text` that's no larger than `room`.
 pub fn run_within(text: [u8], room: Size) -> Run {
   claim 0 <= result.size <= min(text.size, room)
+  claim count_between(text, 0, result.size) == result.count
 
   var run = run_before(text, (room - max_size).clamp(0, text.size))
   while run.size < text.size and size_at(text, run.size) is some(size) and run.size + size <= room {
+    invariant count_between(text, 0, run.size) == run.count
+
+    prove count_between(text, run.size, run.size + size) == 1
+    proof counts_add_up(text, 0, run.size, run.size + size)
     run = Run { size: run.size + size, count: run.count + 1 }
   }
 
@@ -98,6 +152,58 @@ table short_escape_meaning(letter: u8) -> u8 {
   'r'  => '\r'
   't'  => '\t'
   else => letter
+}
+
+proof fn plain_bytes_count_one_each(text: [u8], from: Int, to: Int) {
+  require 0 <= from <= to <= text.size, every at in from..to { plain.has(text[at]) }
+  decreases to - from
+  claim count_between(text, from, to) == to - from
+
+  if from < to { plain_bytes_count_one_each(text, from + 1, to) }
+}
+
+pub proof fn counts_add_up(text: [u8], from: Int, middle: Int, to: Int) {
+  require count_between(text, from, middle) is not none, middle <= to
+  decreases middle - from
+  claim count_between(text, from, to) == match count_between(text, middle, to) {
+    some(rest) => some((count_between(text, from, middle) else 0) + rest)
+    none => none
+  }
+
+  if from < middle and width_at(text, from) is some(width) {
+    counts_add_up(text, from + width, middle, to)
+  }
+}
+
+// Characters are read in the same way in a part of a text, if the part ends where one of them does.
+pub proof fn counts_alike_in_part(text: [u8], start: Int, end: Int, from: Int, to: Int) {
+  require 0 <= start <= from <= to <= end <= text.size, count_between(text, from, end) is not none
+  decreases to - from
+  claim count_between(text[start..end], from - start, to - start) == count_between(text, from, to)
+
+  if from < to and width_at(text, from) is some(width) {
+    width_alike_in_part(text, start, end, from)
+    if from + width <= to { counts_alike_in_part(text, start, end, from + width, to) }
+  }
+}
+
+proof fn width_alike_in_part(text: [u8], start: Int, end: Int, at: Int) {
+  require 0 <= start <= at and end <= text.size
+  require width_at(text, at) is some(width) and at + width <= end
+  claim width_at(text[start..end], at - start) == width_at(text, at)
+
+  unit_alike_in_part(text, start, end, at)
+  unit_alike_in_part(text, start, end, at + 6)
+}
+
+proof fn unit_alike_in_part(text: [u8], start: Int, end: Int, at: Int) {
+  require 0 <= start <= at and start <= end <= text.size
+  claim escaped_unit(text[start..end], at - start)
+    == if at + 6 <= end { escaped_unit(text, at) } else { none }
+
+  if at + 6 <= end {
+    prove text[start..end][at - start + 2..at - start + 6] == text[at + 2..at + 6]
+  }
 }
 
 expect decode(`é\u00e9\ud83d\ude00\ud83d\"\\\/\b\f\n\r\t`)
