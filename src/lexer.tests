@@ -73,6 +73,26 @@ test "only whitespace is left out, wherever the pieces end" {
     == `{"a":[1,-0.5e+10,20E3,true,false,null,{},[]],"é\n":"\ud83d\ude00 😀\\"}`.bytes
 }
 
+// The proofs about a string's note take this for granted.
+test "a string's pieces have whole characters and true counts, wherever the input is split" {
+  spellings = ["a", `\ud83d\ude00`, "😀", `\ud83d`, `\ud83d\ude00`, `\ude00`, `\\`, "é", `\u00e9`]
+  input = "\"{spellings.join("").repeat(3)}\""
+  var lexer = Lexer.new(), pending = List<u8>(), counted = 0, added = 0
+  for piece in input.bytes.chunks(each(1..40)) {
+    pending.extend(piece)
+    added += piece.size
+    used = lexer.scan(pending, added == input.size, (token, bytes) => {
+      :content(count) = token else return
+      expect bytes == List.filled_by(count, at => spellings[(counted + at) % 9]).join("").bytes
+      counted += count
+    })
+
+    pending.remove_range(0, used)
+  }
+
+  expect counted == 27
+}
+
 test "a mistake's offset counts the earlier pieces" {
   expect scan_in_pieces("[" + "1,".repeat(20) + "x]", each(1..50)) fails Invalid { offset: 41 }
 }
