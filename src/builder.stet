@@ -2,6 +2,7 @@
 // depends on the limit and not on the record.
 import ./excerpt { Excerpt }
 import ./lexer { Kind, Token }
+import ./original { Verbatim, nesting, own_count }
 import ./ranking { NameMatcher, Place, Rank, Ranking, protected_rank }
 import ./trim
 import ./value { Block, Branch, Child, Summary, Value }
@@ -34,7 +35,28 @@ type OpenBranch {
 }
 
 type OpenName { label: List<u8>?, matcher: NameMatcher }
-type OpenBlock { kind: Kind, rank: Rank, json: List<u8>?, depth: Int = 1, count: Int = 0 }
+
+type OpenBlock {
+  kind: Kind,
+  rank: Rank,
+  json: List<u8>?,
+  depth: Int = 1,
+  count: Int = 0,
+  original: ProofOnly<Verbatim>,
+}
+  claim @kind == @original.kind and @rank == @original.rank
+  claim if @json is some(json) { json == @original.json }
+  claim @depth == 1 + nesting(@original.tokens) and @count == own_count(@original.tokens)
+
+fn OpenBlock.new(kind: Kind, rank: Rank, bytes: [u8]) -> OpenBlock {
+  OpenBlock {
+    kind,
+    rank,
+    json: copy bytes,
+    original: proof_only(Verbatim { kind, rank, json: bytes }),
+  }
+}
+
 type OpenLeaf = name(OpenName) | text(Rank, Excerpt) | block(OpenBlock)
 
 pub type Builder { branches: List<OpenBranch> = [], leaf: OpenLeaf? = none, root: Value? = none }
@@ -75,13 +97,12 @@ fn Builder.begin(edit self, kind: Kind, bytes: [u8], policy: Policy) {
   }
 
   if place.rank == protected_rank or kind == :scalar {
-    @leaf = :block(OpenBlock { kind, rank: place.rank, json: copy bytes })
+    @leaf = :block(OpenBlock.new(kind, place.rank, bytes))
   } else if kind == :text {
     @leaf = :text(place.rank, Excerpt.new())
   } else if @branches.size == max_levels {
     // Paths aren't followed any deeper, so assume that those that could still match do.
-    @leaf =
-      :block(OpenBlock { kind, rank: policy.ranking.best_rank_within(place), json: copy bytes })
+    @leaf = :block(OpenBlock.new(kind, policy.ranking.best_rank_within(place), bytes))
   } else {
     child_place = if kind == :array { policy.ranking.elements_of(place) } else { copy place }
     held_size = @branches.last()?.held_size else 0
@@ -106,8 +127,7 @@ fn OpenLeaf.add(edit self, token: Token, bytes: [u8], policy: Policy) -> Bool {
       token is :end
     }
     :block(block) => {
-      extend_within(edit block.json, bytes, policy.limit)
-      block.count_token(token)
+      block.add(token, bytes, policy.limit)
       block.depth == 0
     }
   }
@@ -120,7 +140,9 @@ fn extend_within(edit kept: List<u8>?, bytes: [u8], limit: Limit) {
 }
 
 // Counts the block's own characters or children, and not those of anything inside it.
-fn OpenBlock.count_token(edit self, token: Token) {
+fn OpenBlock.add(edit self, token: Token, bytes: [u8], limit: Limit) {
+  extend_within(edit @json, bytes, limit)
+  @original = proof_only(@original.followed_by(token, bytes))
   match token {
     :begin(kind) => {
       if @depth == 1 and kind != :name { @count += 1 }
@@ -149,7 +171,7 @@ fn Builder.end_leaf(edit self, policy: Policy) {
         :name | :text | :scalar => :characters(block.count)
       }
 
-      @add_value(:block(Block { rank: block.rank, json: take block.json, summary }), policy)
+      @add_value(:block(Block.new(block.rank, take block.json, summary, block.original)), policy)
     }
   }
 }

@@ -1,6 +1,6 @@
 // Cuts a value down to a number of bytes, by passing shares of them down through its branches.
 import ./shares
-import ./value { Block, Branch, Child, Value }
+import ./value { Branch, Child, Value }
 
 // `limit` is the size that the whole record will have to fit in the end.
 pub fn trim(take value: Value, budget: Int, limit: Int) -> Value {
@@ -8,7 +8,7 @@ pub fn trim(take value: Value, budget: Int, limit: Int) -> Value {
 
   if value.size() <= budget { return value }
   match take value {
-    :block(block) => :block(Block { ..block, json: none })
+    :block(block) => :block(block.summarized())
     :text(rank, excerpt) => {
       var shorter = excerpt
       shorter.cut(budget)

@@ -2,14 +2,52 @@
 import ./characters
 import ./excerpt { Excerpt }
 import ./notes
+import ./original { Verbatim, own_count }
 import ./ranking { Rank, protected_rank }
 
 pub type Value = block(Block) | text(Rank, Excerpt) | branch(Branch)
 
 // Compact JSON that's kept whole or not at all: a number, a literal, a protected value or a very
 // deep branch. Once `json` is gone, the summary is written in its place.
-pub data Block { rank: Rank, json: List<u8>?, summary: Summary }
+pub type Block {
+  pub readonly rank: Rank,
+  pub readonly json: List<u8>?,
+  pub readonly summary: Summary,
+  pub readonly original: ProofOnly<Verbatim>,
+}
+  // It's either just as it was logged, or else it isn't protected and its summary is exact.
+  claim @rank == @original.rank
+  claim if @json is some(json) { json == @original.json } else { @rank != protected_rank }
+  claim @summary.describes(@original)
+
 pub type Summary = characters(Int) | elements(Int) | fields(Int)
+
+pub spec fn Summary.describes(self, original: Verbatim) -> Bool {
+  match self {
+    :characters(count) =>
+      original.kind is not (:array | :object) and count == own_count(original.tokens)
+    :elements(count) => original.kind == :array and count == own_count(original.tokens)
+    :fields(count) => original.kind == :object and count == own_count(original.tokens)
+  }
+}
+
+pub fn Block.new(
+  rank: Rank,
+  take json: List<u8>?,
+  summary: Summary,
+  original: ProofOnly<Verbatim>,
+) -> Block {
+  proved require rank == original.rank and summary.describes(original)
+  proved require if json is some(kept) { kept == original.json } else { rank != protected_rank }
+
+  Block { rank, json, summary, original }
+}
+
+pub fn Block.summarized(self) -> Block {
+  proved require @rank != protected_rank
+
+  Block { ..self, json: none }
+}
 
 // A field or an element. `label` is a field's quoted name and its colon, and is empty for an
 // element. `position` is its index in the original.

@@ -1,5 +1,10 @@
+// Tests don't keep the originals, so any will do.
+fn block_of(take json: List<u8>?, summary: Summary, rank: Rank = 1) -> Block {
+  Block.new(rank, json, summary, proof_only(Verbatim { kind: :scalar, rank, json: [] }))
+}
+
 fn digit(position: Int, label: Str = "", rank: Rank = 1) -> Child {
-  block = Block { rank, json: copy "{position}".bytes, summary: :characters(1) }
+  block = block_of(copy "{position}".bytes, :characters(1), rank)
   Child { position, label: label.bytes, value: :block(block) }
 }
 
@@ -37,15 +42,9 @@ test "a note never has the name of a field beside it" {
 }
 
 test "a block that's gone leaves a summary" {
-  expect_json(
-    :block(Block { rank: 1, json: none, summary: :characters(70) }),
-    `"[70 chars omitted]"`,
-  )
-  expect_json(
-    :block(Block { rank: 1, json: none, summary: :elements(7) }),
-    `["[7 elements omitted]"]`,
-  )
-  expect_json(:block(Block { rank: 1, json: none, summary: :fields(7) }), `{"_omitted_fields":7}`)
+  expect_json(:block(block_of(none, :characters(70))), `"[70 chars omitted]"`)
+  expect_json(:block(block_of(none, :elements(7))), `["[7 elements omitted]"]`)
+  expect_json(:block(block_of(none, :fields(7))), `{"_omitted_fields":7}`)
 }
 
 test "a branch needs room for the better ranks, and a note for the rest" {
