@@ -2,10 +2,10 @@
 // depends on the limit and not on the record.
 import ./excerpt { Excerpt }
 import ./lexer { Kind, Token }
-import ./original { Verbatim, nesting, own_count }
+import ./original { Member, Original, Verbatim, nesting, own_count }
 import ./ranking { NameMatcher, Place, Rank, Ranking, protected_rank }
 import ./trim
-import ./value { Block, Branch, Child, Summary, Value }
+import ./value { Block, Branch, Child, Summary, Value, are_left_of }
 
 pub type Limit = Size where it >= 1
 pub data Policy { limit: Limit, ranking: Ranking }
@@ -32,9 +32,21 @@ type OpenBranch {
   total: Int = 0,
   children: List<Child> = [],
   held_size: Int,  // The size of its children, and those of the open branches around it.
+  members: ProofOnly<List<Member>> = proof_only([]),  // All the children that have been read.
+  whole_label: ProofOnly<List<u8>> = proof_only([]),
 }
 
-type OpenName { label: List<u8>?, matcher: NameMatcher }
+spec fn OpenBranch.is_faithful(self) -> Bool {
+  @total == @members.size
+    and are_left_of(@children, @members)
+    and is_whole_or_gone(@child_label, @whole_label)
+}
+
+spec fn is_whole_or_gone(kept: List<u8>?, whole: [u8]) -> Bool {
+  if kept is some(bytes) { bytes == whole }
+}
+
+type OpenName { label: List<u8>?, matcher: NameMatcher, whole_label: ProofOnly<List<u8>> }
 
 type OpenBlock {
   kind: Kind,
@@ -45,7 +57,7 @@ type OpenBlock {
   original: ProofOnly<Verbatim>,
 }
   claim @kind == @original.kind and @rank == @original.rank
-  claim if @json is some(json) { json == @original.json }
+  claim is_whole_or_gone(@json, @original.json)
   claim @depth == 1 + nesting(@original.tokens) and @count == own_count(@original.tokens)
 
 fn OpenBlock.new(kind: Kind, rank: Rank, bytes: [u8]) -> OpenBlock {
@@ -61,12 +73,25 @@ type OpenLeaf = name(OpenName) | text(Rank, Excerpt) | block(OpenBlock)
 
 pub type Builder { branches: List<OpenBranch> = [], leaf: OpenLeaf? = none, root: Value? = none }
 
-pub fn Builder.new() -> Builder { Builder {} }
+// Says whether all that it holds agrees with what it has read. That's so until `add` fails.
+pub spec fn Builder.is_faithful(self) -> Bool {
+  (every branch in @branches { branch.is_faithful() })
+    and if @leaf is some(:name(name)) { is_whole_or_gone(name.label, name.whole_label) }
+}
+
+pub fn Builder.new() -> Builder {
+  claim result.is_faithful()
+
+  Builder {}
+}
 
 // Returns none if there were no tokens.
 pub fn Builder.finish(take self) -> Value? { take @root }
 
 pub fn Builder.add(edit self, token: Token, bytes: [u8], policy: Policy) {
+  proved require @is_faithful()
+  claim if succeeds { @is_faithful() }
+
   if edit @leaf is some(leaf) {
     if leaf.add(token, bytes, policy) { @end_leaf(policy) }
     return
@@ -86,7 +111,12 @@ pub fn Builder.add(edit self, token: Token, bytes: [u8], policy: Policy) {
 fn Builder.begin(edit self, kind: Kind, bytes: [u8], policy: Policy) {
   if kind == :name {
     object = @branches.last() else panic("a name is inside an object")
-    @leaf = :name(OpenName { label: copy bytes, matcher: NameMatcher.new(object.place) })
+    @leaf = :name(OpenName {
+      label: copy bytes,
+      matcher: NameMatcher.new(object.place),
+      whole_label: proof_only(bytes),
+    })
+
     return
   }
 
@@ -115,6 +145,7 @@ fn OpenLeaf.add(edit self, token: Token, bytes: [u8], policy: Policy) -> Bool {
   match edit self {
     :name(name) => {
       extend_within(edit name.label, bytes, policy.limit)
+      name.whole_label = proof_only(name.whole_label + bytes)
       if token is :content(_) { name.matcher.add(bytes, policy.ranking) }
       token is :end
     }
@@ -155,10 +186,14 @@ fn OpenBlock.add(edit self, token: Token, bytes: [u8], limit: Limit) {
 }
 
 fn Builder.end_leaf(edit self, policy: Policy) {
+  proved require @is_faithful()
+  claim if succeeds { @is_faithful() }
+
   match take (@leaf.take() else panic("a leaf is open")) {
     :name(name) => {
       edit object = @branches.last() else panic("a name is inside an object")
       object.child_place = name.matcher.finish(policy.ranking)
+      object.whole_label = proof_only(name.whole_label + ":")
       object.child_label = take name.label
       extend_within(edit object.child_label, ":", policy.limit)
     }
@@ -177,36 +212,101 @@ fn Builder.end_leaf(edit self, policy: Policy) {
 }
 
 fn Builder.add_value(edit self, take value: Value, policy: Policy) {
+  proved require @is_faithful()
+  claim if succeeds { @is_faithful() }
+
   edit parent = @branches.last() else {
     @root = value
     return
   }
 
-  parent.add(value, replace(edit parent.child_label, []))
-  parent.total += 1
+  parent.end_child(value)
   if parent.held_size > policy.high_water() { @make_room(policy) }
 }
 
 // Trims the record as if it ended here, and then opens its branches again. Trimming each open
 // branch by itself would let every level of a deep record hold as much as the whole should.
 fn Builder.make_room(edit self, policy: Policy) {
+  proved require @is_faithful()
+  claim if succeeds { @is_faithful() }
+
+  spec open = @branches
   var root = (@branches.last() else panic("a branch is open")).take_branch()
-  for index in reverse 0..@branches.size - 1 { root = @branches[index].close_around(root) }
+  for index in reverse 0..@branches.size - 1 {
+    invariant @branches.size == open.size and root.original() == closed(open, index)
+    invariant every at in 0..index { identical(@branches[at], open[at]) }
+    invariant every at in index..open.size { @branches[at].is_emptied(open[at]) }
+
+    root = @branches[index].close_around(root)
+  }
 
   least_size = root.need(protected_rank)
   if root.best_rank == protected_rank and least_size > policy.limit { fail ProtectedTooLarge {} }
 
   var rest: Branch? = trim.trim_branch(root, max(policy.low_water(), least_size), policy.limit)
   var held_size = 0
-  for edit branch in @branches {
-    rest = branch.reopen(rest)
+  for index, edit branch in @branches {
+    invariant @branches.size == open.size
+    invariant if index < open.size { is_left_of(rest, closed(open, index)) }
+    invariant every at in 0..index { @branches[at].is_faithful() }
+    invariant every at in index..open.size { @branches[at].is_emptied(open[at]) }
+
+    rest = branch.reopen(rest, proof_only(unfinished_in(open, index)))
     held_size += branch.children.sum(child => child.size())
     branch.held_size = held_size
   }
 }
 
+// What this one of the open branches would be if the record ended here.
+spec fn closed(open: [OpenBranch], index: Int) -> Original {
+  require 0 <= index < open.size
+  decreases open.size - index
+
+  open[index].closed_around(if index + 1 < open.size { closed(open, index + 1) } else { none })
+}
+
+spec fn unfinished_in(open: [OpenBranch], index: Int) -> Original? {
+  if 0 <= index + 1 < open.size { closed(open, index + 1) } else { none }
+}
+
+spec fn OpenBranch.closed_around(self, unfinished: Original?) -> Original {
+  value = unfinished else return :branch(@is_object, @members)
+  :branch(@is_object, @members + [Member { label: @whole_label, value }])
+}
+
+spec fn OpenBranch.is_emptied(self, before: OpenBranch) -> Bool {
+  identical(self, OpenBranch { ..before, children: [], held_size: @held_size })
+}
+
+// A branch may only be gone if it had nothing protected.
+spec fn is_left_of(trimmed: Branch?, original: Original) -> Bool {
+  if trimmed is some(branch) { branch.original() == original } else { not original.has_protected() }
+}
+
+fn OpenBranch.end_child(edit self, take value: Value) {
+  proved require @is_faithful()
+  claim if succeeds { @is_faithful() }
+
+  spec member = Member { label: @whole_label, value: value.original() }
+  @add(value, replace(edit @child_label, []))
+  @total += 1
+  @members = proof_only(@members + [member])
+  @whole_label = proof_only([])
+}
+
 // Adds the child that's being read. It's left out if it has no label.
 fn OpenBranch.add(edit self, take value: Value, take label: List<u8>?) {
+  proved require @total == @members.size
+    and are_left_of(@children, @members)
+    and is_whole_or_gone(label, @whole_label)
+  claim identical(self, OpenBranch { ..old self, children: @children, held_size: @held_size })
+  claim if succeeds {
+    are_left_of(
+      @children,
+      @members + [Member { label: @whole_label, value: (old value).original() }],
+    )
+  }
+
   if label is none and value.has_protected() { fail ProtectedTooLarge {} }
 
   child = Child { position: @total, label: take label else return, value }
@@ -214,22 +314,44 @@ fn OpenBranch.add(edit self, take value: Value, take label: List<u8>?) {
   @children.push(child)
 }
 
-// Returns the children so far as a Branch, and leaves none behind. `unfinished` counts as one more.
-fn OpenBranch.take_branch(edit self, unfinished: Int = 0) -> Branch {
-  Branch.new(@is_object, @place.rank, @total + unfinished, replace(edit @children, []))
+// Returns the children so far as a Branch, and leaves none behind.
+fn OpenBranch.take_branch(edit self) -> Branch {
+  proved require @is_faithful()
+  claim result.original() == (old self).closed_around(none) and @is_emptied(old self)
+
+  Branch.new(@is_object, @place.rank, @total, replace(edit @children, []), @members)
 }
 
-fn OpenBranch.close_around(edit self, take unfinished_child: Branch) -> Branch {
-  @add(:branch(unfinished_child), copy @child_label)
-  @take_branch(unfinished: 1)
+// Does the same with one more child.
+fn OpenBranch.close_around(edit self, take unfinished: Branch) -> Branch {
+  proved require @is_faithful()
+  claim if succeeds {
+    result.original() == (old self).closed_around((old unfinished).original())
+      and @is_emptied(old self)
+  }
+
+  spec members = @members + [Member { label: @whole_label, value: unfinished.original() }]
+  @add(:branch(unfinished), copy @child_label)
+  Branch.new(@is_object, @place.rank, @total + 1, replace(edit @children, []), proof_only(members))
 }
 
 // Takes back what's left of its children, and returns what's left of the unfinished one. If that
 // was dropped, it goes on from nothing, and its total still counts all that it had.
-fn OpenBranch.reopen(edit self, take trimmed: Branch?) -> Branch? {
+fn OpenBranch.reopen(
+  edit self,
+  take trimmed: Branch?,
+  unfinished: ProofOnly<Original?>,
+) -> Branch? {
+  proved require @children.is_empty()
+    and @total == @members.size
+    and is_left_of(trimmed, @closed_around(unfinished))
+  claim identical(self, OpenBranch { ..old self, children: @children })
+  claim are_left_of(@children, @members)
+  claim if unfinished is some(original) { is_left_of(result, original) }
+
   @children = (try take trimmed).into_children()
   if @children.last()?.position != @total { return none }
 
-  :branch(unfinished) = take (try @children.pop()).value else panic("only a branch is left open")
-  unfinished
+  :branch(rest) = take (try @children.pop()).value else panic("only a branch is left open")
+  rest
 }

@@ -19,6 +19,7 @@ pub type Line {
 }
   claim @is_oversized == (@seen.size > @policy.limit)
   claim if not @is_oversized { @pending == @seen and @rejection is none }
+  claim if @rejection is none { @builder.is_faithful() }
 
 pub fn Line.new(policy: Policy) -> Line {
   claim result.seen.size == 0 and result.policy.limit == policy.limit
@@ -73,7 +74,14 @@ fn parse(
   is_last: Bool,
   policy: Policy,
 ) -> Int {
-  lexer.scan(input, is_last, (token, bytes) => builder.add(token, bytes, policy)) catch e {
+  proved require builder.is_faithful()
+  claim if succeeds { builder.is_faithful() }
+
+  lexer.scan(input, is_last, (token, bytes) => {
+    invariant builder.is_faithful()
+
+    builder.add(token, bytes, policy)
+  }) catch e {
     match e {
       Invalid(invalid) => fail Rejection.not_json(invalid.offset)
       ProtectedTooLarge(_) => fail Rejection.protected_too_large

@@ -1,7 +1,21 @@
 // A record as it was logged, with nothing left out. Only proofs use this, to say what a trimmed
 // record has to agree with.
+import ./excerpt { Spelling }
 import ./lexer { Kind, Token }
-import ./ranking { Rank }
+import ./ranking { Rank, protected_rank }
+
+pub spec type Original = block(Verbatim) | text(Spelling) | branch(is_object: Bool, List<Member>)
+
+// A field or an element. `label` is a field's quoted name and its colon.
+pub spec data Member { label: List<u8>, value: Original }
+
+pub spec fn Original.has_protected(self) -> Bool {
+  match self {
+    :block(verbatim) => verbatim.rank == protected_rank
+    :text(_) => false  // A protected string is a block.
+    :branch(_, members) => any member in members { member.value.has_protected() }
+  }
+}
 
 // A value that's kept whole or not at all. `tokens` are those after its first.
 pub spec data Verbatim { kind: Kind, rank: Rank, json: List<u8>, tokens: List<Token> = [] }

@@ -5,6 +5,8 @@ import ./value { Branch, Child, Value }
 // `limit` is the size that the whole record will have to fit in the end.
 pub fn trim(take value: Value, budget: Int, limit: Int) -> Value {
   require value.least_size() <= budget
+  claim result.original() == (old value).original()
+  claim (result is :branch(_)) == (old value is :branch(_))
 
   if value.size() <= budget { return value }
   match take value {
@@ -19,15 +21,36 @@ pub fn trim(take value: Value, budget: Int, limit: Int) -> Value {
 }
 
 pub fn trim_branch(take branch: Branch, budget: Int, limit: Int) -> Branch {
+  claim result.original() == (old branch).original()
+
   if branch.size() <= budget { return branch }
 
   grants = shares.divide(branch, budget, limit)
   var unused = shares.spare(branch, grants, budget)
   (is_object, rank, total) = (branch.is_object, branch.rank, branch.total)
-  note_growth = branch.note_growth()
+  (note_growth, members) = (branch.note_growth(), branch.members)
+  spec children = branch.children
 
   var kept = List<Child>(), too_large = List<(Child, Int)>(), dropped = List<Child>()
   for index, child in take branch.into_children() {
+    invariant every each in kept { each.is_from(members) }
+    invariant every each in too_large { each.0.is_from(members) }
+    invariant every each in dropped { each.is_from(members) }
+    invariant every position: Int {
+      copies(kept, position)
+          + too_large.count(each => each.0.position == position)
+          + copies(dropped, position)
+        <= copies(children[..index], position)
+    }
+
+    invariant every at in 0..index {
+      if children[at].value.has_protected() {
+        copies(kept, children[at].position)
+            + too_large.count(each => each.0.position == children[at].position)
+          > 0
+      }
+    }
+
     match grants[index] {
       some(grant) if child.value.size() <= grant => kept.push(child)
       some(grant) => too_large.push((child, grant))
@@ -37,7 +60,14 @@ pub fn trim_branch(take branch: Branch, budget: Int, limit: Int) -> Branch {
 
   // What one child can't use goes to the next. Strings can use any amount, so they come last.
   too_large.sort_by(((child, _)) => (child.value is :text(..), child.value.best_rank()))
-  for (child, grant) in take too_large {
+  spec (whole, to_cut) = (kept, too_large)
+  for done, (child, grant) in take too_large {
+    invariant every each in kept { each.is_from(members) }
+    invariant every position: Int {
+      copies(kept, position)
+        == copies(whole, position) + to_cut[..done].count(each => each.0.position == position)
+    }
+
     value = trim(take child.value, grant + unused, limit)
     unused += grant - value.size()
     kept.push(Child { position: child.position, label: take child.label, value })
@@ -45,16 +75,45 @@ pub fn trim_branch(take branch: Branch, budget: Int, limit: Int) -> Branch {
 
   kept.append(fields_within(dropped, unused - note_growth))
   kept.sort_by_int(child => child.position)
-  Branch.new(is_object, rank, total, kept)
+  prove every each in kept { each.is_from(members) }
+  prove every position: Int { copies(children, position) <= 1 }
+  prove every position: Int { copies(kept, position) <= 1 }
+  prove every child in children {
+    if child.value.has_protected() { copies(kept, child.position) > 0 }
+  }
+
+  proof positions_differ(kept)
+  Branch.new(is_object, rank, total, kept, members)
+}
+
+spec fn copies(children: [Child], position: Int) -> Int {
+  children.count(child => child.position == position)
+}
+
+proof fn positions_differ(children: [Child]) {
+  require every position: Int { copies(children, position) <= 1 }
+  claim every later in 0..children.size {
+    every earlier in 0..later { children[earlier].position != children[later].position }
+  } by {
+    prove copies(children, children[later].position) <= 1
+    prove copies(children[..later], children[later].position) == 0
+  }
 }
 
 // Returns the fields that fit whole in `room`: best rank first, and within a rank, smallest first.
 fn fields_within(take fields: List<Child>, room: Int) -> List<Child> {
+  claim every field in result { (old fields).has(field) }
+  claim every position: Int { copies(result, position) <= copies(old fields, position) }
+
   fields.retain(field => field.size() <= room)
   fields.sort_by(field => (field.value.best_rank(), field.size()))
 
   var chosen = List<Child>(), left = room
-  for field in take fields {
+  spec sorted = fields
+  for done, field in take fields {
+    invariant every each in chosen { sorted.has(each) }
+    invariant every position: Int { copies(chosen, position) <= copies(sorted[..done], position) }
+
     if field.size() > left { continue }
     left -= field.size()
     chosen.push(field)

@@ -2,10 +2,20 @@
 import ./characters
 import ./excerpt { Excerpt }
 import ./notes
-import ./original { Verbatim, own_count }
+import ./original { Member, Original, Verbatim, own_count }
 import ./ranking { Rank, protected_rank }
 
 pub type Value = block(Block) | text(Rank, Excerpt) | branch(Branch)
+
+// What the value was before anything was removed. The claims on Block, Excerpt and Branch say how
+// each has to agree with that.
+pub spec fn Value.original(self) -> Original {
+  match self {
+    :block(block) => :block(block.original)
+    :text(_, excerpt) => :text(excerpt.whole)
+    :branch(branch) => branch.original()
+  }
+}
 
 // Compact JSON that's kept whole or not at all: a number, a literal, a protected value or a very
 // deep branch. Once `json` is gone, the summary is written in its place.
@@ -66,18 +76,68 @@ pub type Branch {
   pub readonly best_rank: Rank,
   note_variant: Int,
   needs: List<Int>,  // What `Value.need` returns for each rank, as far as the worst one inside.
+  pub readonly members: ProofOnly<List<Member>>,  // All the children that the original had.
+}
+  claim @total == @members.size and are_left_of(@children, @members)
+  claim if @original().has_protected() { @best_rank == protected_rank }
+
+pub spec fn Branch.original(self) -> Original { :branch(@is_object, @members) }
+
+// Says whether the child is what's left of the member at its position, under the same name.
+pub spec fn Child.is_from(self, members: [Member]) -> Bool {
+  0 <= @position < members.size
+    and @label == members[@position].label
+    and @value.original() == members[@position].value
 }
 
-pub fn Branch.new(is_object: Bool, rank: Rank, total: Int, take children: List<Child>) -> Branch {
+// Says whether the children are some of the members, in order, and include each that holds a
+// protected field.
+pub spec fn are_left_of(children: [Child], members: [Member]) -> Bool {
+  (every child in children { child.is_from(members) })
+    and (every later in 0..children.size {
+      every earlier in 0..later { children[earlier].position < children[later].position }
+    })
+    and every position, member in members {
+      if member.value.has_protected() {
+        any child in children { child.position == position }
+      }
+    }
+}
+
+pub fn Branch.new(
+  is_object: Bool,
+  rank: Rank,
+  total: Int,
+  take children: List<Child>,
+  members: ProofOnly<List<Member>>,
+) -> Branch {
+  proved require total == members.size and are_left_of(children, members)
+  claim result.is_object == is_object
+    and result.members == members
+    and result.children == old children
+
   var best_child_rank = Int.max_value(), worst_rank = rank
-  for child in children {
+  for done, child in children {
+    invariant 0 <= best_child_rank
+      and every each in children[..done] { best_child_rank <= each.value.best_rank() }
+
     best_child_rank = min(best_child_rank, child.value.best_rank())
     worst_rank = max(worst_rank, child.value.worst_rank())
   }
 
   best_rank = min(rank, best_child_rank)
   note_variant = if is_object { free_variant(children, _ => true) } else { 1 }
-  var branch = Branch { is_object, rank, total, children, note_variant, best_rank, needs: [] }
+  var branch = Branch {
+    is_object,
+    rank,
+    total,
+    children,
+    note_variant,
+    best_rank,
+    needs: [],
+    members,
+  }
+
   var needs = List.filled(worst_rank + 1, branch.size_with(_ => none))
   for level in best_child_rank..needs.size {
     needs[level] = branch.size_with(index => branch.children[index].value.need_if_kept(level))
@@ -212,7 +272,12 @@ pub fn Value.need_if_kept(self, level: Rank) -> Int? {
 
 pub fn Value.size(self) -> Int { @need(@worst_rank()) }
 pub fn Value.least_size(self) -> Int { @need(protected_rank) }
-pub fn Value.has_protected(self) -> Bool { @best_rank() == protected_rank }
+
+pub fn Value.has_protected(self) -> Bool {
+  claim if @original().has_protected() { result }
+
+  @best_rank() == protected_rank
+}
 
 pub fn Value.write(self, edit out: List<u8>) {
   match self {

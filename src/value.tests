@@ -9,11 +9,11 @@ fn digit(position: Int, label: Str = "", rank: Rank = 1) -> Child {
 }
 
 fn array(total: Int, take children: List<Child>) -> Value {
-  :branch(Branch(false, 1, total, children))
+  :branch(Branch(false, 1, total, children, proof_only([])))
 }
 
 fn object(total: Int, take children: List<Child>) -> Value {
-  :branch(Branch(true, 1, total, children))
+  :branch(Branch(true, 1, total, children, proof_only([])))
 }
 
 fn expect_json(value: Value, expected: Str) {
