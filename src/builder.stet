@@ -4,6 +4,7 @@ import ./excerpt { Excerpt }
 import ./lexer { Kind, Token }
 import ./original { Member, Original, Verbatim, nesting, own_count }
 import ./ranking { NameMatcher, Place, Rank, Ranking, protected_rank }
+import ./reading { Leaf, Opened, Reading }
 import ./trim
 import ./value { Block, Branch, Child, Summary, Value, are_left_of }
 
@@ -79,18 +80,56 @@ pub spec fn Builder.is_faithful(self) -> Bool {
     and if @leaf is some(:name(name)) { is_whole_or_gone(name.label, name.whole_label) }
 }
 
+// All that it has read, including what it has trimmed away.
+pub spec fn Builder.reading(self) -> Reading {
+  Reading {
+    branches: @branches.map(branch => branch.opened()),
+    leaf: if @leaf is some(leaf) { leaf.original() } else { none },
+    root: if @root is some(root) { root.original() } else { none },
+  }
+}
+
+spec fn OpenBranch.opened(self) -> Opened {
+  Opened { is_object: @is_object, members: @members, label: @whole_label }
+}
+
+spec fn OpenLeaf.original(self) -> Leaf {
+  match self {
+    :name(name) => :name(name.whole_label)
+    :text(_, excerpt) => :text(excerpt.whole)
+    :block(block) => :block(block.original)
+  }
+}
+
+// The rank of the value that this token begins.
+pub spec fn Builder.rank_of(self, token: Token, ranking: Ranking) -> Rank {
+  parent = @branches.last() else return ranking.last_rank
+  is_deep = @branches.size == max_levels and token is :begin(:object | :array)
+  if is_deep { ranking.best_rank_within(parent.child_place) } else { parent.child_place.rank }
+}
+
 pub fn Builder.new() -> Builder {
-  claim result.is_faithful()
+  claim result.is_faithful() and result.reading() == Reading {}
 
   Builder {}
 }
 
 // Returns none if there were no tokens.
-pub fn Builder.finish(take self) -> Value? { take @root }
+pub fn Builder.finish(take self) -> Value? {
+  claim (old self).reading().root == if result is some(root) { root.original() } else { none }
+
+  take @root
+}
 
 pub fn Builder.add(edit self, token: Token, bytes: [u8], policy: Policy) {
   proved require @is_faithful()
   claim if succeeds { @is_faithful() }
+
+  // However much it trims, what's left stands for all the tokens that it was given.
+  claim if succeeds {
+    @reading()
+      == (old self).reading().after(token, bytes, (old self).rank_of(token, policy.ranking))
+  }
 
   if edit @leaf is some(leaf) {
     if leaf.add(token, bytes, policy) { @end_leaf(policy) }
@@ -188,6 +227,9 @@ fn OpenBlock.add(edit self, token: Token, bytes: [u8], limit: Limit) {
 fn Builder.end_leaf(edit self, policy: Policy) {
   proved require @is_faithful()
   claim if succeeds { @is_faithful() }
+  claim if succeeds and old @leaf is some(leaf) {
+    @reading() == (old self).reading().with_leaf(leaf.original(), true)
+  }
 
   match take (@leaf.take() else panic("a leaf is open")) {
     :name(name) => {
@@ -214,6 +256,9 @@ fn Builder.end_leaf(edit self, policy: Policy) {
 fn Builder.add_value(edit self, take value: Value, policy: Policy) {
   proved require @is_faithful()
   claim if succeeds { @is_faithful() }
+  claim if succeeds {
+    @reading() == (old self).reading().with_value((old value).original())
+  }
 
   edit parent = @branches.last() else {
     @root = value
@@ -229,6 +274,7 @@ fn Builder.add_value(edit self, take value: Value, policy: Policy) {
 fn Builder.make_room(edit self, policy: Policy) {
   proved require @is_faithful()
   claim if succeeds { @is_faithful() }
+  claim if succeeds { @reading() == (old self).reading() }
 
   spec open = @branches
   var root = (@branches.last() else panic("a branch is open")).take_branch()
@@ -248,7 +294,10 @@ fn Builder.make_room(edit self, policy: Policy) {
   for index, edit branch in @branches {
     invariant @branches.size == open.size
     invariant if index < open.size { is_left_of(rest, closed(open, index)) }
-    invariant every at in 0..index { @branches[at].is_faithful() }
+    invariant every at in 0..index {
+      @branches[at].is_faithful() and @branches[at].opened() == open[at].opened()
+    }
+
     invariant every at in index..open.size { @branches[at].is_emptied(open[at]) }
 
     rest = branch.reopen(rest, proof_only(unfinished_in(open, index)))

@@ -73,6 +73,8 @@ pub fn Ranking.elements_of(self, array: Place) -> Place {
 
 // Returns the best rank that a value here, or anything inside it, could have.
 pub fn Ranking.best_rank_within(self, place: Place) -> Rank {
+  claim result <= place.rank
+
   var best = place.rank
   for partial in place.partial_matches { best = min(best, @rules[partial.rule].rank) }
   best
