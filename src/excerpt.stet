@@ -125,7 +125,14 @@ pub fn Excerpt.cut(edit self, budget: Int) {
   @tail = tail
 }
 
+pub spec fn Excerpt.written(self) -> [u8] {
+  note = if @omitted > 0 { notes.about_characters(@omitted) } else { [] }
+  "\"" + @head + note + @tail + "\""
+}
+
 pub fn Excerpt.write(self, edit out: List<u8>) {
+  claim out == old out + @written()
+
   out.push('"')
   out.extend(@head)
   if @omitted > 0 { out.extend(notes.characters(@omitted)) }

@@ -9,7 +9,7 @@ table Character | text: Str {
   lone          | `\ude00`
 }
 
-fn Excerpt.written(self) -> Text {
+fn Excerpt.json(self) -> Text {
   var out = List<u8>()
   @write(edit out)
   out.into_text() else panic("an excerpt is UTF-8")
@@ -19,7 +19,7 @@ fn alphabet_cut_to(budget: Int) -> Text {
   var excerpt = Excerpt.new()
   excerpt.add("abcdefghijklmnopqrstuvwxyz", 26)
   excerpt.cut(budget)
-  excerpt.written()
+  excerpt.json()
 }
 
 expect alphabet_cut_to(28) == `"abcdefghijklmnopqrstuvwxyz"`
@@ -38,7 +38,7 @@ test "the ends and the count are right after any series of cuts" (
 
     budget = excerpt.least_size() + spare
     excerpt.cut(budget)
-    written = excerpt.written()
+    written = excerpt.json()
     expect written.size == excerpt.size() and written.size <= budget
 
     note = if excerpt.omitted == 0 { "" } else { "[{excerpt.omitted} chars omitted]" }

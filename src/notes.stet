@@ -1,13 +1,41 @@
 // The notes that stand in for whatever was removed.
 
+// How each note reads, for claims.
+pub spec fn about_characters(count: Int) -> [u8] { "[" + signed_decimal(count) + " chars omitted]" }
+
+pub spec fn about_elements(count: Int) -> [u8] {
+  if count == 1 {
+    `"[1 element omitted]"`
+  } else {
+    `"[` + signed_decimal(count) + ` elements omitted]"`
+  }
+}
+
+pub spec fn about_fields(count: Int, variant: Int) -> [u8] {
+  suffix = if variant == 1 { "".bytes } else { "_" + signed_decimal(variant) }
+  `"_omitted_fields` + suffix + `":` + signed_decimal(count)
+}
+
 // Returns the note that goes inside a string.
-pub fn characters(count: Int) -> Text { "[{count} chars omitted]" }
+pub fn characters(count: Int) -> Text {
+  claim result == about_characters(count)
+
+  "[{count} chars omitted]"
+}
 
 // Returns the element that goes where a run of elements was.
-pub fn elements(count: Int) -> Text { "\"[{count} {element_noun(count)} omitted]\"" }
+pub fn elements(count: Int) -> Text {
+  claim result == about_elements(count)
+
+  "\"[{count} {element_noun(count)} omitted]\""
+}
 
 // Returns the field that goes at the end of an object. `variant` is from `free_variant`.
-pub fn fields(count: Int, variant: Int) -> Text { "\"{field_name(variant)}\":{count}" }
+pub fn fields(count: Int, variant: Int) -> Text {
+  claim result == about_fields(count, variant)
+
+  "\"{field_name(variant)}\":{count}"
+}
 
 fn element_noun(count: Int) -> Str {
   if count == 1 { "element" } else { "elements" }

@@ -1,4 +1,6 @@
 // What's left of a JSON value, with exact counts of all that has been removed from it.
+part written
+
 import ./characters
 import ./excerpt { Excerpt }
 import ./notes
@@ -202,9 +204,14 @@ fn Branch.gap_size(self, missing: Int) -> Int {
 }
 
 fn Branch.write(self, edit out: List<u8>) {
+  claim out == old out + @written()
+
   out.push(if @is_object { '{' } else { '[' })
   var next_position = 0
-  for child in @children {
+  spec start = out
+  for done, child in @children {
+    invariant out == start + @written_children(done) and next_position == @position_after(done)
+
     @write_gap(child.position - next_position, edit out)
     out.extend(child.label)
     child.value.write(edit out)
@@ -217,11 +224,14 @@ fn Branch.write(self, edit out: List<u8>) {
     out.extend("{notes.fields(@total - @children.size, @note_variant)},")
   }
 
+  prove out == start + @written_items()
   if @total > 0 { out.truncate(out.size - 1) }  // The last item has no comma.
   out.push(if @is_object { '}' } else { ']' })
 }
 
 fn Branch.write_gap(self, missing: Int, edit out: List<u8>) {
+  claim out == old out + @written_gap(missing)
+
   if not @is_object and missing > 0 { out.extend("{notes.elements(missing)},") }
 }
 
@@ -280,6 +290,8 @@ pub fn Value.has_protected(self) -> Bool {
 }
 
 pub fn Value.write(self, edit out: List<u8>) {
+  claim out == old out + @written()
+
   match self {
     :block(block) => if block.json is some(json) {
       out.extend(json)
@@ -292,6 +304,8 @@ pub fn Value.write(self, edit out: List<u8>) {
 }
 
 pub fn Value.json(self) -> List<u8> {
+  claim result == @written()
+
   var out = List<u8>()
   @write(edit out)
   out
