@@ -2,7 +2,7 @@
 import ./builder { Builder, Policy, ProtectedTooLarge }
 import ./lexer { Invalid, Lexer, is_json }
 import ./trim
-import ./value { Value, shows }
+import ./value { Value, keeps_protected, shows }
 
 // Only a bug in this program can lead to `failed_check`.
 pub type Rejection = not_json(offset: Int) | protected_too_large | limit_too_small | failed_check
@@ -54,9 +54,12 @@ pub fn Line.finish(take self) -> Outcome {
   // Every record that comes out is valid JSON within the limit.
   claim if result is :record(bytes) { bytes.size <= old @policy.limit and is_json(bytes) }
 
-  // A shrunk record is what the builder read, with an exact note for each part that's gone.
+  // A shrunk record is what the builder read, with an exact note for each part that's gone, and it
+  // has every protected field whole.
   claim if result is :record(bytes) and bytes != old @seen {
-    any Builder.finish returned some(root) { shows(bytes, root.original()) }
+    any Builder.finish returned some(root) {
+      shows(bytes, root.original()) and keeps_protected(bytes, root.original())
+    }
   }
 
   if @rejection is some(rejection) { return :rejected(rejection) }
@@ -96,6 +99,7 @@ fn parse(
 
 fn fit(take root: Value, limit: Size) -> Outcome {
   claim if result is :record(bytes) { shows(bytes, (old root).original()) }
+  claim if result is :record(bytes) { keeps_protected(bytes, (old root).original()) }
 
   if root.least_size() > limit {
     return :rejected(if root.has_protected() { :protected_too_large } else { :limit_too_small })

@@ -17,6 +17,17 @@ pub spec fn Original.has_protected(self) -> Bool {
   }
 }
 
+// Says whether `field` is a protected value in here, after its label if it has one.
+pub spec fn Original.protects(self, label: [u8], field: [u8]) -> Bool {
+  claim if result { @has_protected() }
+
+  match self {
+    :block(verbatim) => verbatim.rank == protected_rank and field == label + verbatim.json
+    :text(_) => false
+    :branch(_, members) => any member in members { member.value.protects(member.label, field) }
+  }
+}
+
 // A value that's kept whole or not at all. `tokens` are those after its first.
 pub spec data Verbatim { kind: Kind, rank: Rank, json: List<u8>, tokens: List<Token> = [] }
 

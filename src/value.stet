@@ -305,6 +305,14 @@ pub fn Value.write(self, edit out: List<u8>) {
 
 pub fn Value.json(self) -> List<u8> {
   claim result == @written()
+  claim keeps_protected(result, @original())
+
+  prove every field: List<u8> {
+    if @original().protects([], field) { @written().contains(field) }
+  } by {
+    writes_protected(self, [], field)
+    prove [] + @written() == @written()
+  }
 
   var out = List<u8>()
   @write(edit out)
