@@ -13,6 +13,7 @@ pub data Invalid { offset: Int }
 
 // What may come next.
 type State =
+  | first_value
   | value
   | value_or_close
   | name
@@ -45,12 +46,16 @@ fn Brackets.is_in_object(self) -> Bool {
   ((@words[top / 64] >> (top % 64)) & 1) == 1
 }
 
-pub type Lexer { state: State = :value, brackets: Brackets = Brackets {}, offset: Int = 0 }
+pub type Lexer { state: State = :first_value, brackets: Brackets = Brackets {}, offset: Int = 0 }
 
 pub fn Lexer.new() -> Lexer { Lexer {} }
 
 // Says whether there has been anything but whitespace.
-pub fn Lexer.has_begun(self) -> Bool { @state != :value or @brackets.depth > 0 }
+pub fn Lexer.has_begun(self) -> Bool { @state != :first_value }
+
+pub spec fn is_blank(bytes: [u8]) -> Bool {
+  every byte in bytes { byte is ' ' | '\t' | '\r' | '\n' }
+}
 
 // Passes each token and its bytes to `handle`, and returns how many bytes were used. Unless this is
 // the last of the input, a few are left over, and the next call's input has to start with them.
@@ -79,7 +84,7 @@ pub fn Lexer.scan<E>(edit self, input: [u8], is_last: Bool, handle: fn(Token, [u
 // Returns the token at the start of `rest` and its size, or none if that's a mistake.
 inline fn Lexer.next(edit self, rest: [u8], stop: Int) -> (Token, Int)? {
   match @state {
-    :value => @begin_value(rest[0])
+    :first_value | :value => @begin_value(rest[0])
     :value_or_close => if rest[0] == ']' { @close() } else { @begin_value(rest[0]) }
     :name => @begin_name(rest[0])
     :name_or_close => if rest[0] == '}' { @close() } else { @begin_name(rest[0]) }

@@ -1,6 +1,6 @@
 // Takes one line of input a piece at a time, and decides what becomes of it.
 import ./builder { Builder, Policy, ProtectedTooLarge }
-import ./lexer { Invalid, Lexer, is_json }
+import ./lexer { Invalid, Lexer, is_blank, is_json }
 import ./trim
 import ./value { Value, keeps_protected, shows }
 
@@ -20,6 +20,7 @@ pub type Line {
   claim @is_oversized == (@seen.size > @policy.limit)
   claim if not @is_oversized { @pending == @seen and @rejection is none }
   claim if @rejection is none { @builder.is_faithful() }
+  claim if @rejection is none and not @lexer.has_begun() and is_blank(@pending) { is_blank(@seen) }
 
 pub fn Line.new(policy: Policy) -> Line {
   claim result.seen.size == 0 and result.policy.limit == policy.limit
@@ -51,6 +52,9 @@ pub fn Line.finish(take self) -> Outcome {
     result == :record(old @seen)
   }
 
+  // No record vanishes. A line only goes without a word if it's all whitespace.
+  claim if result is :blank { is_blank(old @seen) }
+
   // Every record that comes out is valid JSON within the limit.
   claim if result is :record(bytes) { bytes.size <= old @policy.limit and is_json(bytes) }
 
@@ -70,7 +74,8 @@ pub fn Line.finish(take self) -> Outcome {
     return :rejected(rejection)
   }
 
-  root = builder.finish() else return :blank
+  if not lexer.has_begun() { return :blank }
+  root = builder.finish() else return :rejected(:failed_check)
   fit(root, @policy.limit)
 }
 
@@ -84,6 +89,11 @@ fn parse(
 ) -> Int {
   proved require builder.is_faithful()
   claim if succeeds { builder.is_faithful() }
+  claim if succeeds and not lexer.has_begun() {
+    not (old lexer).has_begun() and 0 <= result <= input.size and is_blank(input[..result])
+  }
+
+  claim if succeeds and is_last { result == input.size }
 
   lexer.scan(input, is_last, (token, bytes) => {
     invariant builder.is_faithful()

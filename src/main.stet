@@ -77,6 +77,13 @@ fn describe(rejection: Rejection, limit: Limit) -> Text {
 
 // Returns false if any record was rejected.
 fn filter(file: Path?, policy: Policy, write: fn([u8]) fails io.Error) -> Bool {
+  // Each rejection is reported, and makes the result false.
+  claim if succeeds {
+    after Line.finish returned :rejected(_) { io.print_error called }
+  }
+
+  claim if succeeds { result == not Line.finish returned :rejected(_) }
+
   var input = io.reader_or_stdin(file), line_number = 0, is_complete = true
   skip_byte_order_mark(edit input)
   while input.fill(1) > 0 {

@@ -92,13 +92,12 @@ test "a damaged record is rejected, or else comes out valid" (seed: u64, new_byt
   if new_byte is some(byte) { input[at] = byte } else { input.truncate(at + 1) }
 
   limit = 1 + rng.below(2 * input.size)
-  match run(input, policy_of(limit, "a.b", "b"), 1 + rng.below(50)) {
-    :record(output) => {
-      _ = json.parse_with(input, repeats_allowed)
-      _ = json.parse_with(output, repeats_allowed)
-      expect output.size <= limit
-    }
-    :rejected(_) => {}
-    :blank => expect input.all(byte => byte is ' ' | '\t' | '\r' | '\n')
+  outcome = run(input, policy_of(limit, "a.b", "b"), 1 + rng.below(50))
+  expect (outcome == :blank) == input.all(byte => byte is ' ' | '\t' | '\r' | '\n')
+  expect outcome != :rejected(:failed_check)
+  if outcome is :record(output) {
+    _ = json.parse_with(input, repeats_allowed)
+    _ = json.parse_with(output, repeats_allowed)
+    expect output.size <= limit
   }
 }
