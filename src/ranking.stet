@@ -1,6 +1,6 @@
 // Works out each value's rank from its path, a name at a time as the record is read.
 import ./characters
-import ./field_path { FieldPath }
+import ./field_path { FieldPath, Step }
 
 // Lower ranks are worth more. The ranked paths count from 1, and unlisted fields come after them.
 pub type Rank = Size
@@ -9,15 +9,17 @@ pub const protected_rank: Rank = 0
 type Rule { path: FieldPath, rank: Rank }
 
 pub type Ranking {
-  rules: List<Rule>,  // Of the rules that match at the same depth, the first wins.
+  rules: List<Rule>,  // Of the ranks that match at the same depth, the first wins.
   pub readonly last_rank: Rank,
   longest_name: Int,
 }
 
 pub fn Ranking.new(protected: [FieldPath], ranked: [FieldPath]) -> Ranking {
+  claim every path in protected { result.has_protected_path(path) }
+
   var rules = protected.map(path => Rule { path, rank: protected_rank })
   for index, path in ranked { rules.push(Rule { path, rank: index + 1 }) }
-  rules.sort_by(rule => (rule.rank != protected_rank, rule.path.count(step => step == :any_name)))
+  rules.sort_by(rule => rule.path.count(step => step == :any_name))
 
   var longest_name = 0
   for rule in rules {
@@ -35,13 +37,47 @@ type PartialMatch { rule: Size, matched: Size }
 // Where a value is in its record: its rank, and the rules that may yet match something inside it.
 pub type Place { pub readonly rank: Rank, partial_matches: List<PartialMatch> = [] }
 
+pub spec fn Ranking.has_protected_path(self, path: [Step]) -> Bool {
+  any rule in @rules { rule.rank == protected_rank and rule.path == path }
+}
+
+// Says whether the value that these steps lead to from here is protected. The claims below follow
+// a protected path from the root to its end, where there are no steps left.
+pub spec fn Ranking.protects(self, place: Place, steps: [Step]) -> Bool {
+  place.rank == protected_rank or any partial in place.partial_matches {
+    @rules.get(partial.rule) is some(rule)
+      and rule.rank == protected_rank
+      and partial.matched < rule.path.size
+      and rule.path[partial.matched..] == steps
+  }
+}
+
+spec fn starts_with_name(steps: [Step], name: [u8]?) -> Bool {
+  first = steps.first() else return false
+  match first {
+    :any_name => true
+    :name(wanted) => name == wanted.bytes
+  }
+}
+
 pub fn Ranking.root(self) -> Place {
+  claim every path: List<Step> {
+    if @has_protected_path(path) { @protects(result, path) }
+  }
+
   partial_matches = List.filled_by(@rules.size, rule => PartialMatch { rule, matched: 0 })
   Place { rank: @last_rank, partial_matches }
 }
 
 // Takes one step from `place`. Only a * matches a name that's none.
 fn Ranking.step(self, place: Place, name: [u8]?) -> Place {
+  claim if place.rank == protected_rank { result.rank == protected_rank }
+  claim every steps: List<Step> {
+    if @protects(place, steps) and starts_with_name(steps, name) { @protects(result, steps[1..]) }
+  }
+
+  if place.rank == protected_rank { return Place { rank: protected_rank } }
+
   var rank: Rank? = none, partial_matches = List<PartialMatch>()
   for partial in place.partial_matches {
     rule = @rules[partial.rule]
@@ -49,13 +85,11 @@ fn Ranking.step(self, place: Place, name: [u8]?) -> Place {
 
     if partial.matched + 1 < rule.path.size {
       partial_matches.push(PartialMatch { ..partial, matched: partial.matched + 1 })
+    } else if rule.rank == protected_rank {
+      return Place { rank: protected_rank }
     } else if rank is none {
       rank = rule.rank
     }
-  }
-
-  if place.rank == protected_rank or rank == protected_rank {
-    return Place { rank: protected_rank }
   }
 
   Place { rank: rank else place.rank, partial_matches }
@@ -63,6 +97,14 @@ fn Ranking.step(self, place: Place, name: [u8]?) -> Place {
 
 // Returns the place of an array's elements. A path can pass over the array, or name them with a *.
 pub fn Ranking.elements_of(self, array: Place) -> Place {
+  claim every steps: List<Step> {
+    if @protects(array, steps) { @protects(result, steps) }
+  }
+
+  claim every steps: List<Step> {
+    if @protects(array, steps) and starts_with_name(steps, none) { @protects(result, steps[1..]) }
+  }
+
   var place = @step(array, none)
   if place.rank == protected_rank { return place }
 
@@ -74,6 +116,13 @@ pub fn Ranking.elements_of(self, array: Place) -> Place {
 // Returns the best rank that a value here, or anything inside it, could have.
 pub fn Ranking.best_rank_within(self, place: Place) -> Rank {
   claim result <= place.rank
+  claim every partial in place.partial_matches {
+    if @rules.get(partial.rule) is some(rule) { result <= rule.rank }
+  }
+
+  claim every steps: List<Step> {
+    if @protects(place, steps) { result == protected_rank }
+  }
 
   var best = place.rank
   for partial in place.partial_matches { best = min(best, @rules[partial.rule].rank) }
