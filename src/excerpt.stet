@@ -76,6 +76,8 @@ pub fn Excerpt.add(edit self, text: [u8], count: Int) {
 }
 
 pub fn Excerpt.size(self) -> Int {
+  claim if @whole.is_counted_right { result == @written().size }
+
   note_size = if @omitted == 0 { 0 } else { notes.characters_size(@omitted) }
   quotes_size + @head.size + note_size + @tail.size
 }
@@ -90,6 +92,7 @@ pub fn Excerpt.cut(edit self, budget: Int) {
   claim (old @head).starts_with(@head)
   claim if old @size() > budget { (old @head + old @tail).ends_with(@tail) }
   claim @whole == old @whole
+  claim if @whole.is_counted_right { @written().size <= budget }
 
   if @size() <= budget { return }
 
@@ -117,6 +120,10 @@ pub fn Excerpt.cut(edit self, budget: Int) {
     prove count_between(tail, 0, tail.size) == count_between(text, to, text.size)
     characters.counts_add_up(tail, 0, tail_run.size, tail.size)
     prove tail_run.size == tail.size
+    characters.counts_alike_in_part(text, from, text.size, from, text.size)
+    characters.counts_add_up(ending, 0, skipped.size, ending.size)
+    prove start.size + tail.size <= room
+    notes.smaller_counts_are_no_longer(@total - start.count - tail_run.count, @total)
     prove are_counts_exact(text, start.size, to, @total - start.count - tail_run.count, @total)
   }
 

@@ -56,13 +56,21 @@ pub fn free_variant(taken_names: Set<List<u8>>) -> Int {
 }
 
 // The sizes are needed far more often than the notes, so they're worked out without the text.
-pub fn characters_size(count: Int) -> Size { digit_count(count) + "[ chars omitted]".size }
+pub fn characters_size(count: Int) -> Size {
+  claim if count >= 0 { result == about_characters(count).size }
+
+  digit_count(count) + "[ chars omitted]".size
+}
 
 pub fn elements_size(count: Int) -> Size {
+  claim if count >= 0 { result == about_elements(count).size }
+
   digit_count(count) + element_noun(count).size + `"[  omitted]"`.size
 }
 
 pub fn fields_size(count: Int, variant: Int) -> Size {
+  claim if count >= 0 and variant >= 1 { result == about_fields(count, variant).size }
+
   field_prefix.size + suffix_size(variant) + `"":`.size + digit_count(count)
 }
 
@@ -71,13 +79,27 @@ pub fn suffix_size(variant: Int) -> Size {
 }
 
 fn digit_count(number: Int) -> Int {
+  claim if number >= 0 { result == decimal(number).size }
+
   var count = 1, rest = number
   while rest >= 10 {
+    invariant if number >= 0 {
+      rest >= 0 and count - 1 + decimal(rest).size == decimal(number).size
+    }
+
     rest /= 10
     count += 1
   }
 
   count
+}
+
+pub proof fn smaller_counts_are_no_longer(smaller: Int, larger: Int) {
+  require 0 <= smaller <= larger
+  decreases larger
+  claim decimal(smaller).size <= decimal(larger).size
+
+  if smaller >= 10 { smaller_counts_are_no_longer(smaller / 10, larger / 10) }
 }
 
 test "the sizes are those of the notes" {
