@@ -187,3 +187,19 @@ test "a field with a note's name only stays if there's room for the longer note 
   expect shrunk(input, each(41, 42)) == `{"_omitted_fields":2}`
   expect shrunk(input, 43) == `{"_omitted_fields":7,"_omitted_fields_2":1}`
 }
+
+test "a number that only fits without its whitespace is kept" {
+  expect shrunk(" 12345 ", 5) == "12345"
+}
+
+test "an element of up to a quarter of the room comes in whole" {
+  row = quoted("r", 200)
+  expect shrunk("[{"{row},".repeat(9)}{row}]", 900)
+    == "[{row},{row},\"[6 elements omitted]\",{row},{row}]"
+}
+
+test "bytes that an array can't use go to a string, even one that comes before it" {
+  rows = "[{"{quoted("r", 60)},".repeat(9)}0]"
+  limit = each(300..400)
+  expect shrunk(object([("text", quoted("t", 500)), ("rows", rows)]), limit).size == limit
+}

@@ -52,3 +52,11 @@ test "a path matches however the names are spelled" {
   expect rank_at("x".repeat(999) + ".id", protect: "*.id") == protected_rank
   expect rank_at("id".repeat(999), protect: "id") == 1
 }
+
+// There are thousands of ways to match these stars to those arrays.
+test "a place remembers each step of a path at most once" {
+  ranking = policy_of(1, rank: "*.*.*.*.a").ranking
+  var place = ranking.root()
+  for _ in 0..32 { place = ranking.elements_of(place) }
+  expect place.partial_matches.size == 5
+}
