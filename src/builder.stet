@@ -280,7 +280,6 @@ fn Builder.make_room(edit self, policy: Policy) {
   var root = (@branches.last() else panic("a branch is open")).take_branch()
   for index in reverse 0..@branches.size - 1 {
     invariant @branches.size == open.size and root.original() == closed(open, index)
-    invariant every at in 0..index { identical(@branches[at], open[at]) }
     invariant every at in index..open.size { @branches[at].is_emptied(open[at]) }
 
     root = @branches[index].close_around(root)
@@ -292,12 +291,12 @@ fn Builder.make_room(edit self, policy: Policy) {
   var rest: Branch? = trim.trim_branch(root, max(policy.low_water(), least_size), policy.limit)
   var held_size = 0
   for index, edit branch in @branches {
-    invariant @branches.size == open.size
-    invariant if index < open.size { is_left_of(rest, closed(open, index)) }
+    // The branches that are open again have all their protected children back.
     invariant every at in 0..index {
       @branches[at].is_faithful() and @branches[at].opened() == open[at].opened()
     }
 
+    invariant if index < open.size { is_left_of(rest, closed(open, index)) }
     invariant every at in index..open.size { @branches[at].is_emptied(open[at]) }
 
     rest = branch.reopen(rest, proof_only(unfinished_in(open, index)))

@@ -80,7 +80,7 @@ pub fn run_before(text: [u8], stop: Int) -> Run {
 
   var at = 0, count = 0
   while at < stop {
-    invariant count_between(text, 0, at) == count
+    invariant count_between(text, 0, at) == count  // So `at` is never inside a character.
 
     spec start = at
     if plain.has(text[at]) {
@@ -91,7 +91,6 @@ pub fn run_before(text: [u8], stop: Int) -> Run {
     } else {
       at += size_at(text, at) else break
       count += 1
-      prove count_between(text, start, at) == 1
     }
 
     proof counts_add_up(text, 0, start, at)
@@ -107,9 +106,6 @@ pub fn run_within(text: [u8], room: Size) -> Run {
 
   var run = run_before(text, (room - max_size).clamp(0, text.size))
   while run.size < text.size and size_at(text, run.size) is some(size) and run.size + size <= room {
-    invariant count_between(text, 0, run.size) == run.count
-
-    prove count_between(text, run.size, run.size + size) == 1
     proof counts_add_up(text, 0, run.size, run.size + size)
     run = Run { size: run.size + size, count: run.count + 1 }
   }
@@ -182,27 +178,7 @@ pub proof fn counts_alike_in_part(text: [u8], start: Int, end: Int, from: Int, t
   claim count_between(text[start..end], from - start, to - start) == count_between(text, from, to)
 
   if from < to and width_at(text, from) is some(width) {
-    width_alike_in_part(text, start, end, from)
     if from + width <= to { counts_alike_in_part(text, start, end, from + width, to) }
-  }
-}
-
-proof fn width_alike_in_part(text: [u8], start: Int, end: Int, at: Int) {
-  require 0 <= start <= at and end <= text.size
-  require width_at(text, at) is some(width) and at + width <= end
-  claim width_at(text[start..end], at - start) == width_at(text, at)
-
-  unit_alike_in_part(text, start, end, at)
-  unit_alike_in_part(text, start, end, at + 6)
-}
-
-proof fn unit_alike_in_part(text: [u8], start: Int, end: Int, at: Int) {
-  require 0 <= start <= at and start <= end <= text.size
-  claim escaped_unit(text[start..end], at - start)
-    == if at + 6 <= end { escaped_unit(text, at) } else { none }
-
-  if at + 6 <= end {
-    prove text[start..end][at - start + 2..at - start + 6] == text[at + 2..at + 6]
   }
 }
 

@@ -103,28 +103,23 @@ pub fn Excerpt.cut(edit self, budget: Int) {
   skipped = characters.run_before(ending, max(ending.size - (room - start.size), 0))
   tail = copy ending[skipped.size..]
   tail_run = characters.run_before(tail, tail.size)
+
+  // In the whole string, the new head ends and the new tail begins between two characters.
   proof if @whole.is_counted_right {
     spec text = @whole.bytes
     spec from = text.size - ending.size
     spec to = text.size - tail.size
-    prove ending == text[from..text.size] and tail == text[to..text.size]
     cut_between(text, 0, @head.size, start.size)
     characters.counts_add_up(text, 0, start.size, text.size)
     characters.counts_add_up(text, start.size, @head.size, text.size - @tail.size)
-    prove count_between(text, start.size, from) is not none
-    prove count_between(text, from, text.size) is not none
     cut_between(text, from, text.size, to)
     characters.counts_add_up(text, start.size, from, to)
     characters.counts_add_up(text, start.size, to, text.size)
     characters.counts_alike_in_part(text, to, text.size, to, text.size)
-    prove count_between(tail, 0, tail.size) == count_between(text, to, text.size)
     characters.counts_add_up(tail, 0, tail_run.size, tail.size)
-    prove tail_run.size == tail.size
     characters.counts_alike_in_part(text, from, text.size, from, text.size)
     characters.counts_add_up(ending, 0, skipped.size, ending.size)
-    prove start.size + tail.size <= room
     notes.smaller_counts_are_no_longer(@total - start.count - tail_run.count, @total)
-    prove are_counts_exact(text, start.size, to, @total - start.count - tail_run.count, @total)
   }
 
   @omitted = @total - start.count - tail_run.count
@@ -179,7 +174,6 @@ proof fn counts_after_adding(
   )
 
   spec longer = text + piece
-  prove longer[0..text.size] == text
   cut_between(longer, 0, text.size, from)
   characters.counts_alike_in_part(longer, 0, text.size, from, to)
   characters.counts_add_up(longer, from, to, text.size)

@@ -95,11 +95,7 @@ fn parse(
 
   claim if succeeds and is_last { result == input.size }
 
-  lexer.scan(input, is_last, (token, bytes) => {
-    invariant builder.is_faithful()
-
-    builder.add(token, bytes, policy)
-  }) catch e {
+  lexer.scan(input, is_last, (token, bytes) => builder.add(token, bytes, policy)) catch e {
     match e {
       Invalid(invalid) => fail Rejection.not_json(invalid.offset)
       ProtectedTooLarge(_) => fail Rejection.protected_too_large

@@ -83,10 +83,6 @@ fn digit_count(number: Int) -> Int {
 
   var count = 1, rest = number
   while rest >= 10 {
-    invariant if number >= 0 {
-      rest >= 0 and count - 1 + decimal(rest).size == decimal(number).size
-    }
-
     rest /= 10
     count += 1
   }

@@ -33,9 +33,10 @@ pub fn trim_branch(take branch: Branch, budget: Int, limit: Int) -> Branch {
 
   var kept = List<Child>(), too_large = List<(Child, Int)>(), dropped = List<Child>()
   for index, child in take branch.into_children() {
-    invariant every each in kept { each.is_from(members) }
     invariant every each in too_large { each.0.is_from(members) }
     invariant every each in dropped { each.is_from(members) }
+
+    // No child goes to two of the lists, and none that holds a protected field is dropped.
     invariant every position: Int {
       copies(kept, position)
           + too_large.count(each => each.0.position == position)
@@ -77,7 +78,6 @@ pub fn trim_branch(take branch: Branch, budget: Int, limit: Int) -> Branch {
   kept.sort_by_int(child => child.position)
   prove every each in kept { each.is_from(members) }
   prove every position: Int { copies(children, position) <= 1 }
-  prove every position: Int { copies(kept, position) <= 1 }
   prove every child in children {
     if child.value.has_protected() { copies(kept, child.position) > 0 }
   }
@@ -96,7 +96,6 @@ proof fn positions_differ(children: [Child]) {
     every earlier in 0..later { children[earlier].position != children[later].position }
   } by {
     prove copies(children, children[later].position) <= 1
-    prove copies(children[..later], children[later].position) == 0
   }
 }
 
@@ -111,7 +110,6 @@ fn fields_within(take fields: List<Child>, room: Int) -> List<Child> {
   var chosen = List<Child>(), left = room
   spec sorted = fields
   for done, field in take fields {
-    invariant every each in chosen { sorted.has(each) }
     invariant every position: Int { copies(chosen, position) <= copies(sorted[..done], position) }
 
     if field.size() > left { continue }

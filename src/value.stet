@@ -224,7 +224,6 @@ fn Branch.write(self, edit out: List<u8>) {
     out.extend("{notes.fields(@total - @children.size, @note_variant)},")
   }
 
-  prove out == start + @written_items()
   if @total > 0 { out.truncate(out.size - 1) }  // The last item has no comma.
   out.push(if @is_object { '}' } else { ']' })
 }
@@ -311,7 +310,6 @@ pub fn Value.json(self) -> List<u8> {
     if @original().protects([], field) { @written().contains(field) }
   } by {
     writes_protected(self, [], field)
-    prove [] + @written() == @written()
   }
 
   var out = List<u8>()

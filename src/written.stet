@@ -81,22 +81,12 @@ pub proof fn writes_protected(value: Value, label: [u8], field: [u8]) {
   claim (label + value.written()).contains(field)
 
   if value is :branch(branch) {
-    prove any child in branch.children { child.value.original().protects(child.label, field) }
     prove every index, child in branch.children {
       if child.value.original().protects(child.label, field) { branch.written().contains(field) }
     } by {
       writes_protected(child.value, child.label, field)
       writes_child(branch, index, branch.children.size, field)
-      spec children = branch.written_children(branch.children.size)
-      spec inside = children[..children.size - 1]
-      spec rest = branch.written()[inside.size + 1..]
-      prove branch.written() == branch.written()[..1] + inside + rest
-      still_contains(branch.written()[..1], inside, rest, field)
     }
-
-    still_contains(label, value.written(), [], field)
-  } else {
-    prove appears_at(label + value.written(), field, 0)
   }
 }
 
@@ -112,23 +102,14 @@ proof fn writes_child(branch: Branch, index: Int, count: Int, field: [u8]) {
   spec child = branch.children[count - 1]
   spec gap = branch.written_gap(child.position - branch.position_after(count - 1))
   spec item = child.label + child.value.written()
-  prove children == earlier + gap + item + ","
   if index == count - 1 {
     still_contains(earlier + gap, item, [], field)
-    prove children[..children.size - 1] == earlier + gap + item + []
   } else {
     writes_child(branch, index, count - 1, field)
-    still_contains([], earlier[..earlier.size - 1], earlier[earlier.size - 1..] + gap + item, field)
-    prove children[..children.size - 1]
-      == [] + earlier[..earlier.size - 1] + (earlier[earlier.size - 1..] + gap + item)
   }
 }
 
 proof fn still_contains(before: [u8], text: [u8], after: [u8], part: [u8]) {
   require text.contains(part)
   claim (before + text + after).contains(part)
-
-  prove every at in 0..text.size + 1 {
-    if appears_at(text, part, at) { appears_at(before + text + after, part, before.size + at) }
-  }
 }
