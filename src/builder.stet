@@ -1,5 +1,7 @@
 // Builds a Value from a record's tokens, and trims it on the way, so that the memory it takes
 // depends on the limit and not on the record.
+part faithful
+
 import ./excerpt { Excerpt }
 import ./lexer { Kind, Token }
 import ./original { Member, Original, Verbatim, nesting, own_count }
@@ -37,16 +39,6 @@ type OpenBranch {
   whole_label: ProofOnly<List<u8>> = proof_only([]),
 }
 
-spec fn OpenBranch.is_faithful(self) -> Bool {
-  @total == @members.size
-    and are_left_of(@children, @members)
-    and is_whole_or_gone(@child_label, @whole_label)
-}
-
-spec fn is_whole_or_gone(kept: List<u8>?, whole: [u8]) -> Bool {
-  if kept is some(bytes) { bytes == whole }
-}
-
 type OpenName { label: List<u8>?, matcher: NameMatcher, whole_label: ProofOnly<List<u8>> }
 
 type OpenBlock {
@@ -73,40 +65,6 @@ fn OpenBlock.new(kind: Kind, rank: Rank, bytes: [u8]) -> OpenBlock {
 type OpenLeaf = name(OpenName) | text(Rank, Excerpt) | block(OpenBlock)
 
 pub type Builder { branches: List<OpenBranch> = [], leaf: OpenLeaf? = none, root: Value? = none }
-
-// Says whether all that it holds agrees with what it has read. That's so until `add` fails.
-pub spec fn Builder.is_faithful(self) -> Bool {
-  (every branch in @branches { branch.is_faithful() })
-    and if @leaf is some(:name(name)) { is_whole_or_gone(name.label, name.whole_label) }
-}
-
-// All that it has read, including what it has trimmed away.
-pub spec fn Builder.reading(self) -> Reading {
-  Reading {
-    branches: @branches.map(branch => branch.opened()),
-    leaf: if @leaf is some(leaf) { leaf.original() } else { none },
-    root: if @root is some(root) { root.original() } else { none },
-  }
-}
-
-spec fn OpenBranch.opened(self) -> Opened {
-  Opened { is_object: @is_object, members: @members, label: @whole_label }
-}
-
-spec fn OpenLeaf.original(self) -> Leaf {
-  match self {
-    :name(name) => :name(name.whole_label)
-    :text(_, excerpt) => :text(excerpt.whole)
-    :block(block) => :block(block.original)
-  }
-}
-
-// The rank of the value that this token begins.
-pub spec fn Builder.rank_of(self, token: Token, ranking: Ranking) -> Rank {
-  parent = @branches.last() else return ranking.last_rank
-  is_deep = @branches.size == max_levels and token is :begin(:object | :array)
-  if is_deep { ranking.best_rank_within(parent.child_place) } else { parent.child_place.rank }
-}
 
 pub fn Builder.new() -> Builder {
   claim result.is_faithful() and result.reading() == Reading {}
@@ -303,32 +261,6 @@ fn Builder.make_room(edit self, policy: Policy) {
     held_size += branch.children.sum(child => child.size())
     branch.held_size = held_size
   }
-}
-
-// What this one of the open branches would be if the record ended here.
-spec fn closed(open: [OpenBranch], index: Int) -> Original {
-  require 0 <= index < open.size
-  decreases open.size - index
-
-  open[index].closed_around(if index + 1 < open.size { closed(open, index + 1) } else { none })
-}
-
-spec fn unfinished_in(open: [OpenBranch], index: Int) -> Original? {
-  if 0 <= index + 1 < open.size { closed(open, index + 1) } else { none }
-}
-
-spec fn OpenBranch.closed_around(self, unfinished: Original?) -> Original {
-  value = unfinished else return :branch(@is_object, @members)
-  :branch(@is_object, @members + [Member { label: @whole_label, value }])
-}
-
-spec fn OpenBranch.is_emptied(self, before: OpenBranch) -> Bool {
-  identical(self, OpenBranch { ..before, children: [], held_size: @held_size })
-}
-
-// A branch may only be gone if it had nothing protected.
-spec fn is_left_of(trimmed: Branch?, original: Original) -> Bool {
-  if trimmed is some(branch) { branch.original() == original } else { not original.has_protected() }
 }
 
 fn OpenBranch.end_child(edit self, take value: Value) {
