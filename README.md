@@ -53,19 +53,39 @@ seconds, where a 200 MB string took a fifth of a second.
 
 **Proved**
 - A record that already fits is kept byte for byte, in whatever pieces it arrives.
-- When a branch's bytes are divided, a child that's marked as holding a protected field always gets
-  a share. Marking it, and the size of its share, are only tested.
-- Given what some fields want and the spare bytes, the even share is the largest that those bytes
-  allow. Working out those two is only tested.
-- One cut of a string keeps only a start and an end of what it had.
+- Each note's count is exact, and all the rest of a shrunk record is what was logged, in the same
+  order and spelling. A cut string keeps its own start and end, and no character is split.
+- A value that's marked as protected comes out whole, with its name, or the record is rejected. That
+  holds however often the record is trimmed as it's read.
+- A protected path is followed at each step, through names, stars and arrays, and no rank beats it.
+- A line is only skipped without a word if it's all whitespace. After each rejection a message is
+  printed, and the run counts as incomplete.
+- A cut string fits the bytes that it was given. Given what some fields want and the spare bytes,
+  the even share is the largest that those bytes allow.
+
+**Where the proofs stop**
+- Those about notes and protected values start from the lexer's tokens, and say what each token does
+  to the record (src/reading.stet). That the lexer finds the right tokens, and that all of them are
+  passed on, is only tested. The claims about a cut string suppose that its pieces came with true
+  counts and split no surrogate pair, which is tested too.
+- Marking a value as protected is only proved one step of a path at a time. Parsing the paths,
+  decoding a name, splitting it at its dots and taking the right step for it are only tested.
+- They start from a line and end at its output's bytes (src/written.stet says what those must be).
+  Reading the lines, printing, the messages' words and the exit code are only tested.
+- They don't say that an oversized record is ever accepted, or that the program never panics. A bug
+  that broke one of its own assertions would stop it, and the later records would go unread.
 
 **Checked on every record**
 - What comes out is within the limit and is valid JSON. It's proved that no record gets around this
-  check. If a bug made a shrunk record fail it, that record would be rejected and the rest go on.
+  check, but not that trimming always passes it. If a bug made a shrunk record fail it, that record
+  would be rejected and the rest would go on.
 
 **Only tested**
-- The counts in the notes are exact, protected fields come out whole, ranks are respected, and a
-  record is only rejected when it has to be. These are tried on random records against an
-  independent model.
+- Ranks are respected, a cut array keeps its ends, the room is used, and an object's note has a name
+  of its own. A valid record isn't rejected if its protected fields fit with notes for all the rest.
+  These, and the notes and protected fields from end to end, are tried on random records against an
+  independent model. The records have dotted, escaped and repeated names, text that looks like a
+  note, and very deep branches, and the paths have stars.
 - What counts as valid JSON, which is compared with the standard library's parser.
-- Splitting the input into lines, printing, and the memory used, on records of up to a gigabyte.
+- The memory used, on records of up to a gigabyte, and that a record with too many protected fields
+  is rejected before its end.
