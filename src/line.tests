@@ -203,3 +203,12 @@ test "bytes that an array can't use go to a string, even one that comes before i
   limit = each(300..400)
   expect shrunk(object([("text", quoted("t", 500)), ("rows", rows)]), limit).size == limit
 }
+
+test "a star stands for a name that has dots in it, such as a host's" {
+  status = quoted("s", 100)
+  host = object([("status", status), ("log", quoted("x", 500))])
+  input = object([("hosts", object([(each("cache", "db.example.com", "10.0.0.1"), host)]))])
+  expect shrunk(input, 200, protect: "hosts.*.status").contains(status)
+  expect shrunk(input, 200, rank: "hosts.*.status").contains(status)
+  expect outcome(input, 100, protect: "hosts.*.status") == :rejected(:protected_too_large)
+}
