@@ -4,19 +4,29 @@ import ./samples { Doc }
 
 pub data Wishes { protected: List<Text>, ranked: List<Text> }
 
-// The names that lead to a value, with none for each array.
-type Route = List<Text?>
+// An array, or a part of a name between its dots. `name_parts` is how many parts the name has if
+// this is its first, and otherwise 1.
+pub data Turn { part: Text?, name_parts: Int = 1 }
 
-// Says whether the path's names are those of the route. It may pass over any of the route's arrays.
-fn follows(path: [Str], route: [Text?]) -> Bool {
-  [name, ..] = route else return path.is_empty()
-  is_step = path.first() is some(step) and (step == "*" or name == step)
-  (is_step and follows(path[1..], route[1..])) or (name is none and follows(path, route[1..]))
+// What leads to a value.
+type Route = List<Turn>
+
+// Says whether the path's names are those of the route. It may pass over any of the route's arrays,
+// and a star stands for a whole name as well as for a part.
+fn follows(path: [Str], route: [Turn]) -> Bool {
+  [turn, ..] = route else return path.is_empty()
+  if turn.part is none and follows(path, route[1..]) { return true }
+
+  [step, ..] = path else return false
+  ((step == "*" or turn.part == step) and follows(path[1..], route[1..]))
+    or (step == "*"
+      and turn.name_parts <= route.size
+      and follows(path[1..], route[turn.name_parts..]))
 }
 
 // Says whether the path's last name is the route's last.
-fn ends_at(path: [Str], route: [Text?]) -> Bool {
-  (path[path.size - 1] == "*" or route[route.size - 1] == path[path.size - 1])
+fn ends_at(path: [Str], route: [Turn]) -> Bool {
+  (path[path.size - 1] == "*" or route[route.size - 1].part == path[path.size - 1])
     and follows(path[..path.size - 1], route[..route.size - 1])
 }
 
@@ -26,7 +36,7 @@ fn Wishes.rules(self) -> List<(Text, Int)> {
     + List.filled_by(@ranked.size, index => (@ranked[index], index + 1))
 }
 
-fn Wishes.rank_at(self, route: [Text?]) -> Int {
+fn Wishes.rank_at(self, route: [Turn]) -> Int {
   var rank = @ranked.size + 1
   for end in 1..=route.size {
     matching = @rules().filter(((path, _)) => ends_at(path.split('.').list(), route[..end]))
@@ -38,7 +48,7 @@ fn Wishes.rank_at(self, route: [Text?]) -> Int {
 }
 
 // A very deep branch has the best rank of the paths that could lead into it.
-fn Wishes.deep_rank_at(self, route: [Text?]) -> Int {
+fn Wishes.deep_rank_at(self, route: [Turn]) -> Int {
   var rank = @rank_at(route)
   for (path, each) in @rules() {
     names = path.split('.').list()
@@ -74,11 +84,13 @@ pub fn Wishes.apply(self, doc: Doc, route: Route = [], depth: Int = 0) -> Node {
     :scalar(text) => :whole(text, "\"[{text.size} chars omitted]\"")
     :text(characters) => :text(characters)
     :array(items) if depth == 32 => :whole(doc.written(), "[{elements_note(items.size)}]")
-    :array(items) => :array(items.map(item => @apply(item, route + [none], depth + 1)))
+    :array(items) =>
+      :array(items.map(item => @apply(item, route + [Turn { part: none }], depth + 1)))
     :object(fields) if depth == 32 => :whole(doc.written(), "\{{fields_note(fields.size)}}")
     :object(fields) => :object(fields.map(((name, field)) => {
       var inner = copy route
-      for part in decoded(name).split('.') { inner.push(copy part) }
+      for part in decoded(name).split('.') { inner.push(Turn { part: copy part }) }
+      inner[route.size].name_parts = inner.size - route.size
       (name, @apply(field, inner, depth + 1))
     }))
   }

@@ -101,3 +101,16 @@ test "a damaged record is rejected, or else comes out valid" (seed: u64, new_byt
     expect output.size <= limit
   }
 }
+
+test "a star stands for any name, whatever it's made of" (seed: u64) {
+  var rng = random.new(seed)
+  pieces = ["a", "b", ".", `\u002e`, "*", " ", "é", `\\`, `\"`]
+  name = List.filled_by(rng.below(6), _ => pieces[rng.below(pieces.size)]).join("")
+  field = "\"id\":\"{"i".repeat(200)}\""
+  input = "\{\"a\":\{\"{name}\":\{{field},\"b\":\"{"b".repeat(999)}\"}}}"
+  :record(output) = run(input, policy_of(300, each("a.*.id", "*.*.id")), 1 + rng.below(50)) else {
+    panic("it was rejected")
+  }
+
+  expect output.contains(field)
+}
