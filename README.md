@@ -28,7 +28,9 @@ if every record came out, 1 if any was rejected, and 2 for a wrong option or unr
 Separate paths with commas, or repeat the option. A path covers everything inside its field.
 
 - `error.code` matches in `{"error":{"code":1}}`, `{"error.code":1}` and `{"error":[{"code":1}]}`.
-- `*` stands for any one name, or for an array's elements. A backslash escapes `,*[]\`.
+- `*` stands for any one name, or for an array's elements. If a name has dots, a `*` can stand for
+  all of it or for one part, so `*.id` matches in `{"db.example.com":{"id":1}}` and `{"user.id":1}`.
+- A backslash escapes `,*[]\`.
 - Protection always wins. Among ranks, a deeper path beats a shallower one and a name beats a `*`,
   so `--rank 'error,*,request.body'` puts the body below everything else.
 

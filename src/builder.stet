@@ -192,7 +192,7 @@ fn Builder.end_leaf(edit self, policy: Policy) {
   match take (@leaf.take() else panic("a leaf is open")) {
     :name(name) => {
       edit object = @branches.last() else panic("a name is inside an object")
-      object.child_place = name.matcher.finish(policy.ranking)
+      object.child_place = name.matcher.finish(object.place, policy.ranking)
       object.whole_label = proof_only(name.whole_label + ":")
       object.child_label = take name.label
       extend_within(edit object.child_label, ":", policy.limit)

@@ -105,12 +105,22 @@ pub fn Ranking.elements_of(self, array: Place) -> Place {
     if @protects(array, steps) and starts_with_name(steps, none) { @protects(result, steps[1..]) }
   }
 
-  var place = @step(array, none)
-  if place.rank == protected_rank { return place }
+  @step(array, none).with_matches_of(array)
+}
 
-  for partial in array.partial_matches { place.partial_matches.push_unique(partial) }
-  place.partial_matches.sort_by(partial => partial.rule)
-  place
+// Keeps this place's rank, and follows the other's paths as well as its own.
+fn Place.with_matches_of(take self, other: Place) -> Place {
+  claim result.rank == old @rank
+  claim result.rank == protected_rank
+    or every partial in old @partial_matches + other.partial_matches {
+      result.partial_matches.has(partial)
+    }
+
+  if @rank == protected_rank { return self }
+
+  for partial in other.partial_matches { @partial_matches.push_unique(partial) }
+  @partial_matches.sort_by(partial => partial.rule)
+  self
 }
 
 // Returns the best rank that a value here, or anything inside it, could have.
@@ -149,4 +159,19 @@ pub fn NameMatcher.add(edit self, text: [u8], ranking: Ranking) {
   }
 }
 
-pub fn NameMatcher.finish(self, ranking: Ranking) -> Place { ranking.step(@place, @name[..]) }
+// Returns the place of the field. `object` is the place that the matcher began at.
+pub fn NameMatcher.finish(self, object: Place, ranking: Ranking) -> Place {
+  // A star stands for the whole name, whatever was in it.
+  claim every steps: List<Step> {
+    if ranking.protects(object, steps) and starts_with_name(steps, none) {
+      ranking.protects(result, steps[1..])
+    }
+  }
+
+  after_star = ranking.step(object, none)
+  if after_star.rank == protected_rank { return after_star }
+
+  // A ranked path that ends in this star has matched the name's first part already, and mustn't
+  // override one that names a later part. So only the paths that go on are taken from it.
+  ranking.step(@place, @name[..]).with_matches_of(after_star)
+}

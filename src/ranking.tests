@@ -10,7 +10,7 @@ fn rank_at(route: Str, protect: Str = "", rank: Str = "") -> Rank {
     } else {
       var matcher = NameMatcher.new(place)
       matcher.add(name, ranking)
-      place = matcher.finish(ranking)
+      place = matcher.finish(place, ranking)
     }
   }
 
@@ -51,6 +51,11 @@ test "a path matches however the names are spelled" {
   expect rank_at(each("a.é c", "a é.c", `\u0061\u002e\u00E9.c`), protect: "a.é.c") == protected_rank
   expect rank_at("x".repeat(999) + ".id", protect: "*.id") == protected_rank
   expect rank_at("id".repeat(999), protect: "id") == 1
+}
+
+test "a star for a whole dotted name doesn't beat a path that names a part of it" {
+  expect rank_at(each("error.code", "error code"), rank: "error,*") == 1
+  expect rank_at(each("a.b id", "a b id"), rank: "*.id,a.b.id") == 2
 }
 
 // There are thousands of ways to match these stars to those arrays.
