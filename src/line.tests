@@ -212,3 +212,9 @@ test "a star stands for a name that has dots in it, such as a host's" {
   expect shrunk(input, 200, rank: "hosts.*.status").contains(status)
   expect outcome(input, 100, protect: "hosts.*.status") == :rejected(:protected_too_large)
 }
+
+test "a ranked field in the middle of an array is cut to fit, and doesn't go for unranked ones" {
+  passed = `{"status":"passed"},`.repeat(15)
+  input = "[{passed}\{\"error\":{quoted("e", 400)}},{passed}0]"
+  expect shrunk(input, 350, rank: "error").contains("e".repeat(90))
+}
