@@ -114,3 +114,33 @@ test "a star stands for any name, whatever it's made of" (seed: u64) {
 
   expect output.contains(field)
 }
+
+fn letters(letter: Str, count: Int) -> Doc { :text(List.filled(count, copy letter)) }
+
+test "a first rank that's too large gets most of the room, wherever its fields are" (seed: u64) {
+  var rng = random.new(seed)
+  (limit, errors) = (3000 + rng.below(2000), 1 + rng.below(12))
+  passed = Doc.object([("status", letters("p", rng.below(100)))])
+  var rows = List.filled(rng.below(600), passed)
+  for _ in 0..errors {
+    error = letters("E", limit / errors + rng.below(if rng.below(2) == 0 { 100 } else { 9000 }))
+    rows.insert(rng.below(rows.size + 1), :object([("name", letters("n", 9)), ("error", error)]))
+  }
+
+  (results, path): (Doc, Str) = match rng.below(3) {
+    0 => (:array(rows), "results.error")
+    1 => (
+      :array(rows.chunks(1 + rng.below(100)).map(part => Doc.array(copy part))),
+      "results.error",
+    )
+    else => (:object(rows.map(row => ("row", row))), "results.*.error")
+  }
+
+  input = Doc.object([("results", results), ("time", :scalar("1700000000"))]).written()
+  :record(output) = run(input, policy_of(limit, rank: path), 1 + rng.below(300)) else {
+    panic("it was rejected")
+  }
+
+  // Up to a quarter keeps short things below them, and their own names and notes take some more.
+  expect output.count(byte => byte == 'E') > limit / 2
+}
