@@ -42,7 +42,9 @@
   A name is never shortened either, so its field stays or goes.
 - A branch that's inside 32 others is kept whole or summarized. Paths aren't followed into it, so it
   counts as protected, or as ranked, if such a path could lead there.
-- An array can have several gaps, when elements in its middle hold protected or better-ranked fields.
+- An array can have several gaps, when elements in its middle hold protected fields, or fields that
+  are ranked above the array's elements. If the ranked ones don't all fit, the first and last of
+  them stay, and up to a quarter of the room goes to the array's own first and last elements.
 - If an object keeps a field named `_omitted_fields`, its note is `_omitted_fields_2`, and so on.
 - Text in the input that looks like a note is ordinary text. So after a second pass with a lower
   limit, the new notes count the old ones as characters, elements or fields.

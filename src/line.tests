@@ -218,3 +218,25 @@ test "a ranked field in the middle of an array is cut to fit, and doesn't go for
   input = "[{passed}\{\"error\":{quoted("e", 400)}},{passed}0]"
   expect shrunk(input, 350, rank: "error").contains("e".repeat(90))
 }
+
+// Makes an array of 1,000 rows, with an error in each one whose index is `remainder` mod `period`.
+fn rows_with_errors(period: Int, remainder: Int) -> Text {
+  rows = List.filled_by(1000, index => {
+    object([(if index % period == remainder { "error" } else { "ok" }, "{index}")])
+  })
+
+  "[{rows.join(",")}]"
+}
+
+test "if an array's ranked elements are too many, the first and last of them stay, and its ends" {
+  expect shrunk(rows_with_errors(10, 5), 195, rank: "error")
+    == `[{"ok":0},"[4 elements omitted]",{"error":5},"[9 elements omitted]",{"error":15},`
+      + `"[969 elements omitted]",{"error":985},"[9 elements omitted]",{"error":995},`
+      + `"[3 elements omitted]",{"ok":999}]`
+}
+
+test "an array of like elements that each hold a ranked field has one gap" {
+  output = shrunk(rows_with_errors(1, 0), each(100, 150, 333, 1000, 4000, 9000), rank: "error")
+  expect output.starts_with(`[{"error":0},`) and output.ends_with(`,{"error":999}]`)
+  expect output.count("omitted") == 1
+}

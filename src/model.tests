@@ -203,12 +203,14 @@ fn is_cut_text(characters: [Text], output: Str) -> Bool {
 }
 
 // A cut array keeps its ends. So elements only stay between two gaps if one of them is better
-// ranked than those that went on each side.
+// ranked than those that went on each side, or holds a field that's ranked above the element.
 fn keeps_ends(items: [Node], kept: [Int]) -> Bool {
   gone = List.filled_by(items.size, at => at).filter(at => not kept.has(at))
   for index in 1..gone.size {
     (before, after) = (gone[index - 1], gone[index])
-    best = items[before + 1..after].map(item => item.best_rank()).min() else continue
+    between = items[before + 1..after]
+    best = between.map(item => item.best_rank()).min() else continue
+    if between.any(item => item.best_rank() < item.rank) { continue }
     if best >= min(items[before].best_rank(), items[after].best_rank()) { return false }
   }
 

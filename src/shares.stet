@@ -50,9 +50,7 @@ pub fn divide(branch: Branch, budget: Int, limit: Int) -> Grants {
   while branch.need(whole_rank + 1) <= min(budget, limit) { whole_rank += 1 }
 
   var grants = branch.children.map(child => child.value.need_if_kept(whole_rank))
-  if branch.is_object {
-    reserve_glimpses(branch, edit grants, whole_rank + 1, budget)
-  }
+  reserve_glimpses(branch, edit grants, whole_rank + 1, budget)
 
   for level in whole_rank + 1..=branch.worst_rank() {
     if branch.is_object {
@@ -99,20 +97,21 @@ fn accept(branch: Branch, edit grants: Grants, take offers: List<Offer>, allowan
 
 // The fields of `cut_rank` would use any amount of room and still be cut, so they give up to a
 // quarter of it to those below them. That keeps a record's level and time beside a huge stack
-// trace.
-fn reserve_glimpses(object: Branch, edit grants: Grants, cut_rank: Rank, budget: Int) {
+// trace, and an array's first and last elements.
+fn reserve_glimpses(branch: Branch, edit grants: Grants, cut_rank: Rank, budget: Int) {
   claim drops_none(old grants, grants)
 
   var offers = List<Offer>()
-  for index, child in object.children {
+  for index, child in branch.children {
     is_below = child.value.need_if_kept(cut_rank) == grants[index]
-    if not is_below { continue }
+    is_middle_element = not branch.is_object and 0 < child.position < branch.total - 1
+    if not is_below or is_middle_element { continue }
 
     size = min(child.value.size(), (grants[index] else child.value.least_size()) + glimpse_size)
-    offers.push(offer(object, grants, index, size))
+    offers.push(offer(branch, grants, index, size))
   }
 
-  accept(object, edit grants, offers, spare(object, grants, budget) / 4)
+  accept(branch, edit grants, offers, spare(branch, grants, budget) / 4)
 }
 
 // Keeps all the fields of this level if there's room for their names and notes. If there isn't,
@@ -140,8 +139,9 @@ fn admit_fields(object: Branch, edit grants: Grants, level: Rank, budget: Int) {
 // One end of an array, as it grows toward the middle.
 type End { index: Int, position: Int, step: Int, spent: Int = 0, is_open: Bool = true }
 
-// Keeps elements from both ends, with about as many bytes at each. An element comes in whole unless
-// it would take over a quarter of the room.
+// Keeps the elements of this level from both ends, with about as many bytes at each, and passes
+// over lower-ranked ones. An element comes in whole unless it would take over a quarter of the
+// room.
 fn admit_ends(array: Branch, edit grants: Grants, level: Rank, budget: Int) {
   claim drops_none(old grants, grants)
 
@@ -154,11 +154,17 @@ fn admit_ends(array: Branch, edit grants: Grants, level: Rank, budget: Int) {
     edit end = if is_front { front } else { back }
     child = array.children[end.index]
     if grants[end.index] is none {
-      size = min(child.value.need(level), max(portion, child.value.least_size() + glimpse_size))
-      cost = offer(array, grants, end.index, size).cost
+      need = child.value.need_if_kept(level) else {
+        end.index += end.step
+        continue
+      }
 
-      // An end stops at an earlier gap, since going past it would take a second note.
-      if child.position != end.position or cost > left {
+      size = min(need, max(portion, child.value.least_size() + glimpse_size))
+      gap = (child.position - end.position).abs()
+      cost = offer(array, grants, end.index, size).cost + array.gap_size(gap)
+
+      // Going past a gap takes another note, which is only worth it for a better-ranked field.
+      if (gap > 0 and child.value.rank() <= level) or cost > left {
         end.is_open = false
         continue
       }

@@ -199,7 +199,7 @@ pub fn Branch.size_with(self, size_of: fn(Int) -> Int?) -> Int {
   if @total == 0 { size + 1 } else { size }
 }
 
-fn Branch.gap_size(self, missing: Int) -> Int {
+pub fn Branch.gap_size(self, missing: Int) -> Int {
   if @is_object or missing == 0 { 0 } else { notes.elements_size(missing) + 1 }
 }
 
@@ -256,6 +256,11 @@ pub fn Value.best_rank(self) -> Rank {
     :text(rank, _) => rank
     :branch(branch) => branch.best_rank
   }
+}
+
+// Returns its own rank, whatever the ranks of the fields inside it.
+pub fn Value.rank(self) -> Rank {
+  if self is :branch(branch) { branch.rank } else { @best_rank() }
 }
 
 pub fn Value.worst_rank(self) -> Rank {
