@@ -9,6 +9,23 @@
   its line and the reason, the other records go on, and the exit code is 1.
 - **What is a character?** A Unicode code point of the decoded string, so `\n`, `é` and
   `\ud83d\ude00` are one each.
+- **Should a path be able to name one element?** It can't. In `items.0.id`, the `0` is a field's name,
+  so with an array the path protects nothing, and nothing says so. The same goes for `$.id` or a typo.
+  We could refuse such paths, or report those that never matched.
+- **Should a record be kept whenever there's any way to fit it?** We reject it if its protected fields
+  don't fit with notes for all the rest, though a `0` or a `null` between protected elements is
+  shorter than its note. Keeping those would save a few more records.
+- **Should a line that isn't JSON be lost?** It's rejected even if it fits, as is a record with `NaN`,
+  invalid UTF-8 or a byte-order mark after the first line. We could wrap it in a JSON string.
+- **Should the same input always give the same output?** What's kept can vary with the sizes of the
+  reads, as between a file and a pipe. Parsing in pieces of a fixed size would end that.
+- **Should a second pass add to the first one's counts?** Its notes only count what that pass
+  removed, so they understate what the original lost. To add them, we'd have to trust text that looks
+  like a note.
+- **Which of two fields with one name should stay?** They're treated as unrelated, so the later one
+  can go, and a reader that takes the last then sees the earlier value. We could drop both.
+- **Is a few hundred times the limit little enough memory?** An attachment that's logged as an array
+  of numbers takes that, or about 250 MB at a limit of 1M. Packing short values would cut it.
 
 ## Rules that must always hold
 1. No record that comes out is over my limit.

@@ -2,7 +2,7 @@
 
 Fits each JSON log record within a byte limit. It trims the bulkiest, least valued parts, keeps the
 record valid, and says exactly what went. Records are read one to a line, from a file or standard
-input, and are parsed as they arrive, so a gigabyte attachment takes a few megabytes of memory.
+input, and are parsed as they arrive, so a gigabyte string takes a few megabytes of memory.
 
 Build it with `stet release -o out/logfit`, and then:
 
@@ -60,6 +60,7 @@ seconds, where a 200 MB string took a fifth of a second.
 - A value that's marked as protected comes out whole, with its name, or the record is rejected. That
   holds however often the record is trimmed as it's read.
 - A protected path is followed at each step, through names, stars and arrays, and no rank beats it.
+  A `*` matches a whole name, whatever is in it.
 - A line is only skipped without a word if it's all whitespace. After each rejection a message is
   printed, and the run counts as incomplete.
 - A cut string fits the bytes that it was given. Given what some fields want and the spare bytes,
@@ -88,6 +89,7 @@ seconds, where a 200 MB string took a fifth of a second.
   These, and the notes and protected fields from end to end, are tried on random records against an
   independent model. The records have dotted, escaped and repeated names, text that looks like a
   note, and very deep branches, and the paths have stars.
+- A first rank that's too large to stay whole gets most of the room, wherever its fields are.
 - What counts as valid JSON, which is compared with the standard library's parser.
 - The memory used, on records of up to a gigabyte, and that a record with too many protected fields
   is rejected before its end.
