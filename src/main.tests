@@ -82,3 +82,29 @@ test "a malformed path is an error" with scenarios {
     expect result.stderr.contains("a path in --protect has an empty name")
   })
 }
+
+test "a path with an index or a leading $ is refused, with what to write instead" with scenarios {
+  option = each("--protect", "--rank")
+  (path, plain, escaped) = each(
+    ("items.0.id", "items.id", `status.\500`),
+    ("body,items.-1", "items.id", `status.\500`),
+    ("$.items", "items.id", `\$.id`),
+  )
+
+  with_tool(() => {
+    result = run_command("-l 150 {option} '{path}' in")
+    expect result.exit_code == 2 and result.stdout == ""
+    expect result.stderr.contains("a path in {option} ")
+    expect result.stderr.contains(" {plain}") and result.stderr.contains(" {escaped}")
+  })
+}
+
+test "a backslash reaches a field that's named by a number or a $" with scenarios {
+  fields = `"status":{"500":"upstream timed out after thirty seconds","5xx":12},`
+    + `"$":{"id":"a41f"},"$ref":"#/v2"`
+  input = "\{{fields},\"body\":\"{"x".repeat(200)}\"}\n"
+  with_tool(() => {
+    expect run_command(`-l 121 -p 'status.\500,status.5xx,\$.id,$ref'`, input: input)
+      == CommandResult { stdout: "\{{fields},\"_omitted_fields\":1}\n" }
+  })
+}
