@@ -1,6 +1,7 @@
 // Tries the rules in NOTES.md on random records, and has the model judge what comes out.
 import json
 import random
+import ./field_path
 import ./helpers { policy_of, run }
 import ./model { Node, Wishes }
 import ./samples { Doc, random_path, random_record, random_text }
@@ -143,4 +144,42 @@ test "a first rank that's too large gets most of the room, wherever its fields a
 
   // Up to a quarter keeps short things below them, and their own names and notes take some more.
   expect output.count(byte => byte == 'E') > limit / 2
+}
+
+// Buries a value in objects and arrays. Returns the record, the steps to the value as some tool or
+// other would write them, and the same steps as README.md says to write them.
+fn with_route(edit rng: random.Rng, take value: Doc) -> (Doc, List<Text>, List<Text>) {
+  names: List<Text> = ["a", "v2", "5xx", "-", "$ref", "$", "500", "-1"]
+  var doc = value, foreign = List<Text>(), own = List<Text>()
+  for _ in 0..1 + rng.below(3) {
+    name = names[rng.below(names.size)]
+    doc = :object([(name, doc), ("body", letters("b", 3000))])
+    foreign.insert(0, name)
+    own.insert(0, if name is "$" | "500" | "-1" { "\\{name}" } else { name })
+    if rng.below(3) == 0 {
+      (before, after) = (rng.below(12), rng.below(12))
+      other = letters("o", 300)
+      doc = :array(List.filled(before, other) + [doc] + List.filled(after, other))
+      styles: List<Text> = ["{before}", "0{before}", "-{after + 1}", "[{before}]", "[*]", "*"]
+      foreign.insert(0, styles[rng.below(styles.size)])
+    }
+  }
+
+  if rng.below(3) == 0 { foreign.insert(0, "$") }
+  (doc, foreign, own)
+}
+
+test "a path protects the field that it's meant for, or else it's refused" (seed: u64) {
+  var rng = random.new(seed)
+  value = letters("v", 1500)
+  (doc, foreign, own) = with_route(edit rng, value)
+  for steps in [foreign, own] {
+    _ = field_path.parse_list(steps.join(".")) catch _ {
+      expect steps != own
+      continue
+    }
+
+    outcome = run(doc.written(), policy_of(1800, steps.join(".")))
+    expect outcome is :record(output) and output.contains(value.written())
+  }
 }
