@@ -9,9 +9,6 @@
   its line and the reason, the other records go on, and the exit code is 1.
 - **What is a character?** A Unicode code point of the decoded string, so `\n`, `é` and
   `\ud83d\ude00` are one each.
-- **Should a path be able to name one element?** It can't. In `items.0.id`, the `0` is a field's name,
-  so with an array the path protects nothing, and nothing says so. The same goes for `$.id` or a typo.
-  We could refuse such paths, or report those that never matched.
 - **Should a record be kept whenever there's any way to fit it?** We reject it if its protected fields
   don't fit with notes for all the rest, though a `0` or a `null` between protected elements is
   shorter than its note. Keeping those would save a few more records.

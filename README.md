@@ -31,6 +31,10 @@ Separate paths with commas, or repeat the option. A path covers everything insid
 - `*` stands for any one name, or for an array's elements. If a name has dots, a `*` can stand for
   all of it or for one part, so `*.id` matches in `{"db.example.com":{"id":1}}` and `{"user.id":1}`.
 - A backslash escapes `,*[]\`.
+- A path can't pick out one element, and doesn't start with `$`. So `items[0]`, `items.0`, `items.-1`
+  and `$.items` are refused. If a field really has such a name, put a backslash before it, as in
+  `status.\500` or `\$.id`. Names such as `v2`, `5xx` and `$ref` need none.
+- A path that matches nothing isn't reported, since a field may well be absent.
 - Protection always wins. Among ranks, a deeper path beats a shallower one and a name beats a `*`,
   so `--rank 'error,*,request.body'` puts the body below everything else.
 
