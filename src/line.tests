@@ -240,3 +240,41 @@ test "an array of like elements that each hold a ranked field has one gap" {
   expect output.starts_with(`[{"error":0},`) and output.ends_with(`,{"error":999}]`)
   expect output.count("omitted") == 1
 }
+
+// Expects that the record comes out as `smallest` at that size, and is only rejected below it.
+fn expect_smallest(input: Str, protect: Str, smallest: Str) {
+  expect shrunk(input, smallest.size, protect) == smallest
+  expect outcome(input, smallest.size - 1, protect) == :rejected(:protected_too_large)
+  for extra in 1..40 {
+    expect outcome(input, smallest.size + extra, protect) is :record(_)
+  }
+}
+
+test "a field that's shorter than its note stays, so that the record fits" {
+  expect_smallest(
+    `{"n":1,"e":{"id":7,"b":` + quoted("x", 200) + "}}",
+    "e.id",
+    `{"n":1,"e":{"id":7,"_omitted_fields":1}}`,
+  )
+}
+
+test "elements that are shorter than their notes stay, so that the record fits" {
+  expect_smallest(
+    `{"a":[{"id":1},0,{"id":2},null,{"id":3,"b":` + quoted("x", 200) + "}]}",
+    "a.id",
+    `{"a":[{"id":1},0,{"id":2},null,{"id":3,"_omitted_fields":1}]}`,
+  )
+}
+
+test "short runs stay and long ones go, in an array that's trimmed as it arrives" {
+  expect_smallest(
+    `{"n":1,"a":[{"id":1},0,{"id":2},`
+      + "7,".repeat(400)
+      + `{"id":3},null,{"id":4}`
+      + ",8".repeat(400)
+      + "]}",
+    "a.id",
+    `{"n":1,"a":[{"id":1},0,{"id":2},"[400 elements omitted]",{"id":3},null,{"id":4},`
+      + `"[400 elements omitted]"]}`,
+  )
+}
