@@ -165,6 +165,74 @@ pub fn Node.pruned(self, level: Int) -> Text {
   }
 }
 
+fn lowest(sizes: [Int]) -> Int { sizes.min() else panic("there's always a way") }
+
+// Returns the size of the smallest way to write it with all of this rank or better. It searches,
+// and has no view of what's worth keeping.
+pub fn Node.least_size(self, level: Int) -> Int {
+  match @shape {
+    :whole(text, summary) => if @rank <= level { text.size } else { min(text.size, summary.size) }
+    :text(characters) => 2 + least_text_size(characters, @rank > level)
+    :array(items) => max(2, 1 + least_items_size(items, level))
+    :object(fields) => max(2, 1 + least_fields_size(fields, level))
+  }
+}
+
+// A character that stays could only help by shortening the count, so a few at each end will do.
+fn least_text_size(characters: [Text], may_cut: Bool) -> Int {
+  var sizes: List<Int> = [characters.join("").size]
+  for head in 0..3 {
+    for tail in 0..3 {
+      count = characters.size - head - tail
+      if not may_cut or count <= 0 { continue }
+      ends = characters[..head] + characters[head + count..]
+      sizes.push("{ends.join("")}[{count} chars omitted]".size)
+    }
+  }
+
+  lowest(sizes)
+}
+
+// Here and below, each item, field and note is counted with a comma after it.
+fn least_items_size(items: [Node], level: Int) -> Int {
+  is_needed = items.map(item => item.best_rank() <= level)
+  var best: List<Int> = [0]  // The answer for the first so many items.
+  for at, item in items {
+    var size = best[at] + item.least_size(level) + 1
+    for from in reverse 0..=at {
+      if is_needed[from] { break }
+      size = min(size, best[from] + elements_note(at + 1 - from).size + 1)
+    }
+
+    best.push(size)
+  }
+
+  best[items.size]
+}
+
+fn least_fields_size(fields: [(Text, Node)], level: Int) -> Int {
+  // The note depends on how many fields go, and on which names like its own stay. This has the
+  // least size of the fields so far for each of those.
+  var best = Map<(Int, List<Text>), Int>()
+  best[(0, [])] = 0
+  for (name, field) in fields {
+    (cost, may_go) = ("\"{name}\":,".size + field.least_size(level), field.best_rank() > level)
+    rival: List<Text> = if decoded(name).starts_with("_omitted_fields") { [name] } else { [] }
+    var next = Map<(Int, List<Text>), Int>()
+    for (gone, names), size in best {
+      var ways: List<((Int, List<Text>), Int)> = [((gone, names + rival), size + cost)]
+      if may_go { ways.push(((gone + 1, names), size)) }
+      for (way, total) in ways { next[way] = min(next.get(way) else total, total) }
+    }
+
+    best = next
+  }
+
+  lowest(best.map(((gone, names), size) => {
+    if gone == 0 { size } else { size + fields_note(gone, names).size + 1 }
+  }))
+}
+
 // Splits a compact array or object at its own commas.
 fn parts_of(branch: Str) -> List<Text> {
   var parts = List<Text>(), start = 1, depth = 0, is_in_text = false, is_escaped = false
@@ -297,4 +365,12 @@ test "the model refuses a wrong count, a changed value, lost ends and a lost pro
   )
 
   expect not root.allows(wrong, 0)
+}
+
+test "the model's smallest form has a note only where that's shorter" {
+  id = Doc.object([("id", :scalar("1"))])
+  doc = Doc.array([id, :scalar("0"), id] + List.filled(20, Doc.scalar("0")))
+  root = Wishes { protected: ["id"], ranked: [] }.apply(doc)
+  expect root.least_size(0) == `[{"id":1},0,{"id":1},"[20 elements omitted]"]`.size
+  expect root.least_size(1) == doc.written().size
 }

@@ -4,17 +4,18 @@ import random
 import ./field_path
 import ./helpers { policy_of, run }
 import ./model { Node, Wishes }
-import ./samples { Doc, random_path, random_record, random_text }
+import ./samples { Doc, random_path, random_record, random_text, tight_doc }
 
 const repeats_allowed = json.Options { allow_duplicates: true }
 
-fn expect_rules(input: Str, root: Node, wishes: Wishes, limit: Int, piece_size: Int) {
-  policy = policy_of(limit, wishes.protected.join(","), wishes.ranked.join(","))
-  var whole_rank = -1
-  for level in 0..=wishes.ranked.size + 1 {
-    if root.pruned(level).size <= limit { whole_rank = level }
-  }
+fn least_sizes(root: Node, wishes: Wishes) -> List<Int> {
+  List.filled_by(wishes.ranked.size + 2, level => root.least_size(level))
+}
 
+// `needs` is from `least_sizes`.
+fn expect_rules(input: Str, root: Node, wishes: Wishes, needs: [Int], limit: Int, piece_size: Int) {
+  policy = policy_of(limit, wishes.protected.join(","), wishes.ranked.join(","))
+  whole_rank = needs.find_last_where(need => need <= limit) else -1
   outcome = run(input, policy, piece_size)
   :record(output) = outcome else {
     expect outcome
@@ -50,12 +51,41 @@ test "a random record keeps the rules at any limit" (seed: u64) {
   (input, root) = (doc.written(", "), wishes.apply(doc))
   var limits: List<Int> = [input.size, 1 + rng.below(100), 1 + rng.below(2000)]
   limits.push(1 + rng.below(input.size))
-  for level in 0..=wishes.ranked.size + 1 {
-    size = root.pruned(level).size
-    limits.extend([max(size - 1, 1), size])
+  needs = least_sizes(root, wishes)
+  for level, need in needs {
+    for size in [need, root.pruned(level).size] {
+      limits.push_unique(max(size - 1, 1))
+      limits.push_unique(size)
+    }
   }
 
-  for limit in limits { expect_rules(input, root, wishes, limit, 1 + rng.below(300)) }
+  for limit in limits {
+    expect_rules(input, root, wishes, needs, limit, 1 + rng.below(300))
+  }
+}
+
+test "a record is only rejected, and a rank only cut, if there's no way to fit it" (seed: u64) {
+  var rng = random.new(seed)
+  for _ in 0..10 {
+    doc = tight_doc(edit rng, 1 + rng.below(4))
+    (protected, ranked): (List<Text>, List<Text>) = (
+      ["id", "*.id", "*.*.id", "*.*.*.id", "_omitted_fields", "*._omitted_fields"],
+      ["*.*.id", "*.id", "id", "*.a", "b"],
+    )
+
+    wishes = Wishes {
+      protected: protected.filter(_ => rng.below(3) > 0),
+      ranked: ranked.filter(_ => rng.below(3) == 0),
+    }
+
+    (input, root) = (doc.written(), wishes.apply(doc))
+    needs = least_sizes(root, wishes)
+    for need in Set.of(needs) {
+      for limit in [need - 1, need, need + rng.below(30)] {
+        expect_rules(input, root, wishes, needs, limit, 1 + rng.below(300))
+      }
+    }
+  }
 }
 
 fn shrunk(doc: Doc, limit: Int, piece_size: Int) -> Text {

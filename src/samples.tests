@@ -82,6 +82,33 @@ pub fn random_record(edit rng: Rng) -> Doc {
   }
 }
 
+const tight_names: List<Text> = ["id", "id", "id", "a", "b", "", "n", "n", "field", "_omitted_fields"]
+
+// Makes a value with ids at every depth. Its other parts are about as long as their notes, or else
+// so long that the record is trimmed just after them.
+pub fn tight_doc(edit rng: Rng, depth: Int) -> Doc {
+  match if depth == 0 { rng.below(5) } else { 5 + rng.below(3) } {
+    0 | 1 => :scalar("0")
+    2 => :scalar("1".repeat(1 + rng.below(24)))
+    3 => :text(List.filled(rng.below(24), pick(edit rng, spellings)))
+    4 => :array(List.filled(rng.below(13), Doc.scalar("0")))
+    5 => :array(List.filled_by(1 + rng.below(5), _ => tight_child(edit rng, depth)))
+    else => :object(List.filled_by(1 + rng.below(4), _ => {
+      name = pick(edit rng, tight_names)
+      is_short = name is "id" | "_omitted_fields"
+      (name, if is_short { Doc.scalar("7") } else { tight_child(edit rng, depth) })
+    }))
+  }
+}
+
+fn tight_child(edit rng: Rng, depth: Int) -> Doc {
+  match rng.below(10) {
+    0 => :array(List.filled(1 + rng.below(4), Doc.text(List.filled(80, `\ud83d\ude00`))))
+    1..=4 => tight_doc(edit rng, 0)
+    else => tight_doc(edit rng, depth - 1)
+  }
+}
+
 pub fn random_path(edit rng: Rng) -> Text {
   List.filled_by(1 + rng.below(3), _ => pick(edit rng, steps)).join(".")
 }
