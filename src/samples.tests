@@ -82,7 +82,9 @@ pub fn random_record(edit rng: Rng) -> Doc {
   }
 }
 
-const tight_names: List<Text> = ["id", "id", "id", "a", "b", "", "n", "n", "field", "_omitted_fields"]
+const tight_names: List<Text> = [
+  "id", "id", "id", "a", "b", "", "n", "n", "field", "_omitted_fields",
+]
 
 // Makes a value with ids at every depth. Its other parts are about as long as their notes, or else
 // so long that the record is trimmed just after them.

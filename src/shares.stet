@@ -49,7 +49,7 @@ pub fn divide(branch: Branch, budget: Int, limit: Int) -> Grants {
   var whole_rank = ranking.protected_rank
   while branch.need(whole_rank + 1) <= min(budget, limit) { whole_rank += 1 }
 
-  var grants = branch.children.map(child => child.value.need_if_kept(whole_rank))
+  var grants = least_grants(branch, whole_rank)
   reserve_glimpses(branch, edit grants, whole_rank + 1, budget)
 
   for level in whole_rank + 1..=branch.worst_rank() {
@@ -60,6 +60,16 @@ pub fn divide(branch: Branch, budget: Int, limit: Int) -> Grants {
     }
 
     top_up(branch, edit grants, level, budget)
+  }
+
+  grants
+}
+
+// Returns the grants that keep all of this rank or better in `branch.need(level)` bytes.
+fn least_grants(branch: Branch, level: Rank) -> Grants {
+  var grants = branch.children.map(child => child.value.need_if_kept(level))
+  for run in branch.short_runs(level) {
+    for index in run.from..run.to { grants[index] = branch.children[index].value.need(level) }
   }
 
   grants
@@ -103,7 +113,8 @@ fn reserve_glimpses(branch: Branch, edit grants: Grants, cut_rank: Rank, budget:
 
   var offers = List<Offer>()
   for index, child in branch.children {
-    is_below = child.value.need_if_kept(cut_rank) == grants[index]
+    need = child.value.need_if_kept(cut_rank)
+    is_below = need is none or need == grants[index]
     is_middle_element = not branch.is_object and 0 < child.position < branch.total - 1
     if not is_below or is_middle_element { continue }
 

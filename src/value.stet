@@ -6,6 +6,7 @@ import ./excerpt { Excerpt }
 import ./notes
 import ./original { Member, Original, Verbatim, own_count }
 import ./ranking { Rank, protected_rank }
+import ./short_runs { ShortRun }
 
 pub type Value = block(Block) | text(Rank, Excerpt) | branch(Branch)
 
@@ -65,8 +66,9 @@ pub fn Block.summarized(self) -> Block {
 // element. `position` is its index in the original.
 pub data Child { position: Int, label: List<u8>, value: Value }
 
-// This counts the comma after it.
+// These count the comma after it.
 pub fn Child.size(self) -> Int { @label.size + @value.size() + 1 }
+pub fn Child.least_size(self) -> Int { @label.size + @value.least_size() + 1 }
 
 // An object or an array. Its notes are worked out from `total` and the children's positions, so
 // dropping a child can't leave a count wrong.
@@ -140,15 +142,25 @@ pub fn Branch.new(
     members,
   }
 
-  var needs = List.filled(worst_rank + 1, branch.size_with(_ => none))
-  for level in best_child_rank..needs.size {
-    needs[level] = branch.size_with(index => branch.children[index].value.need_if_kept(level))
-  }
-
-  // Keeping more can take less room, because a short value is smaller than its note.
-  for level in reverse 0..worst_rank { needs[level] = min(needs[level], needs[level + 1]) }
+  var needs = List.filled(worst_rank + 1, branch.measure_need(protected_rank))
+  for level in max(best_child_rank, 1)..needs.size { needs[level] = branch.measure_need(level) }
   branch.needs = needs
   branch
+}
+
+fn Branch.measure_need(self, level: Rank) -> Int {
+  @size_with(index => @children[index].value.need_if_kept(level))
+    - @short_runs(level).sum(run => run.saving)
+}
+
+// Returns the runs of children below this rank that it takes fewer bytes to keep than to omit.
+pub fn Branch.short_runs(self, level: Rank) -> List<ShortRun> {
+  variant = @variant_with(index => @children[index].value.best_rank() <= level)
+  short_runs.find(@is_object, @children, @total, level, variant)
+}
+
+fn Branch.variant_with(self, is_kept: fn(Int) -> Bool) -> Int {
+  if @note_variant == 1 { 1 } else { free_variant(@children, is_kept) }
 }
 
 // Chooses the name of an object's note, given which of its fields are kept.
@@ -187,13 +199,7 @@ pub fn Branch.size_with(self, size_of: fn(Int) -> Int?) -> Int {
 
   size += @gap_size(@total - next_position)
   if @is_object and kept < @total {
-    variant = if @note_variant == 1 {
-      1
-    } else {
-      free_variant(@children, at => size_of(at) is not none)
-    }
-
-    size += notes.fields_size(@total - kept, variant) + 1
+    size += notes.fields_size(@total - kept, @variant_with(at => size_of(at) is not none)) + 1
   }
 
   if @total == 0 { size + 1 } else { size }

@@ -1,0 +1,62 @@
+// Finds the children that could be left out, but take less room than their note would.
+//
+// One note stands for a run of children: all of an object's that are ranked below some level, or
+// those of an array that are next to each other. It never pays to keep just a part of a run, since
+// a child takes at least two bytes and shortens the note by at most one.
+import ./notes
+import ./ranking { Rank }
+import ./value { Child }
+
+// `from..to` has the indexes of its children. In an object, the better-ranked fields are among
+// them.
+pub data ShortRun { from: Int, to: Int, saving: Int }
+
+// `total` is how many children the original had, and `variant` chooses the name of an object's
+// note.
+pub fn find(
+  is_object: Bool,
+  children: [Child],
+  total: Int,
+  level: Rank,
+  variant: Int,
+) -> List<ShortRun> {
+  if is_object {
+    in_object(children, total, level, variant)
+  } else {
+    in_array(children, total, level)
+  }
+}
+
+fn in_object(fields: [Child], total: Int, level: Rank, variant: Int) -> List<ShortRun> {
+  if fields.size < total { return [] }  // It has its note already.
+
+  var size = 0, count = 0
+  for field in fields {
+    if field.value.best_rank() <= level { continue }
+    size += field.least_size()
+    count += 1
+  }
+
+  saving = notes.fields_size(count, variant) + 1 - size
+  if count > 0 and saving > 0 { [ShortRun { from: 0, to: fields.size, saving }] } else { [] }
+}
+
+fn in_array(elements: [Child], total: Int, level: Rank) -> List<ShortRun> {
+  var runs = List<ShortRun>(), from = 0, start = 0
+  for to in 0..=elements.size {
+    if to < elements.size and elements[to].value.best_rank() > level { continue }
+
+    end = elements.get(to)?.position else total
+    is_all_there = to - from == end - start
+    if from < to and is_all_there {
+      size = elements[from..to].sum(element => element.least_size())
+      saving = notes.elements_size(to - from) + 1 - size
+      if saving > 0 { runs.push(ShortRun { from, to, saving }) }
+    }
+
+    from = to + 1
+    start = end + 1
+  }
+
+  runs
+}
