@@ -278,3 +278,20 @@ test "short runs stay and long ones go, in an array that's trimmed as it arrives
       + `"[400 elements omitted]"]}`,
   )
 }
+
+test "short elements outlast trimming, in case a protected field comes after them" {
+  expect_smallest(
+    "[0,[null,[1,2,[3,[4,\{\"b\":{each(quoted("x", 5000), numbers(500))},\"id\":7}]]]]]",
+    "id",
+    `[0,[null,[1,2,[3,[4,{"id":7,"_omitted_fields":1}]]]]]`,
+  )
+}
+
+test "short fields outlast trimming, wherever it falls" {
+  // The second n is only shorter than its note once the last field has taken the note's name.
+  (first, last) = each((`"n":[1,2]`, ""), (`"n":1234567890123456`, `,"_omitted_fields":9`))
+  count = each(50..150)
+  input = "\{{`"":0,`.repeat(count)}\"e\":\{{first},\"f\":\{\"b\":{numbers(20)},\"id\":7}{last}}}"
+  smallest = "\{\"e\":\{{first},\"f\":\{\"id\":7,{one_gone}}{last}},\"_omitted_fields\":{count}}"
+  expect shrunk(input, smallest.size, protect: "e.f.id,e._omitted_fields") == smallest
+}
