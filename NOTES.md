@@ -9,9 +9,6 @@
   its line and the reason, the other records go on, and the exit code is 1.
 - **What is a character?** A Unicode code point of the decoded string, so `\n`, `é` and
   `\ud83d\ude00` are one each.
-- **Should a record be kept whenever there's any way to fit it?** We reject it if its protected fields
-  don't fit with notes for all the rest, though a `0` or a `null` between protected elements is
-  shorter than its note. Keeping those would save a few more records.
 - **Should a line that isn't JSON be lost?** It's rejected even if it fits, as is a record with `NaN`,
   invalid UTF-8 or a byte-order mark after the first line. We could wrap it in a JSON string.
 - **Should the same input always give the same output?** What's kept can vary with the sizes of the
@@ -35,10 +32,11 @@
 6. A field is never cut to make room for lower-ranked ones, if it could have been kept whole along
    with all those of its rank and above.
 7. A huge record doesn't need a huge amount of memory.
+8. A valid record is never rejected if it can be fitted with its protected fields whole and exact
+   notes for what went, however large it is.
 
 ## Other rules that a user would notice
-- A record is rejected if it isn't valid JSON in UTF-8, if its protected fields don't fit along with
-  the notes for everything else, or if even its shortest summary doesn't fit.
+- A record is rejected if it isn't valid JSON in UTF-8, or if even its smallest form doesn't fit.
 - If a bug ever made a shrunk record invalid or too large, it would be rejected too, with a message
   that says so, and the other records would go on.
 - Any JSON value can be a record. Repeated names and escaped lone surrogates are accepted.
@@ -49,8 +47,7 @@
 - A shrunk record keeps its order, and the spelling of its names, numbers and escapes. It loses the
   whitespace between tokens, even inside a protected field, and that gets no note.
 - A record that's several times the limit is trimmed as it arrives, so just what's kept can vary a
-  little with the sizes of the reads. So can a rejection, if it turns on short values that take less
-  room than their note would.
+  little with the sizes of the reads.
 - A note counts a branch's own fields or elements, and not what was nested in them.
 - A number is never shortened. If it can't stay, it becomes a string such as `"[400 chars omitted]"`.
   A name is never shortened either, so its field stays or goes.

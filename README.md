@@ -43,6 +43,8 @@ Separate paths with commas, or repeat the option. A path covers everything insid
 Whitespace goes first. Then the best ranks stay whole for as long as they fit, and the next rank gets
 what's left, apart from up to a quarter that keeps short fields below it. Fields of one rank share
 evenly, so the bulkiest lose most. Each nested object or array divides its share in the same way.
+A record, or a rank, fits if there's any way to fit it, such as by keeping a `0` that's shorter than
+its note.
 
 | Value | What's left |
 |-|-|

@@ -7,6 +7,7 @@ import ./lexer { Kind, Token }
 import ./original { Member, Original, Verbatim, nesting, own_count }
 import ./ranking { NameMatcher, Place, Rank, Ranking, protected_rank }
 import ./reading { Leaf, Opened, Reading }
+import ./short_runs
 import ./trim
 import ./value { Block, Branch, Child, Summary, Value, are_left_of }
 
@@ -227,9 +228,22 @@ fn Builder.add_value(edit self, take value: Value, policy: Policy) {
   if parent.held_size > policy.high_water() { @make_room(policy) }
 }
 
+// Any open branch may yet turn out to hold a protected or ranked field, and then the record's
+// smallest form needs the short values before it. So those stay, whatever trimming makes of them.
+// They're left out of `held_size`, or a deep record could be trimmed in vain after each value.
+fn Builder.make_room(edit self, policy: Policy) {
+  proved require @is_faithful()
+  claim if succeeds { @is_faithful() }
+  claim if succeeds { @reading() == (old self).reading() }
+
+  spared = @branches.map(branch => branch.last_short_run(policy))
+  @trim_so_far(policy)
+  for index, edit branch in @branches { branch.put_back(spared[index]) }
+}
+
 // Trims the record as if it ended here, and then opens its branches again. Trimming each open
 // branch by itself would let every level of a deep record hold as much as the whole should.
-fn Builder.make_room(edit self, policy: Policy) {
+fn Builder.trim_so_far(edit self, policy: Policy) {
   proved require @is_faithful()
   claim if succeeds { @is_faithful() }
   claim if succeeds { @reading() == (old self).reading() }
@@ -334,4 +348,31 @@ fn OpenBranch.reopen(
 
   :branch(rest) = take (try @children.pop()).value else panic("only a branch is left open")
   rest
+}
+
+// Returns the longest short run that the next child could end or join.
+fn OpenBranch.last_short_run(self, policy: Policy) -> List<Child> {
+  claim every child in result { @children.has(child) }
+
+  // Later fields may take the note's name, but no record within the limit has this many.
+  variant = policy.limit
+  for level in protected_rank..policy.ranking.last_rank {
+    runs = short_runs.find(@is_object, @children, @total, level, variant)
+    if runs.last() is some(run) and run.to == @children.size {
+      return @children[run.from..].filter(child => child.value.best_rank() > level)
+    }
+  }
+
+  []
+}
+
+// Takes back those of its earlier children that it no longer has.
+fn OpenBranch.put_back(edit self, earlier: [Child]) {
+  proved require @is_faithful() and every child in earlier { child.is_from(@members) }
+  claim @is_faithful() and @opened() == (old self).opened()
+
+  for child in earlier {
+    at = @children.partition_point(each => each.position < child.position)
+    if @children.get(at)?.position != child.position { @children.insert(at, child) }
+  }
 }
