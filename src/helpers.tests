@@ -17,3 +17,10 @@ pub fn run(input: [u8], policy: Policy, piece_size: Int = 4096) -> Outcome {
   for piece in input.chunks(piece_size) { line.add(piece) }
   line.finish()
 }
+
+// Passes a line through as these reads would.
+pub fn run_reads(reads: [List<u8>], policy: Policy) -> Outcome {
+  var line = Line.new(policy)
+  for piece in reads { line.add(piece) }
+  line.finish()
+}

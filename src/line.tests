@@ -1,4 +1,4 @@
-import ./helpers { policy_of, run }
+import ./helpers { policy_of, run, run_reads }
 
 fn outcome(input: Str, limit: Int, protect: Str = "", rank: Str = "") -> Outcome {
   run(input, policy_of(limit, protect, rank))
@@ -294,4 +294,19 @@ test "short fields outlast trimming, wherever it falls" {
   input = "\{{`"":0,`.repeat(count)}\"e\":\{{first},\"f\":\{\"b\":{numbers(20)},\"id\":7}{last}}}"
   smallest = "\{\"e\":\{{first},\"f\":\{\"id\":7,{one_gone}}{last}},\"_omitted_fields\":{count}}"
   expect shrunk(input, smallest.size, protect: "e.f.id,e._omitted_fields") == smallest
+}
+
+test "a record gives the same answer from a file as from a slow pipe" {
+  medium = quoted("m", 70)
+  input = object([
+    ("a", medium),
+    ("b", quoted("x", 500)),
+    ("c", medium),
+    ("d", `"short"`),
+    ("e", object([("a", medium)])),
+    ("f", "null"),
+  ]).into_bytes()
+
+  reads = input.chunks(each(50, 1, 7, 333)).map(piece => copy piece)
+  expect run_reads(reads, policy_of(100)) == run_reads([input], policy_of(100))
 }
