@@ -1,5 +1,5 @@
 // These tests run the real main on a simulated machine.
-import server/scenarios { CommandResult, run_command, start_command }
+import server/scenarios { CommandResult, becomes_true, run_command, start_command }
 
 fn with_tool(scene: fn()) {
   scenarios.run(main, autostart: false, files: [("in", "[1]\n[2]\n")], scene)
@@ -106,5 +106,27 @@ test "a backslash reaches a field that's named by a number or a $" with scenario
   with_tool(() => {
     expect run_command(`-l 121 -p 'status.\500,status.5xx,\$.id,$ref'`, input: input)
       == CommandResult { stdout: "\{{fields},\"_omitted_fields\":1}\n" }
+  })
+}
+
+test "a record gives one answer wherever it stands, and at once in a live pipe" with scenarios {
+  (m, x) = ("m".repeat(70), "x".repeat(each(500, 70_000)))
+  record = "\{\"a\":\"{m}\",\"b\":\"{x}\",\"c\":\"{m}\",\"d\":\"short\","
+    + "\"e\":\{\"a\":\"{m}\"},\"f\":null}\n"
+  with_tool(() => {
+    answer = run_command("-l 100", input: record).stdout
+    expect answer.starts_with(`{"a":"mmm`)
+
+    copies = 300_000 / record.size
+    expect run_command("-l 100", input: record.repeat(copies))
+      == CommandResult { stdout: answer.repeat(copies) }
+
+    process = start_command("-l 100")
+    for piece in record.bytes.chunks(record.size / 15) {
+      process.type_bytes(piece)
+      scenarios.wait(1s)
+    }
+
+    expect becomes_true(1s, () => process.stdout() == answer)
   })
 }

@@ -2,7 +2,7 @@
 import json
 import random
 import ./field_path
-import ./helpers { policy_of, run }
+import ./helpers { policy_of, run, run_reads }
 import ./model { Node, Wishes }
 import ./samples { Doc, random_path, random_record, random_text, tight_doc }
 
@@ -39,13 +39,17 @@ fn expect_rules(input: Str, root: Node, wishes: Wishes, needs: [Int], limit: Int
   }
 }
 
-test "a random record keeps the rules at any limit" (seed: u64) {
-  var rng = random.new(seed)
-  doc = random_record(edit rng)
-  wishes = Wishes {
+fn random_wishes(edit rng: random.Rng) -> Wishes {
+  Wishes {
     protected: List.filled_by(rng.below(3), _ => random_path(edit rng)),
     ranked: List.filled_by(rng.below(5), _ => random_path(edit rng)),
   }
+}
+
+test "a random record keeps the rules at any limit" (seed: u64) {
+  var rng = random.new(seed)
+  doc = random_record(edit rng)
+  wishes = random_wishes(edit rng)
 
   // The limits where a rank only just fits are the likeliest to show a mistake.
   (input, root) = (doc.written(", "), wishes.apply(doc))
@@ -211,5 +215,52 @@ test "a path protects the field that it's meant for, or else it's refused" (seed
 
     outcome = run(doc.written(), policy_of(1800, steps.join(".")))
     expect outcome is :record(output) and output.contains(value.written())
+  }
+}
+
+fn random_reads(edit rng: random.Rng, input: [u8], largest: Int) -> List<List<u8>> {
+  var reads = List<List<u8>>(), at = 0
+  while at < input.size {
+    piece = input[at..].first_items(rng.below(largest + 1))
+    reads.push(piece)
+    at += piece.size
+  }
+
+  reads
+}
+
+// Makes a branch with strings of up to several times the limit, which are cut as they're read.
+fn bulky_doc(edit rng: random.Rng, limit: Int) -> Doc {
+  children = List.filled_by(1 + rng.below(8), _ => match rng.below(10) {
+    0 => bulky_doc(edit rng, limit)
+    1 => random_text(edit rng)
+    2 | 3 => Doc.text(["x".repeat(rng.below(8 * limit))])
+    else => Doc.text(["m".repeat(rng.below(limit))])
+  })
+
+  if rng.below(4) == 0 { return :array(children) }
+  :object(children.map(child => (random_path(edit rng), child)))
+}
+
+test "a line gives one answer, however it arrives" (seed: u64) {
+  var rng = random.new(seed)
+  for round in 0..20 {
+    limit = 1 + rng.below(400)
+    var doc = if round == 0 { random_record(edit rng) } else { bulky_doc(edit rng, limit) }
+    if round == 1 {
+      // This one is larger than any single read.
+      long = Doc.text([`é\ud83d\ude00x`.repeat(5000 + rng.below(5000))])
+      doc = :object([("long", long), ("rest", doc)])
+    }
+
+    var input = doc.written(", ").into_bytes()
+    if rng.below(10) == 0 { input[rng.below(input.size)] = u8(rng.below(256)) }
+
+    wishes = random_wishes(edit rng)
+    policy = policy_of(limit, wishes.protected.join(","), wishes.ranked.join(","))
+    at_once = run_reads([input], policy)
+    for largest in [10, limit, input.size] {
+      expect run_reads(random_reads(edit rng, input, largest), policy) == at_once
+    }
   }
 }
