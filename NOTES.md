@@ -11,8 +11,6 @@
   `\ud83d\ude00` are one each.
 - **Should a line that isn't JSON be lost?** It's rejected even if it fits, as is a record with `NaN`,
   invalid UTF-8 or a byte-order mark after the first line. We could wrap it in a JSON string.
-- **Should the same input always give the same output?** What's kept can vary with the sizes of the
-  reads, as between a file and a pipe. Parsing in pieces of a fixed size would end that.
 - **Should a second pass add to the first one's counts?** Its notes only count what that pass
   removed, so they understate what the original lost. To add them, we'd have to trust text that looks
   like a note.
@@ -34,6 +32,8 @@
 7. A huge record doesn't need a huge amount of memory.
 8. A valid record is never rejected if it can be fitted with its protected fields whole and exact
    notes for what went, however large it is.
+9. The same record with the same options always gives the same answer, however it arrives and
+   wherever it stands in the input.
 
 ## Other rules that a user would notice
 - A record is rejected if it isn't valid JSON in UTF-8, or if even its smallest form doesn't fit.
@@ -42,12 +42,11 @@
 - Any JSON value can be a record. Repeated names and escaped lone surrogates are accepted.
 - Blank lines, and a byte-order mark at the start of the input, are skipped. The last record gets an
   LF if it had none.
+- In a live pipe, a finished line never waits for later input.
 - A CR before the LF is part of the record. It counts toward the limit, and goes with the other
   whitespace if the record is too large.
 - A shrunk record keeps its order, and the spelling of its names, numbers and escapes. It loses the
   whitespace between tokens, even inside a protected field, and that gets no note.
-- A record that's several times the limit is trimmed as it arrives, so just what's kept can vary a
-  little with the sizes of the reads.
 - A note counts a branch's own fields or elements, and not what was nested in them.
 - A number is never shortened. If it can't stay, it becomes a string such as `"[400 chars omitted]"`.
   A name is never shortened either, so its field stays or goes.

@@ -1,4 +1,5 @@
 import ./builder { Policy }
+import ./characters
 import ./field_path { FieldPath }
 import ./line { Line, Outcome }
 import ./ranking { Ranking }
@@ -11,9 +12,9 @@ pub fn policy_of(limit: Int, protect: Str = "", rank: Str = "") -> Policy {
   Policy { limit, ranking: Ranking.new(paths(protect), paths(rank)) }
 }
 
-// Passes a line through in pieces of this size.
+// Passes a line through in pieces of this size, and has it parsed in steps of that size too.
 pub fn run(input: [u8], policy: Policy, piece_size: Int = 4096) -> Outcome {
-  var line = Line.new(policy)
+  var line = Line.new(policy, piece_size + characters.max_size)
   for piece in input.chunks(piece_size) { line.add(piece) }
   line.finish()
 }

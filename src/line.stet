@@ -1,5 +1,6 @@
 // Takes one line of input a piece at a time, and decides what becomes of it.
 import ./builder { Builder, Policy, ProtectedTooLarge }
+import ./characters
 import ./lexer { Invalid, Lexer, is_blank, is_json }
 import ./trim
 import ./value { Value, keeps_protected, shows }
@@ -8,8 +9,13 @@ import ./value { Value, keeps_protected, shows }
 pub type Rejection = not_json(offset: Int) | protected_too_large | limit_too_small | failed_check
 pub type Outcome = blank | record(List<u8>) | rejected(Rejection)
 
+// A long string is cut between one parse and the next, and where that falls affects what's kept. So
+// a line is parsed in windows of a fixed size, and not in the pieces that it happens to arrive in.
+type WindowSize = Size where it > characters.max_size  // The lexer leaves that many bytes over.
+
 pub type Line {
   policy: read Policy,
+  window_size: WindowSize,
   seen: ProofOnly<List<u8>> = proof_only([]),  // The whole line so far.
   pending: List<u8> = [],                      // The bytes that haven't been parsed yet.
   is_oversized: Bool = false,                  // Most lines fit, and need no Value to be built.
@@ -22,10 +28,10 @@ pub type Line {
   claim if @rejection is none { @builder.is_faithful() }
   claim if @rejection is none and not @lexer.has_begun() and is_blank(@pending) { is_blank(@seen) }
 
-pub fn Line.new(policy: Policy) -> Line {
+pub fn Line.new(policy: Policy, window_size: WindowSize = 65_536) -> Line {
   claim result.seen.size == 0 and result.policy.limit == policy.limit
 
-  Line { policy }
+  Line { policy, window_size }
 }
 
 pub fn Line.add(edit self, piece: [u8]) {
@@ -38,9 +44,13 @@ pub fn Line.add(edit self, piece: [u8]) {
   if @pending.size > @policy.limit { @is_oversized = true }
   if not @is_oversized { return }
 
-  used = parse(edit @lexer, edit @builder, @pending, false, @policy) catch rejection {
-    @rejection = rejection
-    return
+  var used = 0
+  while @pending.size - used >= @window_size {
+    window = @pending[used..used + @window_size]
+    used += parse(edit @lexer, edit @builder, window, false, @policy) catch rejection {
+      @rejection = rejection
+      return
+    }
   }
 
   @pending.remove_range(0, used)

@@ -165,8 +165,9 @@ test "of the dropped fields, the better-ranked comes back, even if it's longer" 
 // Otherwise they would all be held, and be trimmed in vain after each further value.
 test "a record is rejected as soon as its protected fields are too many, before it ends" {
   policy = policy_of(100, protect: "id")
-  var line = Line.new(policy)
-  line.add("[" + `{"id":1},`.repeat(40))
+  start = "[" + `{"id":1},`.repeat(40)
+  var line = Line.new(policy, window_size: start.size)
+  line.add(start)
   expect line.rejection == :protected_too_large
 }
 
