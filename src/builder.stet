@@ -236,7 +236,8 @@ fn Builder.make_room(edit self, policy: Policy) {
   claim if succeeds { @is_faithful() }
   claim if succeeds { @reading() == (old self).reading() }
 
-  spared = @branches.map(branch => branch.last_short_run(policy))
+  best_rank = policy.ranking.best_rank_within(@branches[0].place)
+  spared = @branches.map(branch => branch.last_short_run(best_rank, policy))
   @trim_so_far(policy)
   for index, edit branch in @branches { branch.put_back(spared[index]) }
 }
@@ -350,20 +351,34 @@ fn OpenBranch.reopen(
   rest
 }
 
-// Returns the longest short run that the next child could end or join.
-fn OpenBranch.last_short_run(self, policy: Policy) -> List<Child> {
+// Returns the longest short run that the next child could end or join. `best_rank` is the best that
+// anything in the record could have.
+fn OpenBranch.last_short_run(self, best_rank: Rank, policy: Policy) -> List<Child> {
   claim every child in result { @children.has(child) }
 
   // Later fields may take the note's name, but no record within the limit has this many.
   variant = policy.limit
-  for level in protected_rank..policy.ranking.last_rank {
+  var level = best_rank
+  while level < policy.ranking.last_rank {
     runs = short_runs.find(@is_object, @children, @total, level, variant)
     if runs.last() is some(run) and run.to == @children.size {
       return @children[run.from..].filter(child => child.value.best_rank() > level)
     }
+
+    level = @rank_after(level, policy.ranking)
   }
 
   []
+}
+
+// Returns the next rank that any of its children has, or else the last.
+fn OpenBranch.rank_after(self, level: Rank, ranking: Ranking) -> Rank {
+  var next = ranking.last_rank
+  for child in @children {
+    if child.value.best_rank() > level { next = min(next, child.value.best_rank()) }
+  }
+
+  next
 }
 
 // Takes back those of its earlier children that it no longer has.

@@ -49,8 +49,7 @@ fn in_array(elements: [Child], total: Int, level: Rank) -> List<ShortRun> {
     end = elements.get(to)?.position else total
     is_all_there = to - from == end - start
     if from < to and is_all_there {
-      size = elements[from..to].sum(element => element.least_size())
-      saving = notes.elements_size(to - from) + 1 - size
+      saving = saving_of(elements[from..to], notes.elements_size(to - from))
       if saving > 0 { runs.push(ShortRun { from, to, saving }) }
     }
 
@@ -59,4 +58,15 @@ fn in_array(elements: [Child], total: Int, level: Rank) -> List<ShortRun> {
   }
 
   runs
+}
+
+// Returns how much shorter these children can be than a note of this size, or 0 if they can't.
+pub fn saving_of(children: [Child], note_size: Int) -> Int {
+  var saving = note_size + 1
+  for child in children {
+    saving -= child.least_size()
+    if saving <= 0 { return 0 }
+  }
+
+  saving
 }

@@ -142,10 +142,27 @@ pub fn Branch.new(
     members,
   }
 
-  var needs = List.filled(worst_rank + 1, branch.measure_need(protected_rank))
-  for level in max(best_child_rank, 1)..needs.size { needs[level] = branch.measure_need(level) }
+  var needs = List.filled(worst_rank + 1, branch.measure_bare_need())
+  for level in best_child_rank..worst_rank {
+    // Most branches have only a few of the ranks.
+    is_absent = level > best_child_rank and branch.children.all(child => {
+      child.value.need_if_kept(level) == child.value.need_if_kept(level - 1)
+    })
+
+    needs[level] = if is_absent { needs[level - 1] } else { branch.measure_need(level) }
+  }
+
+  needs[worst_rank] = branch.size_with(index => branch.children[index].value.size())
   branch.needs = needs
   branch
+}
+
+// A quicker `measure_need` for the ranks that no child has, where all the children are one run.
+fn Branch.measure_bare_need(self) -> Int {
+  summary_size = @size_with(_ => none)
+  if @children.is_empty() or @children.size < @total { return summary_size }
+
+  summary_size - short_runs.saving_of(@children, summary_size - "[]".size)
 }
 
 fn Branch.measure_need(self, level: Rank) -> Int {
