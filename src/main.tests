@@ -130,3 +130,11 @@ test "a record gives one answer wherever it stands, and at once in a live pipe" 
     expect becomes_true(1s, () => process.stdout() == answer)
   })
 }
+
+test "a short line that begins like a byte-order mark doesn't wait for more" with scenarios {
+  with_tool(() => {
+    process = start_command("-l 9")
+    process.type_bytes([0xEF, '\n'])
+    expect becomes_true(1s, () => process.stderr().contains("line 1 rejected"))
+  })
+}
