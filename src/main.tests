@@ -131,10 +131,13 @@ test "a record gives one answer wherever it stands, and at once in a live pipe" 
   })
 }
 
-test "a short line that begins like a byte-order mark doesn't wait for more" with scenarios {
+test "a short line doesn't wait for more, however much of a byte-order mark it has" with scenarios {
+  first = concat(["\u{FEFF}".bytes[..each(0..=3)], each("", "1", "x")])
+  is_blank = first.is_empty() or first == "\u{FEFF}".bytes
   with_tool(() => {
     process = start_command("-l 9")
-    process.type_bytes([0xEF, '\n'])
-    expect becomes_true(1s, () => process.stderr().contains("line 1 rejected"))
+    process.type_bytes(concat([first, "\n"]))
+    scenarios.wait(1s)
+    expect (process.stdout() + process.stderr()).count("\n") == if is_blank { 0 } else { 1 }
   })
 }
