@@ -50,10 +50,12 @@ fn Options.policy(self) -> Policy {
 const byte_order_mark = "\u{FEFF}"
 
 fn skip_byte_order_mark(edit input: io.Reader) {
-  // Looking at one byte first means that a short line in a live pipe isn't kept waiting.
-  if input.fill(1) == 0 or input.buffered()[0] != byte_order_mark[0] { return }
-  _ = input.fill(byte_order_mark.size)
-  if input.buffered().starts_with(byte_order_mark) { input.skip(byte_order_mark.size) }
+  // Looking at a byte at a time means that a short line in a live pipe isn't kept waiting.
+  for at, byte in byte_order_mark.bytes {
+    if input.fill(at + 1) <= at or input.buffered()[at] != byte { return }
+  }
+
+  input.skip(byte_order_mark.size)
 }
 
 // Passes `line` the input up to the next LF, without ever holding all of it.
