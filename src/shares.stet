@@ -67,6 +67,8 @@ pub fn divide(branch: Branch, budget: Int, limit: Int) -> Grants {
 
 // Returns the grants that keep all of this rank or better in `branch.need(level)` bytes.
 fn least_grants(branch: Branch, level: Rank) -> Grants {
+  claim drops_none(branch.children.map(child => child.value.need_if_kept(level)), result)
+
   var grants = branch.children.map(child => child.value.need_if_kept(level))
   for run in branch.short_runs(level) {
     for index in run.from..run.to { grants[index] = branch.children[index].value.need(level) }
