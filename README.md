@@ -69,6 +69,8 @@ seconds, where a 200 MB string took a fifth of a second.
   A `*` matches a whole name, whatever is in it.
 - A line is only skipped without a word if it's all whitespace. After each rejection a message is
   printed, and the run counts as incomplete.
+- While a line arrives, the parser is only given windows of it of one fixed size, each from where the
+  parser left off, whatever the sizes of the reads.
 - A cut string fits the bytes that it was given. Given what some fields want and the spare bytes,
   the even share is the largest that those bytes allow.
 

@@ -46,7 +46,11 @@ fn Brackets.is_in_object(self) -> Bool {
   ((@words[top / 64] >> (top % 64)) & 1) == 1
 }
 
-pub type Lexer { state: State = :first_value, brackets: Brackets = Brackets {}, offset: Int = 0 }
+pub type Lexer {
+  state: State = :first_value,
+  brackets: Brackets = Brackets {},
+  pub readonly offset: Int = 0,
+}
 
 pub fn Lexer.new() -> Lexer { Lexer {} }
 

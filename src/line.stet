@@ -27,6 +27,10 @@ pub type Line {
   claim if not @is_oversized { @pending == @seen and @rejection is none }
   claim if @rejection is none { @builder.is_faithful() }
   claim if @rejection is none and not @lexer.has_begun() and is_blank(@pending) { is_blank(@seen) }
+  claim if @rejection is none {
+    0 <= @lexer.offset <= @seen.size and @pending == @seen[@lexer.offset..]
+  }
+  claim if @rejection is none and @is_oversized { @pending.size < @window_size }
 
 pub fn Line.new(policy: Policy, window_size: WindowSize = 65_536) -> Line {
   claim result.seen.size == 0 and result.policy.limit == policy.limit
@@ -36,6 +40,11 @@ pub fn Line.new(policy: Policy, window_size: WindowSize = 65_536) -> Line {
 
 pub fn Line.add(edit self, piece: [u8]) {
   claim @seen == old @seen + piece and @policy.limit == old @policy.limit
+
+  // Whatever the pieces were, the parser gets one full window of the line, from where it left off.
+  claim before parse(lexer, _, input, _, _) {
+    input == (old @seen + piece).slice(lexer.offset, lexer.offset + old @window_size)
+  }
 
   @seen = proof_only(@seen + piece)
   if @rejection is not none { return }
@@ -104,6 +113,9 @@ fn parse(
   }
 
   claim if succeeds and is_last { result == input.size }
+  claim if succeeds {
+    0 <= result <= input.size and lexer.offset == old lexer.offset + result
+  }
 
   lexer.scan(input, is_last, (token, bytes) => builder.add(token, bytes, policy)) catch e {
     match e {
