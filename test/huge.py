@@ -79,3 +79,17 @@ result = subprocess.run(
 )
 assert (result.returncode, result.stdout) == (1, "2\n")
 assert result.stderr == "logfit: line 1 rejected: its protected fields don't fit in 4,096 bytes\n"
+
+# A huge record fits in exactly its smallest form, which keeps its short values.
+record = '{"n":1,"a":[{"id":1},0,{"id":2},%snull,[0,{"b":"%s","c":[%s8],"id":3}]]}\n' % (
+    "7," * 1_000_000,
+    "x" * 50_000_000,
+    "8," * 1_000_000,
+)
+smallest = (
+    '{"n":1,"a":[{"id":1},0,{"id":2},"[1000001 elements omitted]",[0,{"id":3,"_omitted_fields":2}]]}'
+)
+for limit, expected in [(len(smallest), (0, smallest + "\n")), (len(smallest) - 1, (1, ""))]:
+    command = [os.environ["PROGRAM"], "--limit", str(limit), "--protect", "a.id"]
+    result = subprocess.run(command, input=record, capture_output=True, text=True, timeout=60)
+    assert (result.returncode, result.stdout) == expected

@@ -15,6 +15,8 @@ expect_answer() {
 
 expect_answer '1' '1'
 expect_answer '{"a": [1, 2]}' '{"a": [1, 2]}'
+expect_answer "[$(seq -s, 1 99)]" '[1,2,3,4,"[93 elements omitted]",98,99]'
+expect_answer "[$(seq -s, 1 99999)]" '[1,2,3,"[99995 elements omitted]",99999]'
 
 exec 3>&-
 wait $!
