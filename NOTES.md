@@ -1,24 +1,5 @@
 # Notes
 
-## Open questions about the spec
-- **What is a record?** We read JSON Lines: one JSON value on each line. A value that's spread over
-  several lines is rejected, a line at a time.
-- **Does the limit count the line break?** We don't count the LF. If the collector does, give a
-  limit that's one lower.
-- **What does a rejection look like?** The record is left out of the output, standard error names
-  its line and the reason, the other records go on, and the exit code is 1.
-- **What is a character?** A Unicode code point of the decoded string, so `\n`, `é` and
-  `\ud83d\ude00` are one each.
-- **Should a line that isn't JSON be lost?** It's rejected even if it fits, as is a record with `NaN`,
-  invalid UTF-8 or a byte-order mark after the first line. We could wrap it in a JSON string.
-- **Should a second pass add to the first one's counts?** Its notes only count what that pass
-  removed, so they understate what the original lost. To add them, we'd have to trust text that looks
-  like a note.
-- **Which of two fields with one name should stay?** They're treated as unrelated, so the later one
-  can go, and a reader that takes the last then sees the earlier value. We could drop both.
-- **Is a few hundred times the limit little enough memory?** An attachment that's logged as an array
-  of numbers takes that, or about 250 MB at a limit of 1M. Packing short values would cut it.
-
 ## Rules that must always hold
 1. No record that comes out is over my limit.
 2. Every record that comes out is valid JSON.
@@ -36,12 +17,18 @@
    wherever it stands in the input.
 
 ## Other rules that a user would notice
-- A record is rejected if it isn't valid JSON in UTF-8, or if even its smallest form doesn't fit.
+- A record is one line of JSON. A value that's spread over several lines is judged a line at a time.
+- A line that isn't strict JSON in UTF-8, such as one with `NaN`, is rejected even if it fits.
+- A character is a Unicode code point of the decoded string, so `\n`, `é` and `\ud83d\ude00` are one
+  each.
 - If a bug ever made a shrunk record invalid or too large, it would be rejected too, with a message
   that says so, and the other records would go on.
 - Any JSON value can be a record. Repeated names and escaped lone surrogates are accepted.
-- Blank lines, and a byte-order mark at the start of the input, are skipped. The last record gets an
-  LF if it had none.
+- Two fields with one name are unrelated, so either can go while the other stays. Protecting the name
+  keeps both.
+- Blank lines are skipped. The last record gets an LF if it had none.
+- A byte-order mark at the start of the input is skipped, as no part of any record. A later line that
+  starts with one isn't strict JSON.
 - In a live pipe, a finished line never waits for later input.
 - A CR before the LF is part of the record. It counts toward the limit, and goes with the other
   whitespace if the record is too large.
@@ -51,12 +38,12 @@
 - A number is never shortened. If it can't stay, it becomes a string such as `"[400 chars omitted]"`.
   A name is never shortened either, so its field stays or goes.
 - A branch that's inside 32 others is kept whole or summarized. Paths aren't followed into it, so it
-  counts as protected, or as ranked, if such a path could lead there.
+  counts as protected, or as ranked, if such a path could lead there. Rule 8 takes it as such.
 - An array can have several gaps, when elements in its middle hold protected fields, or fields that
   are ranked above the array's elements. If the ranked ones don't all fit, the first and last of
   them stay, and up to a quarter of the room goes to the array's own first and last elements.
 - If an object keeps a field named `_omitted_fields`, its note is `_omitted_fields_2`, and so on.
-- Text in the input that looks like a note is ordinary text. So after a second pass with a lower
-  limit, the new notes count the old ones as characters, elements or fields.
+- Text in the input that looks like a note is ordinary text. So a second pass counts only what that
+  pass removed, and takes the old notes for characters, elements or fields.
 - A path with an empty name, an unescaped bracket, or a `*` inside a name is refused, since it would
   otherwise match nothing without saying so. Spaces around a path are ignored.

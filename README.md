@@ -55,7 +55,8 @@ its note.
 
 Memory follows the limit and not the record, apart from one bit for each level of nesting. Many tiny
 values cost the most: at a limit of 256K, an array of 25 million digits took about 100 MB and 30
-seconds, where a 200 MB string took a fifth of a second.
+seconds, where a 200 MB string took a fifth of a second. At a limit of 1M, such an array takes about
+250 MB.
 
 ## How sure it is
 
@@ -93,10 +94,13 @@ seconds, where a 200 MB string took a fifth of a second.
 
 **Only tested**
 - Ranks are respected, a cut array keeps its ends, the room is used, and an object's note has a name
-  of its own. A valid record isn't rejected if its protected fields fit with notes for all the rest.
-  These, and the notes and protected fields from end to end, are tried on random records against an
-  independent model. The records have dotted, escaped and repeated names, text that looks like a
-  note, and very deep branches, and the paths have stars.
+  of its own. A valid record isn't rejected if there's any way to fit it. These, and the notes and
+  protected fields from end to end, are tried on random records against an independent model, which
+  searches for each one's smallest form. The records have dotted, escaped and repeated names, text
+  that looks like a note, and very deep branches, and the paths have stars.
+- A record gets the same answer however it arrives and wherever it stands, and a finished line doesn't
+  wait for later input.
+- A path with an index or a leading `$` is refused.
 - A first rank that's too large to stay whole gets most of the room, wherever its fields are.
 - What counts as valid JSON, which is compared with the standard library's parser.
 - The memory used, on records of up to a gigabyte, and that a record with too many protected fields
