@@ -55,8 +55,8 @@ its note.
 
 Memory follows the limit and not the record, apart from one bit for each level of nesting. Many tiny
 values cost the most: at a limit of 256K, an array of 25 million digits took about 100 MB and 30
-seconds, where a 200 MB string took a fifth of a second. At a limit of 1M, such an array takes about
-250 MB.
+seconds, where a 200 MB string took a fifth of a second. At a limit of 1M, that array took about
+370 MB.
 
 ## How sure it is
 
