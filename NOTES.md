@@ -15,6 +15,10 @@
    notes for what went, however large it is.
 9. The same record with the same options always gives the same answer, however it arrives and
    wherever it stands in the input.
+10. If a rank's wanted parts can all fit, with the protected fields and better ranks whole and exact
+    notes for the rest, every one of them comes out whole, however large the record is and wherever
+    they stand in it.
+11. `--keep` never causes a record to be rejected.
 
 ## Other rules that a user would notice
 - A record is one line of JSON. A value that's spread over several lines is judged a line at a time.
@@ -47,3 +51,13 @@
   pass removed, and takes the old notes for characters, elements or fields.
 - A path with an empty name, an unescaped bracket, or a `*` inside a name is refused, since it would
   otherwise match nothing without saying so. Spaces around a path are ignored.
+- A line feed counts as one of a passage's 200 characters, so one that's the 201st isn't wanted.
+- An escaped lone surrogate matches nothing, not even U+FFFD.
+- A string that's inside 32 branches is searched. A branch there isn't, even in a protected field,
+  but it's wanted whole if it's part of a wanted row.
+- If the wanted parts don't all fit and there's room for only one, it's the last. The first and last
+  share the room evenly if they can't both be whole, and then none between them stays.
+- A passage that's too large for its room keeps the text around its match, or around its first and
+  last matches. A row that's too large keeps the fields with a match before its others.
+- The quarter for short fields is taken in each object or array whose wanted parts don't all fit, as
+  it is for a rank. In an array it goes to the first and last elements.
