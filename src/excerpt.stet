@@ -1,7 +1,8 @@
-// A JSON string that may have lost its middle. It can be cut again and again, and can grow between
-// cuts, so a string of any length can be read in a fixed space.
+// A JSON string that may have gaps in it. It can be cut again and again, and can grow between cuts,
+// so a string of any length can be read in a fixed space.
 import ./characters { count_between }
 import ./notes
+import ./stretch { Mark, Span, Stretch }
 
 // A whole string as it was written, for proofs. It's counted right if each piece of it came with
 // its true count, and none began in the middle of a character.
@@ -15,39 +16,51 @@ pub spec fn Spelling.followed_by(self, piece: [u8], count: Int) -> Spelling {
   Spelling { bytes, is_counted_right }
 }
 
-spec fn has_ends(text: [u8], head: [u8], tail: [u8]) -> Bool {
-  head.size + tail.size <= text.size
-    and head == text[..head.size]
-    and tail == text[text.size - tail.size..]
+// Says whether the mark is between two of the text's characters, and counts those before it.
+spec fn is_mark(text: [u8], mark: Mark) -> Bool {
+  count_between(text, 0, mark.offset) == mark.position
+    and count_between(text, mark.offset, text.size) is not none
 }
 
-// Says whether the text has `total` characters, and `omitted` of them are between the two offsets.
-spec fn are_counts_exact(text: [u8], from: Int, to: Int, omitted: Int, total: Int) -> Bool {
-  count_between(text, 0, from) is not none
-    and count_between(text, from, to) == omitted
-    and count_between(text, to, text.size) is not none
-    and count_between(text, 0, text.size) == total
+// Text that's kept as it was written, escapes and all, and the gap that follows it.
+type Section { text: List<u8>, gap: Stretch } where gap.count() > 0
+
+// Returns where the text after the first `count` sections begins.
+fn start_after(sections: [Section], count: Int) -> Mark {
+  if count == 0 { Mark {} } else { sections[count - 1].gap.to }
 }
 
-// The ends are kept as they were written, escapes and all. Until a cut, `head` has everything.
+// Says whether the sections are the start of the whole string, with nothing left out but their
+// gaps.
+spec fn are_sections_of(sections: [Section], whole: [u8]) -> Bool {
+  every index, section in sections {
+    whole.slice(start_after(sections, index).offset, section.gap.from.offset) == section.text
+      and section.gap.from.offset <= section.gap.to.offset <= whole.size
+  }
+}
+
+// Says whether the gap has no part of a character, and its count is exact.
+spec fn is_exact(gap: Stretch, whole: [u8]) -> Bool {
+  is_mark(whole, gap.from)
+    and is_mark(whole, gap.to)
+    and count_between(whole, gap.from.offset, gap.to.offset) == gap.count()
+}
+
 pub type Excerpt {
-  head: List<u8> = [],
-  tail: List<u8> = [],
-  pub readonly total: Int = 0,    // How many characters the whole string has.
-  pub readonly omitted: Int = 0,  // How many of them are missing between `head` and `tail`.
+  sections: List<Section> = [],
+  rest: List<u8> = [],          // What follows the last gap. Until a cut, that's everything.
+  pub readonly total: Int = 0,  // How many characters the whole string has.
   pub readonly whole: ProofOnly<Spelling> = proof_only(Spelling {}),
-} where omitted > 0 or tail.is_empty()
-  // What's kept is the string's own start and its own end. Neither has part of a character, and
-  // the note counts exactly the characters between them.
+}
+  // What's kept is the string's own text, from its start to its end, apart from the gaps.
+  claim are_sections_of(@sections, @whole.bytes)
+  claim @whole.bytes.slice(start_after(@sections, @sections.size).offset, @whole.bytes.size)
+    == @rest
+
+  // Each note counts exactly the characters that it stands for.
   claim if @whole.is_counted_right {
-    has_ends(@whole.bytes, @head, @tail)
-      and are_counts_exact(
-        @whole.bytes,
-        @head.size,
-        @whole.bytes.size - @tail.size,
-        @omitted,
-        @total,
-      )
+    count_between(@whole.bytes, 0, @whole.bytes.size) == @total
+      and every section in @sections { is_exact(section.gap, @whole.bytes) }
   }
 
 const quotes_size = 2
@@ -58,28 +71,21 @@ pub fn Excerpt.new() -> Excerpt { Excerpt {} }
 pub fn Excerpt.add(edit self, text: [u8], count: Int) {
   claim @whole == (old @whole).followed_by(text, count)
 
-  proof if @whole.followed_by(text, count).is_counted_right {
-    counts_after_adding(
-      @whole.bytes,
-      text,
-      @head.size,
-      @whole.bytes.size - @tail.size,
-      @omitted,
-      @total,
-      count,
-    )
-  }
-
-  if @omitted == 0 { @head.extend(text) } else { @tail.extend(text) }
+  @rest.extend(text)
   @whole = proof_only(@whole.followed_by(text, count))
   @total += count
+}
+
+fn Excerpt.rest_start(self) -> Mark { start_after(@sections, @sections.size) }
+
+fn Excerpt.end(self) -> Mark {
+  Mark { offset: @rest_start().offset + @rest.size, position: @total }
 }
 
 pub fn Excerpt.size(self) -> Int {
   claim if @whole.is_counted_right { result == @written().size }
 
-  note_size = if @omitted == 0 { 0 } else { notes.characters_size(@omitted) }
-  quotes_size + @head.size + note_size + @tail.size
+  quotes_size + @sections.sum(section => section.text.size + section.gap.note_size()) + @rest.size
 }
 
 // Returns the smallest budget that it can be cut to.
@@ -87,10 +93,6 @@ pub fn Excerpt.least_size(self) -> Int { min(@size(), quotes_size + notes.charac
 
 pub fn Excerpt.cut(edit self, budget: Int) {
   require budget >= @least_size()
-
-  // What's kept is the string's own start and its own end.
-  claim (old @head).starts_with(@head)
-  claim if old @size() > budget { (old @head + old @tail).ends_with(@tail) }
   claim @whole == old @whole
   claim if @whole.is_counted_right { @written().size <= budget }
 
@@ -98,86 +100,67 @@ pub fn Excerpt.cut(edit self, budget: Int) {
 
   // The count isn't known until the cut is made, so this leaves room for the longest possible note.
   room = budget - quotes_size - notes.characters_size(@total)
-  start = characters.run_within(@head, room - room / 2)
-  ending = if @omitted == 0 { @head[start.size..] } else { @tail[..] }
-  skipped = characters.run_before(ending, max(ending.size - (room - start.size), 0))
-  tail = copy ending[skipped.size..]
-  tail_run = characters.run_before(tail, tail.size)
-
-  // In the whole string, the new head ends and the new tail begins between two characters.
-  proof if @whole.is_counted_right {
-    spec text = @whole.bytes
-    spec from = text.size - ending.size
-    spec to = text.size - tail.size
-    cut_between(text, 0, @head.size, start.size)
-    characters.counts_add_up(text, 0, start.size, text.size)
-    characters.counts_add_up(text, start.size, @head.size, text.size - @tail.size)
-    cut_between(text, from, text.size, to)
-    characters.counts_add_up(text, start.size, from, to)
-    characters.counts_add_up(text, start.size, to, text.size)
-    characters.counts_alike_in_part(text, to, text.size, to, text.size)
-    characters.counts_add_up(tail, 0, tail_run.size, tail.size)
-    characters.counts_alike_in_part(text, from, text.size, from, text.size)
-    characters.counts_add_up(ending, 0, skipped.size, ending.size)
-    notes.smaller_counts_are_no_longer(@total - start.count - tail_run.count, @total)
-  }
-
-  @omitted = @total - start.count - tail_run.count
-  @head = copy @head[..start.size]  // Unlike truncating, this gives the memory back.
-  @tail = tail
+  head = characters.run_within(@text_from(0), room - room / 2)
+  tail_start = max(@end().offset - (room - head.size), @rest_start().offset)
+  @omit([Span { from: head.size, to: tail_start }])
 }
 
-pub spec fn Excerpt.written(self) -> [u8] {
-  note = if @omitted > 0 { notes.about_characters(@omitted) } else { [] }
-  "\"" + @head + note + @tail + "\""
+// Returns how many gaps end at or before this offset.
+fn Excerpt.gaps_before(self, offset: Int) -> Int {
+  @sections.partition_point(section => section.gap.to.offset <= offset)
+}
+
+// Returns the text from an offset that isn't inside a gap, as far as the next gap.
+fn Excerpt.text_from(self, offset: Int) -> [u8] {
+  index = @gaps_before(offset)
+  text = if index < @sections.size { @sections[index].text[..] } else { @rest[..] }
+  text[offset - start_after(@sections, index).offset..]
+}
+
+// Returns the first mark at or after an offset that isn't inside a gap. It only has to count from
+// `earlier`, or from the last gap if that's nearer.
+fn Excerpt.mark_at(self, offset: Int, earlier: Mark) -> Mark {
+  after_gap = start_after(@sections, @gaps_before(offset))
+  start = if earlier.offset > after_gap.offset { earlier } else { after_gap }
+  start.after(characters.run_before(@text_from(start.offset), max(offset - start.offset, 0)))
+}
+
+// Leaves out each character that has a byte in one of the spans. They have to be in order, and to
+// cover the gaps that it has already.
+fn Excerpt.omit(edit self, spans: [Span]) {
+  var sections = List<Section>(), start = Mark {}
+  for span in spans {
+    text = @text_from(start.offset)
+    kept = characters.run_within(text, span.from - start.offset)
+    from = start.after(kept)
+    start = @mark_at(span.to, from)
+    sections.push(Section { text: text[..kept.size], gap: Stretch { from, to: start } })
+  }
+
+  // Unlike truncating, copying gives the memory back.
+  rest = copy @text_from(start.offset)[..@end().offset - start.offset]
+  @sections = sections
+  @rest = rest
+}
+
+pub spec fn Excerpt.written(self) -> [u8] { "\"" + written_sections(@sections) + @rest + "\"" }
+
+spec fn written_sections(sections: [Section]) -> [u8] {
+  last = sections.last() else return []
+  written_sections(sections[..sections.size - 1])
+    + last.text
+    + notes.about_characters(last.gap.count())
 }
 
 pub fn Excerpt.write(self, edit out: List<u8>) {
   claim out == old out + @written()
 
   out.push('"')
-  out.extend(@head)
-  if @omitted > 0 { out.extend(notes.characters(@omitted)) }
-  out.extend(@tail)
+  for section in @sections {
+    out.extend(section.text)
+    out.extend(notes.characters(section.gap.count()))
+  }
+
+  out.extend(@rest)
   out.push('"')
-}
-
-// A run at the start of a valid part of a text is one in the text too, and what's left is valid.
-proof fn cut_between(text: [u8], from: Int, to: Int, at: Int) {
-  require 0 <= from <= at <= to <= text.size, count_between(text, from, to) is not none
-  require count_between(text[from..to], 0, at - from) is not none
-  claim count_between(text, from, at) == count_between(text[from..to], 0, at - from)
-  claim count_between(text, at, to) is not none
-
-  characters.counts_alike_in_part(text, from, to, from, at)
-  characters.counts_add_up(text, from, at, to)
-}
-
-proof fn counts_after_adding(
-  text: [u8],
-  piece: [u8],
-  from: Int,
-  to: Int,
-  omitted: Int,
-  total: Int,
-  count: Int,
-) {
-  require 0 <= from <= to <= text.size, are_counts_exact(text, from, to, omitted, total)
-  require Spelling { bytes: text }.followed_by(piece, count).is_counted_right
-  claim are_counts_exact(text + piece, from, to, omitted, total + count)
-  claim are_counts_exact(
-    text + piece,
-    text.size + piece.size,
-    text.size + piece.size,
-    0,
-    total + count,
-  )
-
-  spec longer = text + piece
-  cut_between(longer, 0, text.size, from)
-  characters.counts_alike_in_part(longer, 0, text.size, from, to)
-  characters.counts_add_up(longer, from, to, text.size)
-  characters.counts_alike_in_part(longer, 0, text.size, 0, text.size)
-  characters.counts_add_up(longer, to, text.size, longer.size)
-  characters.counts_add_up(longer, 0, text.size, longer.size)
 }

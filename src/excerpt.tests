@@ -41,11 +41,24 @@ test "the ends and the count are right after any series of cuts" (
     written = excerpt.json()
     expect written.size == excerpt.size() and written.size <= budget
 
-    note = if excerpt.omitted == 0 { "" } else { "[{excerpt.omitted} chars omitted]" }
-    possible = List.filled_by(all.size - excerpt.omitted + 1, kept => {
-      "\"{all[..kept].join("")}{note}{all[kept + excerpt.omitted..].join("")}\""
+    omitted = excerpt.sections.sum(section => section.gap.count())
+    note = if omitted == 0 { "" } else { "[{omitted} chars omitted]" }
+    possible = List.filled_by(all.size - omitted + 1, kept => {
+      "\"{all[..kept].join("")}{note}{all[kept + omitted..].join("")}\""
     })
 
     expect possible.has(written)
   }
+}
+
+test "each gap has its own note, and takes whole characters" {
+  var excerpt = Excerpt.new()
+  excerpt.add(`abéd\nf\u00e9hij`, 10)
+  excerpt.omit([Span { from: 0, to: 1 }, Span { from: 3, to: 6 }, Span { from: 9, to: 10 }])
+  expect excerpt.json() == `"[1 chars omitted]b[3 chars omitted]f[1 chars omitted]hij"`
+  expect excerpt.size() == excerpt.json().size
+
+  excerpt.add("k", 1)
+  excerpt.omit([Span { from: 0, to: 1 }, Span { from: 2, to: 15 }])
+  expect excerpt.json() == `"[1 chars omitted]b[6 chars omitted]ijk"`
 }
