@@ -113,32 +113,65 @@ pub fn run_within(text: [u8], room: Size) -> Run {
   run
 }
 
-// Returns the UTF-8 for a run of valid characters. A lone surrogate becomes U+FFFD.
-pub fn decode(text: [u8]) -> List<u8> {
+// Returns the UTF-8 for a run of valid characters. A lone surrogate has none, so other bytes stand
+// in for it.
+pub fn decode(text: [u8], lone_surrogate: [u8; 3] = replacement_character) -> List<u8> {
   var decoded = List<u8>(), at = 0
-  while at < text.size {
-    size = size_at(text, at) else panic("the lexer has checked the text")
-    character = text[at..at + size]
-    if character[0] == '\\' {
-      decoded.extend("{unescape(character)}")
-    } else {
-      decoded.extend(character)
+  loop {
+    unescaped = text[at..at + text[at..].find_or_end('\\')]
+    decoded.extend(unescaped)
+    at += unescaped.size
+    if at == text.size { return decoded }
+
+    escape = escape_at(text, at)
+    match unescape(escape) {
+      some(character) if character.utf8_size() == 1 => decoded.push(u8(Int(character)))
+      some(character) => decoded.extend("{character}")
+      none => decoded.extend(lone_surrogate)
     }
 
-    at += size
+    at += escape.size
   }
-
-  decoded
 }
 
-fn unescape(escape: [u8]) -> Char {
+const replacement_character: [u8; 3] = [0xEF, 0xBF, 0xBD]  // U+FFFD
+
+// Says whether a byte of UTF-8 is the first of its character.
+pub fn starts_character(byte: u8) -> Bool { byte is not 0x80..=0xBF }
+
+// Returns the characters at the start of `text` that `decode` turns into `size` bytes.
+pub fn run_decoding_to(text: [u8], size: Int) -> Run {
+  var at = 0, count = 0, left = size
+  while left > 0 {
+    if text[at] == '\\' {
+      escape = escape_at(text, at)
+      left -= unescape(escape)?.utf8_size() else replacement_character.size
+      at += escape.size
+      count += 1
+    } else {
+      unescaped = text[at..at + text[at..at + left].find_or_end('\\')]
+      left -= unescaped.size
+      at += unescaped.size
+      count += unescaped.count(starts_character)
+    }
+  }
+
+  Run { size: at, count }
+}
+
+fn escape_at(text: [u8], at: Int) -> [u8] {
+  text[at..at + (size_at(text, at) else panic("the lexer has checked the text"))]
+}
+
+// Returns none for a lone surrogate.
+fn unescape(escape: [u8]) -> Char? {
   first = code_unit_at(escape, 0) else return Char(short_escape_meaning(escape[1]))
   code = match code_unit_at(escape, 6) {
     some(second) => 0x10000 + (first - 0xD800) * 0x400 + (second - 0xDC00)
     none => first
   }
 
-  Char.of(u32(code)) else '\u{FFFD}'
+  Char.of(u32(code))
 }
 
 table short_escape_meaning(letter: u8) -> u8 {

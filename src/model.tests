@@ -73,6 +73,25 @@ fn decoded(written: Str) -> Text {
   json.unquote("\"{written}\"") else panic("the samples are valid")
 }
 
+// Says of each character whether it's in a passage.
+pub fn wanted_characters(written: [Text], needles: [Text]) -> List<Bool> {
+  text = written.map(character => decoded(character))
+  var is_wanted = List.filled(text.size, false)
+  for needle in needles {
+    sought = needle.char_list().map(character => "{character}")
+    for start in 0..text.size {
+      if text[start..].first_items(sought.size) != sought { continue }
+
+      var from = start, to = start + sought.size
+      while from > max(start - 200, 0) and text[from] != "\n" { from -= 1 }
+      while to < min(start + sought.size + 200, text.size) and text[to - 1] != "\n" { to += 1 }
+      for at in from..to { is_wanted[at] = true }
+    }
+  }
+
+  is_wanted
+}
+
 pub fn Wishes.apply(self, doc: Doc, route: Route = [], depth: Int = 0) -> Node {
   rank = if depth == 32 and doc is :array(_) | :object(_) {
     @deep_rank_at(route)

@@ -52,6 +52,26 @@ pub fn random_text(edit rng: Rng) -> Doc {
   :text(List.filled_by(length(edit rng, 400), _ => pick(edit rng, spellings)))
 }
 
+const needles: List<Text> = ["X", "XX", "Xé", "X a", "😀X", "\\X", "Xu\"", "é😀u"]
+
+pub fn random_needles(edit rng: Rng) -> List<Text> {
+  List.filled_by(1 + rng.below(3), _ => pick(edit rng, needles))
+    + if rng.below(2) == 0 { [needles[0]] } else { [] }
+}
+
+// Makes lines of text, of which some have an X. They may be shorter than a note, or longer than a
+// passage.
+pub fn random_trace(edit rng: Rng, most: Int) -> List<Text> {
+  (line_length, match_distance) = (1 + 5.pow(rng.below(5)), 1 + 6.pow(rng.below(5)))
+  List.filled_by(rng.below(most), _ => {
+    if rng.below(match_distance) == 0 { return pick(edit rng, ["X", `\u0058`]) }
+    if rng.below(line_length) == 0 { return pick(edit rng, [`\n`, `\u000a`]) }
+
+    character = pick(edit rng, spellings)
+    if character == `\n` { "a" } else { character }
+  })
+}
+
 fn random_doc(edit rng: Rng, depth: Int) -> Doc {
   match rng.below(if depth == 0 { 2 } else { 6 }) {
     0 => :scalar(pick(edit rng, scalars))
