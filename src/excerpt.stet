@@ -1,7 +1,11 @@
 // A JSON string that may have gaps in it. It can be cut again and again, and can grow between cuts,
 // so a string of any length can be read in a fixed space.
+part gaps
+
 import ./characters { count_between }
 import ./notes
+import ./outer_first { Cost, glimpse_size }
+import ./passages { Passage }
 import ./stretch { Mark, Span, Stretch }
 
 // A whole string as it was written, for proofs. It's counted right if each piece of it came with
@@ -48,8 +52,9 @@ spec fn is_exact(gap: Stretch, whole: [u8]) -> Bool {
 
 pub type Excerpt {
   sections: List<Section> = [],
-  rest: List<u8> = [],          // What follows the last gap. Until a cut, that's everything.
-  pub readonly total: Int = 0,  // How many characters the whole string has.
+  rest: List<u8> = [],           // What follows the last gap. Until a cut, that's everything.
+  passages: List<Passage> = [],  // In order. None has a gap in it.
+  pub readonly total: Int = 0,   // How many characters the whole string has.
   pub readonly whole: ProofOnly<Spelling> = proof_only(Spelling {}),
 }
   // What's kept is the string's own text, from its start to its end, apart from the gaps.
@@ -91,18 +96,36 @@ pub fn Excerpt.size(self) -> Int {
 // Returns the smallest budget that it can be cut to.
 pub fn Excerpt.least_size(self) -> Int { min(@size(), quotes_size + notes.characters_size(@total)) }
 
-pub fn Excerpt.cut(edit self, budget: Int) {
+// Notes passages that a Finder has found in the text that was added last.
+pub fn Excerpt.want(edit self, found: [Passage]) {
+  claim @whole == old @whole
+
+  for passage in found { passages.push_joined(edit @passages, passage) }
+}
+
+pub fn Excerpt.has_passages(self) -> Bool { not @passages.is_empty() }
+
+// Returns the smallest budget that it can be cut to with all its passages whole.
+pub fn Excerpt.wanted_size(self) -> Int {
+  @size_with(@gaps_around(@passages.map(passage => passage.stretch)))
+}
+
+// While the string is still arriving, its last `spared` bytes may yet turn out to be in a passage.
+// They stay, even if that takes it over the budget.
+pub fn Excerpt.cut(edit self, budget: Int, spared: Size = 0) {
   require budget >= @least_size()
   claim @whole == old @whole
-  claim if @whole.is_counted_right { @written().size <= budget }
+  claim if @whole.is_counted_right and spared == 0 { @written().size <= budget }
 
   if @size() <= budget { return }
 
-  // The count isn't known until the cut is made, so this leaves room for the longest possible note.
-  room = budget - quotes_size - notes.characters_size(@total)
-  head = characters.run_within(@text_from(0), room - room / 2)
-  tail_start = max(@end().offset - (room - head.size), @rest_start().offset)
-  @omit([Span { from: head.size, to: tail_start }])
+  var gaps = @choose_gaps(budget)
+  if spared > 0 { @spare_last(edit gaps, spared) }
+  @omit(gaps)
+  if not @has_passages() { return }
+
+  @passages = @surviving_passages()
+  if spared == 0 and @size() > budget { panic("the passages were chosen to fit") }
 }
 
 // Returns how many gaps end at or before this offset.

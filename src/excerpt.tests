@@ -1,3 +1,5 @@
+import ./passages { Finder }
+
 table Character | text: Str {
   letter        | "u"
   accent        | "é"
@@ -61,4 +63,51 @@ test "each gap has its own note, and takes whole characters" {
   excerpt.add("k", 1)
   excerpt.omit([Span { from: 0, to: 1 }, Span { from: 2, to: 15 }])
   expect excerpt.json() == `"[1 chars omitted]b[6 chars omitted]ijk"`
+}
+
+// Reads a text in one piece, and cuts it with the passages of X.
+fn cut_for_x(text: Str, budget: Int) -> Text {
+  var excerpt = Excerpt.new(), finder = Finder.new()
+  excerpt.add(text, characters.run_before(text, text.size).count)
+  excerpt.want(finder.add(text, ["X"]))
+  excerpt.cut(budget)
+  excerpt.json()
+}
+
+const filler = "0123456789".repeat(10)
+
+test "the passages stay, with any stretch that's no longer than its note, and then the ends" {
+  text = "{filler}\\nX1\\nok\\nX2\\n{filler}\\nX3\\n{filler}"
+  middle = `\nX1\nok\nX2\n[100 chars omitted]\nX3\n`
+  smallest = "\"[100 chars omitted]{middle}[100 chars omitted]\""
+  expect cut_for_x(text, smallest.size) == smallest
+  expect cut_for_x(text, smallest.size + 5)
+    == "\"012[97 chars omitted]{middle}[98 chars omitted]89\""
+}
+
+test "an end that reaches a passage goes on past it" {
+  (short, start) = ("s".repeat(30), "\\nX\\n")
+  expect cut_for_x("{short}{start}{filler}{start}{short}", 95)
+    == "\"{short}{start}01[96 chars omitted]89{start}{short}\""
+}
+
+test "if the passages don't all fit, the last and the first stay before those between" {
+  text = List.filled_by(9, index => "{filler}\\nX{index}\\n").join("")
+  (first, last) = (`"[100 chars omitted]\nX0\n`, `\nX8\n"`)
+  expect cut_for_x(text, 27) == "\"[932 chars omitted]{last}"
+  expect cut_for_x(text, 52) == "{first}[828 chars omitted]{last}"
+  expect cut_for_x(text, 102)
+    == first + `[100 chars omitted]\nX1\n[620 chars omitted]\nX7\n[100 chars omitted]` + last
+}
+
+test "a passage that's too large keeps what's around its match" {
+  expect cut_for_x("{filler}{filler}{filler}X{filler}{filler}{filler}", 47)
+    == `"[297 chars omitted]789X012[297 chars omitted]"`
+}
+
+test "a passage with many matches keeps what's around the first and the last" {
+  lines = List.filled_by(1000, index => "X{index}").join(`\n`)
+  cut = cut_for_x("{filler}\\n{lines}\\n{filler}", 200)
+  expect cut.starts_with(`"0[99 chars omitted]\nX0\nX1\n`)
+  expect cut.ends_with(`\nX998\nX999\n[99 chars omitted]9"`) and cut.count("omitted") == 3
 }

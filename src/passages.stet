@@ -11,6 +11,12 @@ pub type Needle = Text where not it.is_empty() and not it.has('\n')
 // `core` goes from the start of its first match to the end of its last.
 pub data Passage { stretch: Stretch, core: Span }
 
+// Returns the part between two marks, or none if that has nothing of its core.
+pub fn Passage.part(self, from: Mark, to: Mark) -> Passage? {
+  core = Span { from: max(@core.from, from.offset), to: min(@core.to, to.offset) }
+  if core.size() > 0 { Passage { stretch: Stretch { from, to }, core } } else { none }
+}
+
 // Adds a passage that ends after all those in the list, and joins it with any that it touches.
 pub fn push_joined(edit passages: List<Passage>, take passage: Passage) {
   var joined = passage

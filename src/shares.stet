@@ -1,9 +1,7 @@
 // Divides a branch's bytes among its children.
+import ./outer_first { glimpse_size }
 import ./ranking { Rank }
 import ./value { Branch, Child, Value }
-
-// What a value gets beyond its note if it's to be worth showing: enough for an id or a timestamp.
-const glimpse_size = 48
 
 // How many bytes each child's value may take, or none if the child is dropped.
 pub type Grants = List<Int?>
