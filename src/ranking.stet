@@ -2,9 +2,19 @@
 import ./characters
 import ./field_path { FieldPath, Step }
 
-// Lower ranks are worth more. The ranked paths count from 1, and unlisted fields come after them.
+// Lower ranks are worth more. The ranked paths have 2, 4 and so on, and unlisted fields come after
+// them. The odd number before each is for the parts of that rank that `--keep` makes wanted.
 pub type Rank = Size
 pub const protected_rank: Rank = 0
+
+pub fn is_wanted(rank: Rank) -> Bool { rank % 2 == 1 }
+
+// Returns the rank that something of this rank has once it's wanted.
+pub fn wanted(rank: Rank) -> Rank {
+  claim (result == protected_rank) == (rank == protected_rank)
+
+  if rank == protected_rank or is_wanted(rank) { rank } else { rank - 1 }
+}
 
 type Rule { path: FieldPath, rank: Rank }
 
@@ -18,7 +28,7 @@ pub fn Ranking.new(protected: [FieldPath], ranked: [FieldPath]) -> Ranking {
   claim every path in protected { result.has_protected_path(path) }
 
   var rules = protected.map(path => Rule { path, rank: protected_rank })
-  for index, path in ranked { rules.push(Rule { path, rank: index + 1 }) }
+  for index, path in ranked { rules.push(Rule { path, rank: 2 * (index + 1) }) }
   rules.sort_by(rule => rule.path.count(step => step == :any_name))
 
   var longest_name = 0
@@ -28,7 +38,7 @@ pub fn Ranking.new(protected: [FieldPath], ranked: [FieldPath]) -> Ranking {
     }
   }
 
-  Ranking { rules, last_rank: ranked.size + 1, longest_name }
+  Ranking { rules, last_rank: 2 * (ranked.size + 1), longest_name }
 }
 
 // A rule whose first `matched` steps lead to a place.

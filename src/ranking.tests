@@ -18,19 +18,19 @@ fn rank_at(route: Str, protect: Str = "", rank: Str = "") -> Rank {
 }
 
 test "fields are ranked in the order given, and unlisted ones come last" {
-  expect rank_at("a", rank: "a,b") == 1
-  expect rank_at("b", rank: "a,b") == 2
-  expect rank_at(each("c", "ab", "c a"), rank: "a,b") == 3
+  expect rank_at("a", rank: "a,b") == 2
+  expect rank_at("b", rank: "a,b") == 4
+  expect rank_at(each("c", "ab", "c a"), rank: "a,b") == 6
 }
 
 test "a rank is inherited until a deeper path overrides it" {
-  expect rank_at("a c [] d", rank: "a,x,a.b") == 1
-  expect rank_at("a b c", rank: "a,x,a.b") == 3
+  expect rank_at("a c [] d", rank: "a,x,a.b") == 2
+  expect rank_at("a b c", rank: "a,x,a.b") == 6
 }
 
 test "a name beats a star, so a star can stand for everything else" {
-  expect rank_at("other", rank: "error,*,body") == 2
-  expect rank_at("body", rank: "error,*,body") == 3
+  expect rank_at("other", rank: "error,*,body") == 4
+  expect rank_at("body", rank: "error,*,body") == 6
 }
 
 test "protection covers all that's inside, and beats any rank" {
@@ -39,23 +39,23 @@ test "protection covers all that's inside, and beats any rank" {
 
 test "a path goes through arrays, with or without a star" {
   expect rank_at(each("a [] b", "[] a [] [] b"), protect: each("a.b", "a.*.b")) == protected_rank
-  expect rank_at("a [] c", protect: each("a.b", "a.*.b")) == 1
+  expect rank_at("a [] c", protect: each("a.b", "a.*.b")) == 2
 }
 
 test "inside an array too, a name beats a star and protection beats a rank" {
-  expect rank_at("a [] b", rank: "a.*.b,a.b") == 2
+  expect rank_at("a [] b", rank: "a.*.b,a.b") == 4
   expect rank_at("a [] b", protect: "a.b", rank: "a.*.b") == protected_rank
 }
 
 test "a path matches however the names are spelled" {
   expect rank_at(each("a.é c", "a é.c", `\u0061\u002e\u00E9.c`), protect: "a.é.c") == protected_rank
   expect rank_at("x".repeat(999) + ".id", protect: "*.id") == protected_rank
-  expect rank_at("id".repeat(999), protect: "id") == 1
+  expect rank_at("id".repeat(999), protect: "id") == 2
 }
 
 test "a star for a whole dotted name doesn't beat a path that names a part of it" {
-  expect rank_at(each("error.code", "error code"), rank: "error,*") == 1
-  expect rank_at(each("a.b id", "a b id"), rank: "*.id,a.b.id") == 2
+  expect rank_at(each("error.code", "error code"), rank: "error,*") == 2
+  expect rank_at(each("a.b id", "a b id"), rank: "*.id,a.b.id") == 4
 }
 
 // There are thousands of ways to match these stars to those arrays.

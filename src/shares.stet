@@ -45,12 +45,15 @@ pub fn divide(branch: Branch, budget: Int, limit: Int) -> Grants {
   }
 
   var whole_rank = ranking.protected_rank
-  while branch.need(whole_rank + 1) <= min(budget, limit) { whole_rank += 1 }
+  while branch.need(branch.rank_after(whole_rank)) <= min(budget, limit) {
+    whole_rank = branch.rank_after(whole_rank)
+  }
 
   var grants = least_grants(branch, whole_rank)
-  reserve_glimpses(branch, edit grants, whole_rank + 1, budget)
+  var level = branch.rank_after(whole_rank)
+  reserve_glimpses(branch, edit grants, level, budget)
 
-  for level in whole_rank + 1..=branch.worst_rank() {
+  while level <= branch.worst_rank() {
     if branch.is_object {
       admit_fields(branch, edit grants, level, budget)
     } else {
@@ -58,6 +61,7 @@ pub fn divide(branch: Branch, budget: Int, limit: Int) -> Grants {
     }
 
     top_up(branch, edit grants, level, budget)
+    level = branch.rank_after(level)
   }
 
   grants

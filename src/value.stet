@@ -78,6 +78,7 @@ pub type Branch {
   pub readonly total: Int,  // How many children the original had.
   pub readonly children: List<Child>,
   pub readonly best_rank: Rank,
+  pub readonly has_wanted: Bool,  // If it hasn't, it passes over the odd ranks.
   note_variant: Int,
   needs: List<Int>,  // What `Value.need` returns for each rank, as far as the worst one inside.
   pub readonly members: ProofOnly<List<Member>>,  // All the children that the original had.
@@ -130,6 +131,7 @@ pub fn Branch.new(
   }
 
   best_rank = min(rank, best_child_rank)
+  has_wanted = ranking.is_wanted(rank) or children.any(child => child.value.has_wanted())
   note_variant = if is_object { free_variant(children, _ => true) } else { 1 }
   var branch = Branch {
     is_object,
@@ -138,6 +140,7 @@ pub fn Branch.new(
     children,
     note_variant,
     best_rank,
+    has_wanted,
     needs: [],
     members,
   }
@@ -145,9 +148,10 @@ pub fn Branch.new(
   var needs = List.filled(worst_rank + 1, branch.measure_bare_need())
   for level in best_child_rank..worst_rank {
     // Most branches have only a few of the ranks.
-    is_absent = level > best_child_rank and branch.children.all(child => {
-      child.value.need_if_kept(level) == child.value.need_if_kept(level - 1)
-    })
+    is_absent = level > best_child_rank
+      and (branch.rank_after(level - 1) != level or branch.children.all(child => {
+        child.value.need_if_kept(level) == child.value.need_if_kept(level - 1)
+      }))
 
     needs[level] = if is_absent { needs[level - 1] } else { branch.measure_need(level) }
   }
@@ -195,6 +199,11 @@ fn free_variant(fields: [Child], is_kept: fn(Int) -> Bool) -> Int {
 // Returns the most that its note can grow by when more fields are kept. It's 0 unless one of them
 // has the note's name.
 pub fn Branch.note_growth(self) -> Int { notes.suffix_size(@note_variant) }
+
+// Returns the next rank that anything in it could have.
+pub fn Branch.rank_after(self, level: Rank) -> Rank {
+  if @has_wanted or ranking.is_wanted(level) { level + 1 } else { level + 2 }
+}
 
 pub fn Branch.worst_rank(self) -> Rank { @needs.size - 1 }
 pub fn Branch.need(self, level: Rank) -> Int { @needs[min(level, @worst_rank())] }
@@ -276,18 +285,26 @@ fn Summary.size(self) -> Int {
 pub fn Value.best_rank(self) -> Rank {
   match self {
     :block(block) => block.rank
-    :text(rank, _) => rank
+    :text(rank, excerpt) => if excerpt.has_passages() { ranking.wanted(rank) } else { rank }
     :branch(branch) => branch.best_rank
   }
 }
 
-// Returns its own rank, whatever the ranks of the fields inside it.
+// Returns its own rank, whatever the ranks of the fields or passages inside it.
 pub fn Value.rank(self) -> Rank {
-  if self is :branch(branch) { branch.rank } else { @best_rank() }
+  match self {
+    :block(block) => block.rank
+    :text(rank, _) => rank
+    :branch(branch) => branch.rank
+  }
+}
+
+fn Value.has_wanted(self) -> Bool {
+  if self is :branch(branch) { branch.has_wanted } else { ranking.is_wanted(@best_rank()) }
 }
 
 pub fn Value.worst_rank(self) -> Rank {
-  if self is :branch(branch) { branch.worst_rank() } else { @best_rank() }
+  if self is :branch(branch) { branch.worst_rank() } else { @rank() }
 }
 
 // Returns the fewest bytes in which the value can keep all that it has of this rank or better.
@@ -297,7 +314,9 @@ pub fn Value.need(self, level: Rank) -> Int {
       json = block.json else return block.summary.size()
       if block.rank <= level { json.size } else { min(json.size, block.summary.size()) }
     }
-    :text(rank, excerpt) => if rank <= level { excerpt.size() } else { excerpt.least_size() }
+    :text(rank, excerpt) if rank <= level => excerpt.size()
+    :text(_, excerpt) if @best_rank() <= level => excerpt.wanted_size()
+    :text(_, excerpt) => excerpt.least_size()
     :branch(branch) => branch.need(level)
   }
 }

@@ -1,19 +1,21 @@
+import ./passages { Finder }
+
 // Tests don't keep the originals, so any will do.
-fn block_of(take json: List<u8>?, summary: Summary, rank: Rank = 1) -> Block {
+fn block_of(take json: List<u8>?, summary: Summary, rank: Rank = 2) -> Block {
   Block.new(rank, json, summary, proof_only(Verbatim { kind: :scalar, rank, json: [] }))
 }
 
-fn digit(position: Int, label: Str = "", rank: Rank = 1) -> Child {
+fn digit(position: Int, label: Str = "", rank: Rank = 2) -> Child {
   block = block_of(copy "{position}".bytes, :characters(1), rank)
   Child { position, label: label.bytes, value: :block(block) }
 }
 
 fn array(total: Int, take children: List<Child>) -> Value {
-  :branch(Branch(false, 1, total, children, proof_only([])))
+  :branch(Branch(false, 2, total, children, proof_only([])))
 }
 
 fn object(total: Int, take children: List<Child>) -> Value {
-  :branch(Branch(true, 1, total, children, proof_only([])))
+  :branch(Branch(true, 2, total, children, proof_only([])))
 }
 
 fn expect_json(value: Value, expected: Str) {
@@ -49,11 +51,24 @@ test "a block that's gone leaves a summary" {
 
 test "a branch needs room for the better ranks, and a note for the rest" {
   long_label = "\"{"x".repeat(50)}\":"
-  value = object(2, [digit(0, `"a":`, protected_rank), digit(1, long_label, 2)])
-  expect value.need(each(0, 1)) == `{"a":0,"_omitted_fields":1}`.size
-  expect value.need(each(2, 3)) == value.json().size
+  value = object(2, [digit(0, `"a":`, protected_rank), digit(1, long_label, 4)])
+  expect value.need(each(0..=3)) == `{"a":0,"_omitted_fields":1}`.size
+  expect value.need(each(4..=6)) == value.json().size
 }
 
 test "a branch that's smaller than its note needs only its own size" {
   expect array(2, [digit(0), digit(1)]).least_size() == "[0,1]".size
+}
+
+test "a string's passages come just before the rest of its rank" {
+  filler = "-".repeat(50)
+  text = "{filler}\\nX\\n{filler}"
+  var excerpt = Excerpt.new(), finder = Finder.new()
+  excerpt.add(text, 103)
+  excerpt.want(finder.add(text, ["X"]))
+
+  value = array(1, [Child { position: 0, label: [], value: :text(4, excerpt) }])
+  expect value.need(each(0..=2)) == `["[103 chars omitted]"]`.size
+  expect value.need(3) == `["[50 chars omitted]\nX\n[50 chars omitted]"]`.size
+  expect value.need(4) == value.json().size
 }
