@@ -5,14 +5,16 @@ part faithful
 import ./excerpt { Excerpt }
 import ./lexer { Kind, Token }
 import ./original { Member, Original, Verbatim, nesting, own_count }
-import ./ranking { NameMatcher, Place, Rank, Ranking, protected_rank }
+import ./passages { Needle }
+import ./ranking { NameMatcher, Place, Rank, Ranking, protected_rank, wanted }
 import ./reading { Leaf, Opened, Reading }
+import ./search { Search }
 import ./short_runs
 import ./trim
 import ./value { Block, Branch, Child, Summary, Value, are_left_of }
 
 pub type Limit = Size where it >= 1
-pub data Policy { limit: Limit, ranking: Ranking }
+pub data Policy { limit: Limit, ranking: Ranking, needles: List<Needle> }
 
 // An open string, or the record so far, is trimmed whenever it grows past this size.
 fn Policy.high_water(self) -> Int { 3 * @limit }
@@ -25,7 +27,7 @@ fn Policy.low_water(self) -> Int { 2 * @limit }
 pub data ProtectedTooLarge {}
 
 // A branch inside this many others is read as a block. That bounds the recursion.
-const max_levels = 32
+pub const max_levels = 32
 
 // An object or an array whose end hasn't come yet.
 type OpenBranch {
@@ -65,7 +67,12 @@ fn OpenBlock.new(kind: Kind, rank: Rank, bytes: [u8]) -> OpenBlock {
 
 type OpenLeaf = name(OpenName) | text(Rank, Excerpt) | block(OpenBlock)
 
-pub type Builder { branches: List<OpenBranch> = [], leaf: OpenLeaf? = none, root: Value? = none }
+pub type Builder {
+  branches: List<OpenBranch> = [],
+  leaf: OpenLeaf? = none,
+  root: Value? = none,
+  search: Search = Search.new(),
+}
 
 pub fn Builder.new() -> Builder {
   claim result.is_faithful() and result.reading() == Reading {}
@@ -90,8 +97,9 @@ pub fn Builder.add(edit self, token: Token, bytes: [u8], policy: Policy) {
       == (old self).reading().after(token, bytes, (old self).rank_of(token, policy.ranking))
   }
 
+  if not policy.needles.is_empty() { @search.add(token, bytes, policy.needles) }
   if edit @leaf is some(leaf) {
-    if leaf.add(token, bytes, policy) { @end_leaf(policy) }
+    if leaf.add(token, bytes, @search, policy) { @end_leaf(policy) }
     return
   }
 
@@ -139,7 +147,7 @@ fn Builder.begin(edit self, kind: Kind, bytes: [u8], policy: Policy) {
 }
 
 // Returns true if the token is the leaf's last.
-fn OpenLeaf.add(edit self, token: Token, bytes: [u8], policy: Policy) -> Bool {
+fn OpenLeaf.add(edit self, token: Token, bytes: [u8], search: Search, policy: Policy) -> Bool {
   match edit self {
     :name(name) => {
       extend_within(edit name.label, bytes, policy.limit)
@@ -149,8 +157,9 @@ fn OpenLeaf.add(edit self, token: Token, bytes: [u8], policy: Policy) -> Bool {
     }
     :text(_, excerpt) => {
       if token is :content(count) { excerpt.add(bytes, count) }
+      excerpt.want(search.found)
       if excerpt.size() > policy.high_water() {
-        excerpt.cut(max(policy.low_water(), excerpt.least_size()))
+        excerpt.cut(max(policy.low_water(), excerpt.least_size()), search.undecided_size())
       }
 
       token is :end
@@ -228,15 +237,17 @@ fn Builder.add_value(edit self, take value: Value, policy: Policy) {
   if parent.held_size > policy.high_water() { @make_room(policy) }
 }
 
-// Any open branch may yet turn out to hold a protected or ranked field, and then the record's
-// smallest form needs the short values before it. So those stay, whatever trimming makes of them.
-// They're left out of `held_size`, or a deep record could be trimmed in vain after each value.
+// Any open branch may yet turn out to hold a protected, ranked or wanted part, and then the
+// record's smallest form needs the short values before it. So those stay, whatever trimming makes
+// of them. They're left out of `held_size`, or a deep record could be trimmed in vain after each
+// value.
 fn Builder.make_room(edit self, policy: Policy) {
   proved require @is_faithful()
   claim if succeeds { @is_faithful() }
   claim if succeeds { @reading() == (old self).reading() }
 
-  best_rank = policy.ranking.best_rank_within(@branches[0].place)
+  var best_rank = policy.ranking.best_rank_within(@branches[0].place)
+  if not policy.needles.is_empty() { best_rank = wanted(best_rank) }
   spared = @branches.map(branch => branch.last_short_run(best_rank, policy))
   @trim_so_far(policy)
   for index, edit branch in @branches { branch.put_back(spared[index]) }

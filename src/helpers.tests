@@ -8,8 +8,12 @@ fn paths(text: Str) -> List<FieldPath> {
   if text == "" { [] } else { field_path.parse_list(text) }
 }
 
-pub fn policy_of(limit: Int, protect: Str = "", rank: Str = "") -> Policy {
-  Policy { limit, ranking: Ranking.new(paths(protect), paths(rank)) }
+pub fn policy_of(limit: Int, protect: Str = "", rank: Str = "", keep: [Text] = []) -> Policy {
+  Policy {
+    limit,
+    ranking: Ranking.new(paths(protect), paths(rank)),
+    needles: keep.map(text => text),
+  }
 }
 
 // Passes a line through in pieces of this size, and has it parsed in steps of that size too.

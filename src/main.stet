@@ -5,6 +5,7 @@ import settings
 import ./builder { Limit, Policy }
 import ./field_path { FieldPath }
 import ./line { Line, Rejection }
+import ./passages { Needle }
 import ./ranking { Ranking }
 
 // Fits each line of JSON within a byte limit.
@@ -13,13 +14,15 @@ data Options {
   limit: ByteCount,       // the most bytes in a record, such as 900, 16K or 1M
   protect: List<Text>,    // fields to keep whole or else reject the record, such as id,error.code
   rank: List<Text>,       // fields from most to least valued, such as 'error,*,request.body'
+  keep: List<Text>,       // text whose lines and rows get room first, such as 'Caused by:'
 }
 
 Options is cli.Cli {
   file as "FILE",
   limit as "-l --limit BYTES",
   protect as "-p --protect PATHS",
-  rank as "-r --rank PATHS"
+  rank as "-r --rank PATHS",
+  keep as "-k --keep TEXT"
 }
 
 type ByteCount { bytes: Limit }
@@ -42,9 +45,13 @@ fn parse_paths(option: Str, lists: [Text]) -> List<FieldPath> {
   }
 }
 
+fn parse_needle(text: Text) -> Needle {
+  Needle.of(text) else fail cli.invalid("logfit", "--keep can't be empty or have a line feed")
+}
+
 fn Options.policy(self) -> Policy {
   ranking = Ranking.new(parse_paths("--protect", @protect), parse_paths("--rank", @rank))
-  Policy { limit: @limit.bytes, ranking }
+  Policy { limit: @limit.bytes, ranking, needles: @keep.map(parse_needle) }
 }
 
 const byte_order_mark = "\u{FEFF}"

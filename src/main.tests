@@ -141,3 +141,25 @@ test "a short line doesn't wait for more, however much of a byte-order mark it h
     expect (process.stdout() + process.stderr()).count("\n") == if is_blank { 0 } else { 1 }
   })
 }
+
+test "--keep can be repeated, and commas and spaces are part of its text" with scenarios {
+  filler = "-".repeat(50)
+  input = "\"a\\n{filler}\\n a,b\\n{filler}\\na,b\\n{filler}\\n-c\"\n"
+  with_tool(() => {
+    expect run_command("-l 51 -k ' a,b' --keep=-c -k absent", input: input)
+      == CommandResult { stdout: `"[52 chars omitted]\n a,b\n[105 chars omitted]\n-c"` + "\n" }
+  })
+}
+
+test "a text to keep that's empty or has a line feed is an error" with scenarios {
+  with_tool(() => {
+    result = run_command("-l 100 -k a {each("-k", "--keep")} '{each("", "\n", "a\nb")}' in")
+    expect result.exit_code == 2 and result.stdout == "" and result.stderr.contains("--keep")
+  })
+}
+
+test "the help describes --keep" with scenarios {
+  with_tool(() => {
+    expect run_command("--help").stdout.contains("-k, --keep TEXT")
+  })
+}

@@ -1,0 +1,68 @@
+// What `--keep` does to whole records.
+import ./helpers { policy_of, run }
+
+fn kept(input: Str, limit: Int, keep: [Text], protect: Str = "", rank: Str = "") -> Text {
+  outcome = run(input, policy_of(limit, protect, rank, keep), each(1, 50, 4096))
+  :record(bytes) = outcome else panic("the record was rejected")
+  bytes.utf8_lossy()
+}
+
+fn frames(package: Str, count: Int) -> Text {
+  List.filled_by(count, step => "\\n\\tat {package}.step{step}(Shop.java:{10 + step})").join("")
+}
+
+test "each cause in a stack trace stays" {
+  input = `{"id":"a41f","stack":"IllegalStateException: checkout`
+    + "{frames("web", 20)}\\nCaused by: Timeout"
+    + "{frames("pool", 20)}\\nCaused by: deadlock detected{frames("db", 20)}\"}"
+  expect kept(input, 135, ["Caused by:"], protect: "id")
+    == `{"id":"a41f","stack":"[601 chars omitted]\nCaused by: Timeout\n[589 chars omitted]`
+      + `\nCaused by: deadlock detected\n[549 chars omitted]"}`
+}
+
+test "a match in a long line keeps 200 characters a side, as they were written" {
+  input = "\{\"body\":\"{"é".repeat(450)}caf\\u00e9, closed{"z".repeat(330)}café closed"
+    + "{"y".repeat(300)}\"}"
+  expect kept(input, 666, ["café, closed"])
+    == "\{\"body\":\"[250 chars omitted]{"é".repeat(200)}caf\\u00e9, closed{"z".repeat(200)}"
+      + `[441 chars omitted]"}`
+}
+
+test "a stretch between passages stays if it's shorter than its note" {
+  lines = `\nERROR one\nWARN two\nok\nERROR three\n`
+  input = "\{\"log\":\"{".".repeat(150)}{lines}{"-".repeat(150)}\\nlast WARN\"}"
+  expect kept(input, 99, ["ERROR", "WARN"])
+    == "\{\"log\":\"[150 chars omitted]{lines}[150 chars omitted]\\nlast WARN\"}"
+}
+
+// Makes a string with a line between two long ones.
+fn amid(line: Str, count: Int) -> Text { "\"{"n".repeat(count)}\\n{line}\\n{"m".repeat(count)}\"" }
+
+test "a passage comes after the better ranks, and before the rest of its own" {
+  message = `"msg":"the upload of the nightly export was refused by the storage service"`
+  input = "\{{message},\"note\":{amid("upload failed", 120)},\"body\":{amid("retry failed", 120)}}"
+  expect kept(input, 162, ["failed"], rank: "msg,note")
+    == "\{{message},"
+      + `"note":"[120 chars omitted]\nupload failed\n[120 chars omitted]","_omitted_fields":1}`
+}
+
+test "a passage that can't fit goes, and a record that fits is untouched" {
+  input = "\{\"id\":\"a41f\",\"stack\":\"Boom{frames("web", 9)}\\nCaused by: deadlock"
+    + "{frames("db", 9)}\"}"
+  expect kept(input, 33, ["Caused by:"], protect: "id") == `{"id":"a41f","_omitted_fields":1}`
+  expect kept(`{ "m": "Caused by: x" }`, 33, ["Caused by:"]) == `{ "m": "Caused by: x" }`
+}
+
+test "short values outlast trimming, in case a match comes after them" {
+  input = "[0,\{\"a\":[{"1,".repeat(999)}1],\"b\":{amid("X", 999)}}]"
+  smallest = `[0,{"b":"[999 chars omitted]\nX\n[999 chars omitted]","_omitted_fields":1}]`
+  expect kept(input, smallest.size, ["X"]) == smallest
+}
+
+fn deep(json: Str, depth: Int) -> Text { "{"[".repeat(depth)}{json}{"]".repeat(depth)}" }
+
+test "a string inside 32 branches is searched, but a branch there isn't" {
+  expect kept(deep(amid("X", 999), 32), 109, ["X"])
+    == deep(`"[999 chars omitted]\nX\n[999 chars omitted]"`, 32)
+  expect kept(deep(amid("X", 999), 33), 200, ["X"]) == deep(`"[1 element omitted]"`, 33)
+}
