@@ -233,8 +233,10 @@ fn Builder.add_value(edit self, take value: Value, policy: Policy) {
     return
   }
 
-  parent.end_child(value)
-  if parent.held_size > policy.high_water() { @make_room(policy) }
+  parent.end_child(if @search.has_ended_row { value.into_wanted() } else { value })
+
+  // What a row needs isn't known until it ends, which is soon.
+  if parent.held_size > policy.high_water() and not @search.could_be_in_row() { @make_room(policy) }
 }
 
 // Any open branch may yet turn out to hold a protected, ranked or wanted part, and then the

@@ -66,3 +66,61 @@ test "a string inside 32 branches is searched, but a branch there isn't" {
     == deep(`"[999 chars omitted]\nX\n[999 chars omitted]"`, 32)
   expect kept(deep(amid("X", 999), 33), 200, ["X"]) == deep(`"[1 element omitted]"`, 33)
 }
+
+// Writes `count` rows, of which those that are listed have other fields than a status of "ok".
+fn rows(count: Int, special: [(Int, Text)]) -> Text {
+  all = List.filled_by(count, sku => {
+    fields = special.first_where(((at, _)) => at == sku)?.1 else `"status": "ok"`
+    "\{\"sku\": {sku}, {fields}}"
+  })
+
+  "[{all.join(", ")}]"
+}
+
+test "a row stays whole if it holds a match at any depth, but not for a name or another case" {
+  batch = rows(60, [
+    (17, `"status": "failed"`),
+    (25, `"failed": 0`),
+    (30, `"status": "FAILED"`),
+    (41, `"tries": [{"ms": 9, "error": "charge failed"}]`),
+  ])
+
+  expect kept("\{\"rows\": {batch}}", 165, ["failed"])
+    == `{"rows":["[17 elements omitted]",{"sku":17,"status":"failed"},"[23 elements omitted]",`
+      + `{"sku":41,"tries":[{"ms":9,"error":"charge failed"}]},"[18 elements omitted]"]}`
+}
+
+test "an element of 1,000 bytes is a row, and in a larger one only the passage is wanted" {
+  log = "\"log\":\"{"a".repeat(60)}\\nfailed\\n{"b".repeat(60)}\""
+  large = "\{\"n\":1,\"pad\":\"{"p".repeat(846)}\",{log}}"
+  row = "\{\"n\":3,\"pad\":\"{"p".repeat(845)}\",{log}}"
+  expect row.size == 1000 and large.size == 1001
+
+  spaced = row.replace(",", each(",", " , "))
+  input = "\{\"jobs\":[{large},\"{"q".repeat(300)}\",\"{"r".repeat(300)}\",{spaced}]}"
+  expect kept(input, 1111, ["failed"])
+    == `{"jobs":[{"log":"[60 chars omitted]\nfailed\n[60 chars omitted]","_omitted_fields":2},`
+      + "\"[2 elements omitted]\",{row}]}"
+}
+
+test "a match in a protected field makes its row wanted" {
+  pad = `"pad":"pppppppppppppppppppp"`
+  batch = rows(99, [(50, pad + `, "error": {"codes": ["X"]}`), (60, pad + `, "error": {"X": 1}`)])
+  smallest = `["[50 elements omitted]",{"sku":50,`
+    + pad
+    + `,"error":{"codes":["X"]}},`
+    + `"[9 elements omitted]",{"error":{"X":1},"_omitted_fields":2},"[38 elements omitted]"]`
+  expect kept(batch, smallest.size, ["X"], protect: "error") == smallest
+}
+
+test "each field of a row keeps its rank, even if the row is many times the limit" {
+  (id, pad) = ("\"id\": \"{"i".repeat(20)}\"", "\"pad\": [{"1,".repeat(400)}1]")
+  batch = rows(3, [(0, id), (1, "{id}, {pad}, \"status\": \"X\""), (2, id)])
+  smallest = `["[1 element omitted]",{"id":"iiiiiiiiiiiiiiiiiiii","_omitted_fields":3},`
+    + `"[1 element omitted]"]`
+  expect kept(batch, smallest.size, ["X"], rank: "id") == smallest
+}
+
+test "a number isn't searched" {
+  expect kept("[{"1,".repeat(50)}404{",1".repeat(50)}]", 60, ["404"]).count("404") == 0
+}

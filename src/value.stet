@@ -29,7 +29,7 @@ pub type Block {
   pub readonly original: ProofOnly<Verbatim>,
 }
   // It's either just as it was logged, or else it isn't protected and its summary is exact.
-  claim @rank == @original.rank
+  claim @rank == @original.rank or @rank == ranking.wanted(@original.rank)
   claim if @json is some(json) { json == @original.json } else { @rank != protected_rank }
   claim @summary.describes(@original)
 
@@ -211,6 +211,19 @@ pub fn Branch.size(self) -> Int { @need(@worst_rank()) }
 
 pub fn Branch.into_children(take self) -> List<Child> { take @children }
 
+fn Branch.into_wanted(take self) -> Branch {
+  claim result.original() == (old self).original()
+
+  (is_object, rank, total, members) = (@is_object, @rank, @total, @members)
+  var children = List<Child>()
+  for child in take @into_children() {
+    value = (take child.value).into_wanted()
+    children.push(Child { position: child.position, label: take child.label, value })
+  }
+
+  Branch.new(is_object, ranking.wanted(rank), total, children, members)
+}
+
 // Returns the size that the branch would have if each child's value had the size that `size_of`
 // gives for its index. A child is left out if that's none.
 pub fn Branch.size_with(self, size_of: fn(Int) -> Int?) -> Int {
@@ -301,6 +314,17 @@ pub fn Value.rank(self) -> Rank {
 
 fn Value.has_wanted(self) -> Bool {
   if self is :branch(branch) { branch.has_wanted } else { ranking.is_wanted(@best_rank()) }
+}
+
+// Makes all of it wanted, with each part before the rest of its own rank.
+pub fn Value.into_wanted(take self) -> Value {
+  claim result.original() == (old self).original()
+
+  match take self {
+    :block(block) => :block(Block { ..block, rank: ranking.wanted(block.rank) })
+    :text(rank, excerpt) => :text(ranking.wanted(rank), excerpt)
+    :branch(branch) => :branch(branch.into_wanted())
+  }
 }
 
 pub fn Value.worst_rank(self) -> Rank {
