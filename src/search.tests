@@ -124,3 +124,50 @@ test "each field of a row keeps its rank, even if the row is many times the limi
 test "a number isn't searched" {
   expect kept("[{"1,".repeat(50)}404{",1".repeat(50)}]", 60, ["404"]).count("404") == 0
 }
+
+fn failed_every(period: Int, count: Int) -> Text {
+  rows(
+    count,
+    List.filled_by(count / period, at => (at * period + period / 2, `"status": "failed"`)),
+  )
+}
+
+test "if the wanted rows don't all fit, the first and last stay, and the array's ends" {
+  expect kept(failed_every(10, 1000), 300, ["failed"])
+    == `[{"sku":0,"status":"ok"},"[4 elements omitted]",{"sku":5,"status":"failed"},`
+      + `"[9 elements omitted]",{"sku":15,"status":"failed"},"[969 elements omitted]",`
+      + `{"sku":985,"status":"failed"},"[9 elements omitted]",{"sku":995,"status":"failed"},`
+      + `"[3 elements omitted]",{"sku":999,"status":"ok"}]`
+}
+
+test "if there's room for just one wanted row, it's the last" {
+  expect kept(failed_every(10, 1000), 80, ["failed"])
+    == `["[995 elements omitted]",{"sku":995,"status":"failed"},"[4 elements omitted]"]`
+}
+
+test "wanted parts that don't all fit share the room, and short fields stay beside them" {
+  stack = List.filled_by(500, at => "{frames("db", 2)}\\nCaused by: {at}").join("")
+  input = `{"time":1700000000,"level":"error","error":{"stack":"`
+    + stack
+    + `"},"rows":`
+    + "{failed_every(10, 1000)},\"body\":\"{"b".repeat(9000)}\"}"
+  output = kept(input, 1000, ["failed", "Caused by:"])
+  expect output.starts_with(`{"time":1700000000,"level":"error",`)
+  for part in [`\nCaused by: 0\n`, `\nCaused by: 499"`, `{"sku":5,"status":"failed"}`, "995"] {
+    expect output.contains(part)
+  }
+
+  expect output.count("Caused by:") >= 8 and output.count("failed") >= 6
+}
+
+test "if an object's fields are too many for each to show its passage, fewer stay" {
+  fields = List.filled_by(30, at => "\"job{at}\":\{\"log\":{amid("X failed", 300)},\"n\":1}")
+  output = kept("\{{fields.join(",")}}", 1200, ["X"])
+  expect output.count(`\nX failed\n`) == output.count("job") and output.count("job") >= 12
+}
+
+test "a row that's too large for its room keeps its match" {
+  fields = List.filled_by(40, at => "\"field{at}\":{at}").join(",")
+  row = each(amid("X is the cause", 400), "\{{fields},\"error\":{amid("X is the cause", 99)}}")
+  expect kept("[1,{row},2]", 150, ["X"]).contains(`\nX is the cause\n`)
+}

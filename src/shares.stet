@@ -1,5 +1,7 @@
 // Divides a branch's bytes among its children.
-import ./outer_first { glimpse_size }
+part wanted_shares
+
+import ./outer_first { Cost, glimpse_size }
 import ./ranking { Rank }
 import ./value { Branch, Child, Value }
 
@@ -54,7 +56,9 @@ pub fn divide(branch: Branch, budget: Int, limit: Int) -> Grants {
   reserve_glimpses(branch, edit grants, level, budget)
 
   while level <= branch.worst_rank() {
-    if branch.is_object {
+    if ranking.is_wanted(level) {
+      admit_wanted(branch, edit grants, level, budget)
+    } else if branch.is_object {
       admit_fields(branch, edit grants, level, budget)
     } else {
       admit_ends(branch, edit grants, level, budget)

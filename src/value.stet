@@ -316,6 +316,23 @@ fn Value.has_wanted(self) -> Bool {
   if self is :branch(branch) { branch.has_wanted } else { ranking.is_wanted(@best_rank()) }
 }
 
+// Says whether it has a wanted part of just this rank.
+pub fn Value.has_wanted_at(self, level: Rank) -> Bool {
+  :branch(branch) = self else return @best_rank() == level
+  branch.has_wanted
+    and (branch.rank == level or branch.children.any(child => child.value.has_wanted_at(level)))
+}
+
+// Says whether it has a match that isn't protected.
+pub fn Value.has_passages(self) -> Bool {
+  match self {
+    :block(_) => false
+    :text(_, excerpt) => excerpt.has_passages()
+    :branch(branch) =>
+      branch.has_wanted and branch.children.any(child => child.value.has_passages())
+  }
+}
+
 // Makes all of it wanted, with each part before the rest of its own rank.
 pub fn Value.into_wanted(take self) -> Value {
   claim result.original() == (old self).original()

@@ -1,0 +1,101 @@
+// Divides a branch's bytes among the wanted parts of one rank, when they don't all fit.
+part of shares
+
+fn admit_wanted(branch: Branch, edit grants: Grants, level: Rank, budget: Int) {
+  claim drops_none(old grants, grants)
+
+  var holders = List<Int>()
+  for index, child in branch.children {
+    if child.value.has_wanted_at(level) { holders.push(index) }
+  }
+
+  if branch.is_object {
+    admit_wanted_fields(branch, edit grants, holders, level, budget)
+  } else {
+    admit_wanted_elements(branch, edit grants, holders, level, budget)
+  }
+}
+
+// Returns the fewest bytes in which a value shows something of use of its last wanted part.
+fn glimpse_of_wanted(value: Value, level: Rank) -> Int {
+  size = match value {
+    :branch(branch) if branch.rank != level => {
+      last = branch.children.find_last_where(child => child.value.has_wanted_at(level))
+      branch.size_with(index => {
+        inner = branch.children[index].value
+        if index == last { glimpse_of_wanted(inner, level) } else { inner.need_if_kept(level - 1) }
+      })
+    }
+    else => value.need(level - 1) + glimpse_size
+  }
+
+  min(size, value.need(level))
+}
+
+// Keeps as many fields as can each show something. In a row, those with a match come first.
+fn admit_wanted_fields(
+  object: Branch,
+  edit grants: Grants,
+  holders: [Int],
+  level: Rank,
+  budget: Int,
+) {
+  claim drops_none(old grants, grants)
+
+  for has_match in [true, false] {
+    var offers = List<Offer>()
+    for index in holders {
+      value = object.children[index].value
+      if value.has_passages() != has_match { continue }
+
+      size = max(glimpse_of_wanted(value, level), grants[index] else 0)
+      offers.push(offer(object, grants, index, size))
+    }
+
+    accept(object, edit grants, offers, spare(object, grants, budget))
+  }
+}
+
+// Keeps the first and last elements that have a wanted part, and then those between.
+fn admit_wanted_elements(
+  array: Branch,
+  edit grants: Grants,
+  holders: [Int],
+  level: Rank,
+  budget: Int,
+) {
+  claim drops_none(old grants, grants)
+
+  var costs = List<Cost>()
+  for at, index in holders {
+    value = array.children[index].value
+    note_size = array.gap_size(outer_gap(array, grants, holders, at))
+    overhead = offer(array, grants, index, 0).cost + note_size
+    costs.push(Cost {
+      whole: max(value.need(level) + overhead, 0),
+      least: max(glimpse_of_wanted(value, level) + overhead, 0),
+    })
+  }
+
+  for at, share in outer_first.share(costs, spare(array, grants, budget)) {
+    value = array.children[holders[at]].value
+    size = value.need(level) - (costs[at].whole - share)
+    if share > 0 and size >= value.need(level - 1) { grants[holders[at]] = size }
+  }
+}
+
+// Returns how many elements a new note would count if this one of the holders were kept, along with
+// all those between it and the array's nearer end.
+fn outer_gap(array: Branch, grants: Grants, holders: [Int], at: Int) -> Int {
+  if grants[holders[at]] is not none { return 0 }
+
+  step = if outer_first.is_in_front_half(at, holders.size) { -1 } else { 1 }
+  var index = holders[at] + step
+  while 0 <= index < grants.size and grants[index] is none and index != holders.get(at + step) {
+    index += step
+  }
+
+  end = if step < 0 { -1 } else { array.total }
+  neighbor = array.children.get(index)?.position else end
+  (neighbor - array.children[holders[at]].position).abs() - 1
+}
