@@ -2,7 +2,7 @@
 import json
 import ./samples { Doc }
 
-pub data Wishes { protected: List<Text>, ranked: List<Text> }
+pub data Wishes { protected: List<Text>, ranked: List<Text>, kept: List<Text> = [] }
 
 // An array, or a part of a name between its dots. `name_parts` is how many parts the name has if
 // this is its first, and otherwise 1.
@@ -30,14 +30,16 @@ fn ends_at(path: [Str], route: [Turn]) -> Bool {
     and follows(path[..path.size - 1], route[..route.size - 1])
 }
 
-// Each path with its rank, which is 0 if it's protected.
+// Each path with its rank, which is 0 if it's protected. The odd ranks are for wanted parts.
 fn Wishes.rules(self) -> List<(Text, Int)> {
   @protected.map(path => (path, 0))
-    + List.filled_by(@ranked.size, index => (@ranked[index], index + 1))
+    + List.filled_by(@ranked.size, index => (@ranked[index], 2 * index + 2))
 }
 
+pub fn Wishes.last_rank(self) -> Int { 2 * @ranked.size + 2 }
+
 fn Wishes.rank_at(self, route: [Turn]) -> Int {
-  var rank = @ranked.size + 1
+  var rank = @last_rank()
   for end in 1..=route.size {
     matching = @rules().filter(((path, _)) => ends_at(path.split('.').list(), route[..end]))
     if matching.any(((_, each)) => each == 0) { return 0 }
@@ -60,12 +62,13 @@ fn Wishes.deep_rank_at(self, route: [Turn]) -> Int {
   rank
 }
 
-// A value with its rank. One that's `whole` can't be cut, but only replaced by its summary.
-pub data Node { rank: Int, shape: Shape }
+// A value with its rank. One that's `whole` can't be cut, but only replaced by its summary. A text
+// has the rank of each character.
+pub data Node { rank: Int, shape: Shape, has_match: Bool }
 
 pub type Shape =
   | whole(json: Text, summary: Text)
-  | text(List<Text>)
+  | text(List<Text>, ranks: List<Int>)
   | array(List<Node>)
   | object(List<(Text, Node)>)
 
@@ -75,8 +78,10 @@ fn decoded(written: Str) -> Text {
 
 // Says of each character whether it's in a passage.
 pub fn wanted_characters(written: [Text], needles: [Text]) -> List<Bool> {
+  var is_wanted = List.filled(written.size, false)
+  if needles.is_empty() { return is_wanted }
+
   text = written.map(character => decoded(character))
-  var is_wanted = List.filled(text.size, false)
   for needle in needles {
     sought = needle.char_list().map(character => "{character}")
     for start in 0..text.size {
@@ -92,6 +97,23 @@ pub fn wanted_characters(written: [Text], needles: [Text]) -> List<Bool> {
   is_wanted
 }
 
+fn is_wanted_rank(rank: Int) -> Bool { rank % 2 == 1 }
+
+fn once_wanted(rank: Int) -> Int {
+  if rank > 0 and rank % 2 == 0 { rank - 1 } else { rank }
+}
+
+fn Node.all_wanted(self) -> Node {
+  shape: Shape = match @shape {
+    :whole(..) => @shape
+    :text(characters, ranks) => :text(characters, ranks.map(once_wanted))
+    :array(items) => :array(items.map(item => item.all_wanted()))
+    :object(fields) => :object(fields.map(((name, field)) => (name, field.all_wanted())))
+  }
+
+  Node { ..self, rank: once_wanted(@rank), shape }
+}
+
 pub fn Wishes.apply(self, doc: Doc, route: Route = [], depth: Int = 0) -> Node {
   rank = if depth == 32 and doc is :array(_) | :object(_) {
     @deep_rank_at(route)
@@ -99,12 +121,16 @@ pub fn Wishes.apply(self, doc: Doc, route: Route = [], depth: Int = 0) -> Node {
     @rank_at(route)
   }
 
+  is_wanted = if doc is :text(characters) { wanted_characters(characters, @kept) } else { [] }
   shape: Shape = match doc {
     :scalar(text) => :whole(text, "\"[{text.size} chars omitted]\"")
-    :text(characters) => :text(characters)
+    :text(characters) =>
+      :text(characters, is_wanted.map(each => if each { once_wanted(rank) } else { rank }))
     :array(items) if depth == 32 => :whole(doc.written(), "[{elements_note(items.size)}]")
-    :array(items) =>
-      :array(items.map(item => @apply(item, route + [Turn { part: none }], depth + 1)))
+    :array(items) => :array(items.map(item => {
+      node = @apply(item, route + [Turn { part: none }], depth + 1)
+      if node.has_match and item.written().size <= 1000 { node.all_wanted() } else { node }
+    }))
     :object(fields) if depth == 32 => :whole(doc.written(), "\{{fields_note(fields.size)}}")
     :object(fields) => :object(fields.map(((name, field)) => {
       var inner = copy route
@@ -114,7 +140,13 @@ pub fn Wishes.apply(self, doc: Doc, route: Route = [], depth: Int = 0) -> Node {
     }))
   }
 
-  Node { rank, shape }
+  has_match = match shape {
+    :array(items) => items.any(item => item.has_match)
+    :object(fields) => fields.any(((_, field)) => field.has_match)
+    else => is_wanted.has(true)
+  }
+
+  Node { rank, shape, has_match }
 }
 
 fn elements_note(count: Int) -> Text { "\"[{count.with_noun("element", "elements")} omitted]\"" }
@@ -136,7 +168,8 @@ pub fn Node.best_rank(self) -> Int {
   inner = match @shape {
     :array(items) => items.map(item => item.best_rank())
     :object(fields) => fields.map(((_, field)) => field.best_rank())
-    else => []
+    :text(_, ranks) => ranks
+    :whole(..) => []
   }
 
   min(@rank, inner.min() else @rank)
@@ -146,10 +179,21 @@ pub fn Node.best_rank(self) -> Int {
 pub fn Node.largest_whole(self) -> Int {
   match @shape {
     :whole(text, _) => text.size
-    :text(_) => 0
+    :text(..) => 0
     :array(items) => items.map(item => item.largest_whole()).max() else 0
     :object(fields) => fields.map(((_, field)) => field.largest_whole()).max() else 0
   }
+}
+
+// Splits a text into stretches, and says of each whether it's ranked below this level.
+fn stretches(characters: [Text], ranks: [Int], level: Int) -> List<(List<Text>, Bool)> {
+  var parts = List<(List<Text>, Bool)>()
+  for at, character in characters {
+    if parts.last()?.1 != (ranks[at] > level) { parts.push(([], ranks[at] > level)) }
+    parts[parts.size - 1].0.push(character)
+  }
+
+  parts
 }
 
 // Writes all of this rank or better, with notes for the rest.
@@ -157,8 +201,13 @@ pub fn Node.pruned(self, level: Int) -> Text {
   var parts = List<Text>(), missing = 0
   match @shape {
     :whole(text, summary) => if @rank <= level { text } else { summary }
-    :text(characters) if @rank <= level => "\"{characters.join("")}\""
-    :text(characters) => "\"[{characters.size} chars omitted]\""
+    :text(characters, ranks) => {
+      parts = stretches(characters, ranks, level).map(((stretch, may_go)) => {
+        if may_go { "[{stretch.size} chars omitted]" } else { stretch.join("") }
+      })
+
+      "\"{parts.join("")}\""
+    }
     :array(items) => {
       for item in items {
         if item.best_rank() > level {
@@ -191,7 +240,8 @@ fn lowest(sizes: [Int]) -> Int { sizes.min() else panic("there's always a way") 
 pub fn Node.least_size(self, level: Int) -> Int {
   match @shape {
     :whole(text, summary) => if @rank <= level { text.size } else { min(text.size, summary.size) }
-    :text(characters) => 2 + least_text_size(characters, @rank > level)
+    :text(characters, ranks) =>
+      2 + stretches(characters, ranks, level).sum(((part, may_go)) => least_text_size(part, may_go))
     :array(items) => max(2, 1 + least_items_size(items, level))
     :object(fields) => max(2, 1 + least_fields_size(fields, level))
   }
@@ -276,28 +326,43 @@ fn parts_of(branch: Str) -> List<Text> {
 // Returns the number after the bracket in a text such as [12 chars omitted].
 fn count_in(note: Str) -> Int? { (try note.strip_prefix("[")).cut(' ').0.to_int() }
 
-fn is_cut_text(characters: [Text], output: Str) -> Bool {
-  var rest = output.strip_prefix("\"") else return false
+// A cut string keeps its ends, so text only stays between two gaps if some of it is wanted.
+// `output` is what follows the opening quote or a note.
+fn is_cut_text(
+  characters: [Text],
+  ranks: [Int],
+  output: Str,
+  level: Int,
+  is_after_gap: Bool = false,
+) -> Bool {
+  var rest = output, may_omit = not is_after_gap
   for at, character in characters {
-    if count_in(rest) is some(count) and 0 < count <= characters.size - at {
-      if rest == "[{count} chars omitted]{characters[at + count..].join("")}\"" { return true }
+    if may_omit and count_in(rest) is some(count) and 0 < count <= characters.size - at {
+      end = at + count
+      if rest.strip_prefix("[{count} chars omitted]") is some(after)
+          and ranks[at..end].all(rank => rank > level)
+          and is_cut_text(characters[end..], ranks[end..], after, level, true) {
+        return true
+      }
     }
 
     rest = rest.strip_prefix(character) else return false
+    if is_wanted_rank(ranks[at]) { may_omit = true }
   }
 
-  false
+  rest == "\""
 }
 
 // A cut array keeps its ends. So elements only stay between two gaps if one of them is better
-// ranked than those that went on each side, or holds a field that's ranked above the element.
+// ranked than those that went on each side, or holds a part that's ranked above the element, or is
+// a wanted row.
 fn keeps_ends(items: [Node], kept: [Int]) -> Bool {
   gone = List.filled_by(items.size, at => at).filter(at => not kept.has(at))
   for index in 1..gone.size {
     (before, after) = (gone[index - 1], gone[index])
     between = items[before + 1..after]
     best = between.map(item => item.best_rank()).min() else continue
-    if between.any(item => item.best_rank() < item.rank) { continue }
+    if between.any(item => item.best_rank() < item.rank or is_wanted_rank(item.rank)) { continue }
     if best >= min(items[before].best_rank(), items[after].best_rank()) { return false }
   }
 
@@ -353,8 +418,8 @@ fn is_cut_object(fields: [(Text, Node)], parts: [Text], level: Int) -> Bool {
 pub fn Node.allows(self, output: Str, level: Int) -> Bool {
   match @shape {
     :whole(text, summary) => output == text or (@rank > level and output == summary)
-    :text(characters) =>
-      output == "\"{characters.join("")}\"" or (@rank > level and is_cut_text(characters, output))
+    :text(characters, ranks) =>
+      output.starts_with("\"") and is_cut_text(characters, ranks, output[1..], level)
     :array(items) => output.starts_with("[") and is_cut_array(items, parts_of(output), level)
     :object(fields) => output.starts_with("\{") and is_cut_object(fields, parts_of(output), level)
   }
@@ -391,5 +456,23 @@ test "the model's smallest form has a note only where that's shorter" {
   doc = Doc.array([id, :scalar("0"), id] + List.filled(20, Doc.scalar("0")))
   root = Wishes { protected: ["id"], ranked: [] }.apply(doc)
   expect root.least_size(0) == `[{"id":1},0,{"id":1},"[20 elements omitted]"]`.size
-  expect root.least_size(1) == doc.written().size
+  expect root.least_size(2) == doc.written().size
+}
+
+test "the model refuses a lost passage or row, and two notes for one gap" {
+  lines = Doc.text(["a", "b", `\n`, "X", `\n`, "c", "d", "e"])
+  doc = Doc.object([("t", lines), ("a", :array([:scalar("1"), :array([:scalar("2"), lines])]))])
+  root = Wishes { protected: [], ranked: [], kept: ["X"] }.apply(doc)
+  right = `{"t":"[2 chars omitted]\nX\n[3 chars omitted]",`
+    + `"a":["[1 element omitted]",[2,"ab\nX\ncde"]]}`
+  expect root.allows(right, 1) and root.pruned(1) == right
+  (part, wrong) = each(
+    (`[2 chars omitted]\n`, "[3 chars omitted]"),
+    ("[3 chars omitted]", "[1 chars omitted][2 chars omitted]"),
+    ("[3 chars omitted]", "[1 chars omitted]d[1 chars omitted]"),
+    ("[2,", `["[1 element omitted]",`),
+    ("cde", "[3 chars omitted]"),
+  )
+
+  expect not root.allows(right.replace(part, wrong), 1)
 }

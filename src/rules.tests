@@ -1,22 +1,34 @@
 // Tries the rules in NOTES.md on random records, and has the model judge what comes out.
 import json
 import random
+import ./builder { Policy }
 import ./field_path
 import ./helpers { policy_of, run, run_reads }
 import ./model { Node, Wishes }
-import ./samples { Doc, random_path, random_record, random_text, tight_doc }
+import ./samples {
+  Doc, random_needles, random_path, random_record, random_text, tight_doc, with_traces,
+}
 
 const repeats_allowed = json.Options { allow_duplicates: true }
 
 fn least_sizes(root: Node, wishes: Wishes) -> List<Int> {
-  List.filled_by(wishes.ranked.size + 2, level => root.least_size(level))
+  var sizes = List<Int>()
+  for level in 0..=wishes.last_rank() {
+    is_unused = level % 2 == 1 and not root.has_match
+    sizes.push(if is_unused { sizes[level - 1] } else { root.least_size(level) })
+  }
+
+  sizes
+}
+
+fn Wishes.policy(self, limit: Int) -> Policy {
+  policy_of(limit, @protected.join(","), @ranked.join(","), @kept)
 }
 
 // `needs` is from `least_sizes`.
 fn expect_rules(input: Str, root: Node, wishes: Wishes, needs: [Int], limit: Int, piece_size: Int) {
-  policy = policy_of(limit, wishes.protected.join(","), wishes.ranked.join(","))
   whole_rank = needs.find_last_where(need => need <= limit) else -1
-  outcome = run(input, policy, piece_size)
+  outcome = run(input, wishes.policy(limit), piece_size)
   :record(output) = outcome else {
     expect outcome
       == :rejected(if root.best_rank() == 0 { :protected_too_large } else { :limit_too_small })
@@ -34,7 +46,7 @@ fn expect_rules(input: Str, root: Node, wishes: Wishes, needs: [Int], limit: Int
 
   // Room only goes unused if the next thing wouldn't fit in it. That may be an element of up to a
   // quarter of the limit, something that can't be cut, or a name with a note and a few characters.
-  if whole_rank <= wishes.ranked.size {
+  if whole_rank < wishes.last_rank() {
     expect limit - output.size <= max(limit / 4, root.largest_whole()) + 100
   }
 }
@@ -46,11 +58,7 @@ fn random_wishes(edit rng: random.Rng) -> Wishes {
   }
 }
 
-test "a random record keeps the rules at any limit" (seed: u64) {
-  var rng = random.new(seed)
-  doc = random_record(edit rng)
-  wishes = random_wishes(edit rng)
-
+fn expect_rules_at_any_limit(edit rng: random.Rng, doc: Doc, wishes: Wishes) {
   // The limits where a rank only just fits are the likeliest to show a mistake.
   (input, root) = (doc.written(", "), wishes.apply(doc))
   var limits: List<Int> = [input.size, 1 + rng.below(100), 1 + rng.below(2000)]
@@ -68,27 +76,56 @@ test "a random record keeps the rules at any limit" (seed: u64) {
   }
 }
 
+test "a random record keeps the rules at any limit" (seed: u64) {
+  var rng = random.new(seed)
+  doc = random_record(edit rng)
+  wishes = random_wishes(edit rng)
+  expect_rules_at_any_limit(edit rng, doc, wishes)
+}
+
+test "a random record with matches keeps the rules at any limit" (seed: u64) {
+  var rng = random.new(seed)
+  (plain, period) = (random_record(edit rng), 2 + rng.below(30))
+  doc = with_traces(edit rng, plain, period)
+  wishes = Wishes { ..random_wishes(edit rng), kept: random_needles(edit rng) }
+  expect_rules_at_any_limit(edit rng, doc, wishes)
+}
+
+fn expect_rules_when_tight(edit rng: random.Rng, doc: Doc, kept: [Text]) {
+  (protected, ranked): (List<Text>, List<Text>) = (
+    ["id", "*.id", "*.*.id", "*.*.*.id", "_omitted_fields", "*._omitted_fields"],
+    ["*.*.id", "*.id", "id", "*.a", "b"],
+  )
+
+  wishes = Wishes {
+    protected: protected.filter(_ => rng.below(3) > 0),
+    ranked: ranked.filter(_ => rng.below(3) == 0),
+    kept,
+  }
+
+  (input, root) = (doc.written(), wishes.apply(doc))
+  needs = least_sizes(root, wishes)
+  for need in Set.of(needs) {
+    for limit in [max(need - 1, 1), need, need + rng.below(30)] {
+      expect_rules(input, root, wishes, needs, limit, 1 + rng.below(300))
+    }
+  }
+}
+
 test "a record is only rejected, and a rank only cut, if there's no way to fit it" (seed: u64) {
   var rng = random.new(seed)
   for _ in 0..10 {
     doc = tight_doc(edit rng, 1 + rng.below(4))
-    (protected, ranked): (List<Text>, List<Text>) = (
-      ["id", "*.id", "*.*.id", "*.*.*.id", "_omitted_fields", "*._omitted_fields"],
-      ["*.*.id", "*.id", "id", "*.a", "b"],
-    )
+    expect_rules_when_tight(edit rng, doc, [])
+  }
+}
 
-    wishes = Wishes {
-      protected: protected.filter(_ => rng.below(3) > 0),
-      ranked: ranked.filter(_ => rng.below(3) == 0),
-    }
-
-    (input, root) = (doc.written(), wishes.apply(doc))
-    needs = least_sizes(root, wishes)
-    for need in Set.of(needs) {
-      for limit in [need - 1, need, need + rng.below(30)] {
-        expect_rules(input, root, wishes, needs, limit, 1 + rng.below(300))
-      }
-    }
+test "wanted parts are only cut if there's no way to fit them, and reject nothing" (seed: u64) {
+  var rng = random.new(seed)
+  for _ in 0..10 {
+    plain = tight_doc(edit rng, rng.below(5))
+    doc = with_traces(edit rng, plain, 1 + rng.below(12))
+    expect_rules_when_tight(edit rng, doc, ["X"])
   }
 }
 
@@ -256,8 +293,8 @@ test "a line gives one answer, however it arrives" (seed: u64) {
     var input = doc.written(", ").into_bytes()
     if rng.below(10) == 0 { input[rng.below(input.size)] = u8(rng.below(256)) }
 
-    wishes = random_wishes(edit rng)
-    policy = policy_of(limit, wishes.protected.join(","), wishes.ranked.join(","))
+    kept: List<Text> = if rng.below(2) == 0 { [] } else { ["a", "xx"] }
+    policy = Wishes { ..random_wishes(edit rng), kept }.policy(limit)
     at_once = run_reads([input], policy)
     for largest in [10, limit, input.size] {
       expect run_reads(random_reads(edit rng, input, largest), policy) == at_once

@@ -131,6 +131,18 @@ fn tight_child(edit rng: Rng, depth: Int) -> Doc {
   }
 }
 
+// Turns about one in `period` of its strings and scalars into strings that may have an X.
+pub fn with_traces(edit rng: Rng, doc: Doc, period: Int) -> Doc {
+  match doc {
+    :array(items) => :array(items.map(item => with_traces(edit rng, item, period)))
+    :object(fields) =>
+      :object(fields.map(((name, field)) => (name, with_traces(edit rng, field, period))))
+    _ if rng.below(period) > 0 => doc
+    _ if rng.below(2) == 0 => :text(["X"])
+    else => :text(random_trace(edit rng, if rng.below(4) == 0 { 1500 } else { 150 }))
+  }
+}
+
 pub fn random_path(edit rng: Rng) -> Text {
   List.filled_by(1 + rng.below(3), _ => pick(edit rng, steps)).join(".")
 }
