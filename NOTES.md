@@ -56,7 +56,8 @@
 - A string that's inside 32 branches is searched. A branch there isn't, even in a protected field,
   but it's wanted whole if it's part of a wanted row.
 - If the wanted parts don't all fit and there's room for only one, it's the last. The first and last
-  share the room evenly if they can't both be whole, and then none between them stays.
+  share the room evenly if they can't both be whole, and then none between them stays. A string or an
+  array that's one of those two divides its share in the same way, so it may keep only its own last.
 - A passage that's too large for its room keeps the text around its match, or around its first and
   last matches. A row that's too large keeps the fields with a match before its others.
 - The quarter for short fields is taken in each object or array whose wanted parts don't all fit, as

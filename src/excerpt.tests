@@ -111,3 +111,9 @@ test "a passage with many matches keeps what's around the first and the last" {
   expect cut.starts_with(`"0[99 chars omitted]\nX0\nX1\n`)
   expect cut.ends_with(`\nX998\nX999\n[99 chars omitted]9"`) and cut.count("omitted") == 3
 }
+
+test "a passage that's only a little too large loses its middle, and not its last line's end" {
+  lines = List.filled_by(9, index => "X{index}:{filler[..60]}")
+  cut = cut_for_x(lines.join(`\n`), each(400..=584))
+  expect cut.starts_with("\"{lines[0]}") and cut.ends_with("{lines[8]}\"")
+}

@@ -81,21 +81,31 @@ fn Excerpt.outer_side(self, index: Int) -> Stretch {
   }
 }
 
-// Returns what stays of a passage that's cut to this size. If that can't hold all its matches, it
-// holds the one that's nearest to an end of the string. The middle passage has two of those.
+// Returns what stays of a passage that's cut to this size. If its matches are far apart, that's
+// the side that faces the string's nearer end. The middle passage has two of those.
 fn Excerpt.around_matches(self, index: Int, size: Int) -> List<Stretch> {
-  Passage { stretch, core } = @passages[index]
-  if core.size() <= size {
-    return [@part_of(stretch, core.from - (size - core.size()) / 2, size)]
+  passage = @passages[index]
+  if passage.core.size() <= glimpse_size {
+    return [@part_of(passage.stretch, passage.core.from - (size - passage.core.size()) / 2, size)]
   }
 
   half = (size - notes.characters_size(@total)) / 2
   if 2 * index + 1 == @passages.size and half >= glimpse_size {
-    return [core.from, core.to].map(center => @part_of(stretch, center - half / 2, half))
+    (front, back) = (@front_of(passage, half), @back_of(passage, half))
+    if front.to.offset < back.from.offset { return [front, back] }
   }
 
-  center = if outer_first.is_in_front_half(index, @passages.size) { core.from } else { core.to }
-  [@part_of(stretch, center - size / 2, size)]
+  is_front = outer_first.is_in_front_half(index, @passages.size)
+  [if is_front { @front_of(passage, size) } else { @back_of(passage, size) }]
+}
+
+// These two stay as near to the passage's edge as they can, and still show its outermost match.
+fn Excerpt.front_of(self, passage: Passage, size: Int) -> Stretch {
+  @part_of(passage.stretch, passage.core.from + glimpse_size / 2 - size, size)
+}
+
+fn Excerpt.back_of(self, passage: Passage, size: Int) -> Stretch {
+  @part_of(passage.stretch, passage.core.to - glimpse_size / 2, size)
 }
 
 // Returns up to `size` bytes of a longer stretch, from as near to this offset as they can start.

@@ -301,3 +301,53 @@ test "a line gives one answer, however it arrives" (seed: u64) {
     }
   }
 }
+
+test "a text that matches nothing doesn't change a record that's trimmed just once" (seed: u64) {
+  var rng = random.new(seed)
+  (input, wishes) = (random_record(edit rng).written(), random_wishes(edit rng))
+  limit = input.size / 2 + 1 + rng.below(input.size / 2 + 1)
+  expect run(input, Wishes { ..wishes, kept: ["absent"] }.policy(limit))
+    == run(input, wishes.policy(limit))
+}
+
+// Makes a string, or an array of rows or of such values. Each of its wanted parts goes in `parts`.
+fn with_numbered_parts(edit rng: random.Rng, edit parts: List<Text>, depth: Int) -> Text {
+  (kind, spread) = (rng.below(if depth > 0 { 3 } else { 2 }), 1 + rng.below(8))
+  var items = List<Text>()
+  for _ in 0..if kind == 2 { 2 + rng.below(6) } else { 20 + rng.below(200) } {
+    if kind == 2 {
+      items.push(with_numbered_parts(edit rng, edit parts, depth - 1))
+      continue
+    }
+
+    words = "X{parts.size}:{"w".repeat(40 + rng.below(40))}"
+    parts.push(if kind == 0 { "\\n{words}\\n" } else { "\{\"n\":1,\"error\":\"{words}\"}" })
+    items.push(parts[parts.size - 1])
+    for _ in 0..rng.below(spread) {
+      items.push(if kind == 0 { "-".repeat(30) } else { "\{}" })
+    }
+  }
+
+  if kind == 0 { "\"{items.join("")}\"" } else { "[{items.join(",")}]" }
+}
+
+test "wanted parts that don't all fit get most of the room, the first and last first" (seed: u64) {
+  var rng = random.new(seed), parts = List<Text>()
+  depth = rng.below(3)
+  value = with_numbered_parts(edit rng, edit parts, depth)
+  input = "\{\"time\":1700000000,\"v\":{value},\"body\":\"{"b".repeat(rng.below(9000))}\"}"
+  limit = 200 + rng.below(min(parts.sum(part => part.size) - 200, 4000))
+  :record(output) = run(input, policy_of(limit, keep: ["X"]), 1 + rng.below(3000)) else {
+    panic("it was rejected")
+  }
+
+  // Each nested value divides its own share, which in a small room may hold only its last part.
+  has_middle = parts[1..parts.size - 1].any(part => output.contains(part))
+  if (depth == 0 and has_middle) or limit > 1500 {
+    expect output.contains(parts[0]) and output.contains(parts[parts.size - 1])
+  }
+
+  // Their names and notes take about a third.
+  if limit > 1500 { expect output.count(byte => byte == 'w') > limit / 3 }
+  expect output.starts_with(`{"time":1700000000,`)
+}

@@ -171,3 +171,9 @@ test "a row that's too large for its room keeps its match" {
   row = each(amid("X is the cause", 400), "\{{fields},\"error\":{amid("X is the cause", 99)}}")
   expect kept("[1,{row},2]", 150, ["X"]).contains(`\nX is the cause\n`)
 }
+
+test "a wanted row in the middle doesn't come in as one of the array's ends" {
+  batch = rows(99, [10, 97, 98].map(at => (at, "\"status\": \"failed\"")))
+  output = kept(batch, each(60..140), ["failed"])
+  expect output.contains(`"sku":10,`) or not output.contains(`"sku":97,`)
+}

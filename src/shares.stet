@@ -182,8 +182,10 @@ fn admit_ends(array: Branch, edit grants: Grants, level: Rank, budget: Int) {
       gap = (child.position - end.position).abs()
       cost = offer(array, grants, end.index, size).cost + array.gap_size(gap)
 
-      // Going past a gap takes another note, which is only worth it for a better-ranked field.
-      if (gap > 0 and child.value.rank() <= level) or cost > left {
+      // Going past a gap takes another note, which is only worth it for a better-ranked field. An
+      // element with a wanted part has had its turn, and mustn't come in before the first of them.
+      is_passed_over = array.has_wanted and ranking.is_wanted(child.value.best_rank())
+      if (gap > 0 and child.value.rank() <= level) or is_passed_over or cost > left {
         end.is_open = false
         continue
       }
