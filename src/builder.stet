@@ -147,7 +147,13 @@ fn Builder.begin(edit self, kind: Kind, bytes: [u8], policy: Policy) {
 }
 
 // Returns true if the token is the leaf's last.
-fn OpenLeaf.add(edit self, token: Token, bytes: [u8], search: Search, policy: Policy) -> Bool {
+inline fn OpenLeaf.add(
+  edit self,
+  token: Token,
+  bytes: [u8],
+  search: Search,
+  policy: Policy,
+) -> Bool {
   match edit self {
     :name(name) => {
       extend_within(edit name.label, bytes, policy.limit)
@@ -157,7 +163,7 @@ fn OpenLeaf.add(edit self, token: Token, bytes: [u8], search: Search, policy: Po
     }
     :text(_, excerpt) => {
       if token is :content(count) { excerpt.add(bytes, count) }
-      excerpt.want(search.found)
+      if not search.found.is_empty() { excerpt.want(search.found) }
       if excerpt.size() > policy.high_water() {
         excerpt.cut(max(policy.low_water(), excerpt.least_size()), search.undecided_size())
       }
@@ -233,7 +239,8 @@ fn Builder.add_value(edit self, take value: Value, policy: Policy) {
     return
   }
 
-  parent.end_child(if @search.has_ended_row { value.into_wanted() } else { value })
+  if @search.has_ended_row { value = value.into_wanted() }
+  parent.end_child(value)
 
   // What a row needs isn't known until it ends, which is soon.
   if parent.held_size > policy.high_water() and not @search.could_be_in_row() { @make_room(policy) }

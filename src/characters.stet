@@ -104,6 +104,10 @@ pub fn run_within(text: [u8], room: Size) -> Run {
   claim 0 <= result.size <= min(text.size, room)
   claim count_between(text, 0, result.size) == result.count
 
+  // The room seldom ends inside a character.
+  whole = run_before(text, min(room, text.size))
+  if whole.size <= room { return whole }
+
   var run = run_before(text, (room - max_size).clamp(0, text.size))
   while run.size < text.size and size_at(text, run.size) is some(size) and run.size + size <= room {
     proof counts_add_up(text, 0, run.size, run.size + size)

@@ -2,6 +2,7 @@
 // so a string of any length can be read in a fixed space.
 part gaps
 
+import hint
 import ./characters { count_between }
 import ./notes
 import ./outer_first { Cost, glimpse_size }
@@ -90,11 +91,14 @@ fn Excerpt.end(self) -> Mark {
 pub fn Excerpt.size(self) -> Int {
   claim if @whole.is_counted_right { result == @written().size }
 
+  if @sections.is_empty() { return quotes_size + @rest.size }
   quotes_size + @sections.sum(section => section.text.size + section.gap.note_size()) + @rest.size
 }
 
 // Returns the smallest budget that it can be cut to.
-pub fn Excerpt.least_size(self) -> Int { min(@size(), quotes_size + notes.characters_size(@total)) }
+pub inline fn Excerpt.least_size(self) -> Int {
+  min(@size(), quotes_size + notes.characters_size(@total))
+}
 
 // Notes passages that a Finder has found in the text that was added last.
 pub fn Excerpt.want(edit self, found: [Passage]) {
@@ -107,6 +111,7 @@ pub fn Excerpt.has_passages(self) -> Bool { not @passages.is_empty() }
 
 // Returns the smallest budget that it can be cut to with all its passages whole.
 pub fn Excerpt.wanted_size(self) -> Int {
+  hint.no_inline()  // It would slow `Value.need` for the values that have none.
   @size_with(@gaps_around(@passages.map(passage => passage.stretch)))
 }
 
@@ -129,12 +134,12 @@ pub fn Excerpt.cut(edit self, budget: Int, spared: Size = 0) {
 }
 
 // Returns how many gaps end at or before this offset.
-fn Excerpt.gaps_before(self, offset: Int) -> Int {
+inline fn Excerpt.gaps_before(self, offset: Int) -> Int {
   @sections.partition_point(section => section.gap.to.offset <= offset)
 }
 
 // Returns the text from an offset that isn't inside a gap, as far as the next gap.
-fn Excerpt.text_from(self, offset: Int) -> [u8] {
+inline fn Excerpt.text_from(self, offset: Int) -> [u8] {
   index = @gaps_before(offset)
   text = if index < @sections.size { @sections[index].text[..] } else { @rest[..] }
   text[offset - start_after(@sections, index).offset..]
@@ -142,7 +147,7 @@ fn Excerpt.text_from(self, offset: Int) -> [u8] {
 
 // Returns the first mark at or after an offset that isn't inside a gap. It only has to count from
 // `earlier`, or from the last gap if that's nearer.
-fn Excerpt.mark_at(self, offset: Int, earlier: Mark) -> Mark {
+inline fn Excerpt.mark_at(self, offset: Int, earlier: Mark) -> Mark {
   after_gap = start_after(@sections, @gaps_before(offset))
   start = if earlier.offset > after_gap.offset { earlier } else { after_gap }
   start.after(characters.run_before(@text_from(start.offset), max(offset - start.offset, 0)))

@@ -3,6 +3,11 @@ part of excerpt
 
 // Returns the gaps that leave it within the budget, which it must be too large for now.
 fn Excerpt.choose_gaps(self, budget: Int) -> List<Span> {
+  if not @has_passages() {
+    everything = Stretch { from: Mark {}, to: @end() }
+    return @narrowed([everything], budget - quotes_size - everything.note_size())
+  }
+
   var gaps = @gaps_around(@passages.map(passage => passage.stretch))
   if @size_with(gaps) > budget { gaps = @gaps_around(@outer_passages(budget)) }
   @narrowed(gaps, budget - @size_with(gaps))

@@ -121,17 +121,20 @@ pub fn Branch.new(
     and result.members == members
     and result.children == old children
 
-  var best_child_rank = Int.max_value(), worst_rank = rank
+  var best_child_rank = Int.max_value(), worst_rank = rank, has_wanted = ranking.is_wanted(rank)
   for done, child in children {
     invariant 0 <= best_child_rank
       and every each in children[..done] { best_child_rank <= each.value.best_rank() }
 
-    best_child_rank = min(best_child_rank, child.value.best_rank())
+    child_rank = child.value.best_rank()
+    best_child_rank = min(best_child_rank, child_rank)
     worst_rank = max(worst_rank, child.value.worst_rank())
+    if ranking.is_wanted(child_rank) or (child.value is :branch(inner) and inner.has_wanted) {
+      has_wanted = true
+    }
   }
 
   best_rank = min(rank, best_child_rank)
-  has_wanted = ranking.is_wanted(rank) or children.any(child => child.value.has_wanted())
   note_variant = if is_object { free_variant(children, _ => true) } else { 1 }
   var branch = Branch {
     is_object,
@@ -312,10 +315,6 @@ pub fn Value.rank(self) -> Rank {
   }
 }
 
-fn Value.has_wanted(self) -> Bool {
-  if self is :branch(branch) { branch.has_wanted } else { ranking.is_wanted(@best_rank()) }
-}
-
 // Says whether it has a wanted part of just this rank.
 pub fn Value.has_wanted_at(self, level: Rank) -> Bool {
   :branch(branch) = self else return @best_rank() == level
@@ -367,7 +366,14 @@ pub fn Value.need_if_kept(self, level: Rank) -> Int? {
   if @best_rank() <= level { @need(level) } else { none }
 }
 
-pub fn Value.size(self) -> Int { @need(@worst_rank()) }
+pub fn Value.size(self) -> Int {
+  match self {
+    :block(block) => block.json?.size else block.summary.size()
+    :text(_, excerpt) => excerpt.size()
+    :branch(branch) => branch.size()
+  }
+}
+
 pub fn Value.least_size(self) -> Int { @need(protected_rank) }
 
 pub fn Value.has_protected(self) -> Bool {
