@@ -217,6 +217,8 @@ pub fn Branch.into_children(take self) -> List<Child> { take @children }
 fn Branch.into_wanted(take self) -> Branch {
   claim result.original() == (old self).original()
 
+  if ranking.is_wanted(@rank) { return self }  // It's a row inside a row.
+
   (is_object, rank, total, members) = (@is_object, @rank, @total, @members)
   var children = List<Child>()
   for child in take @into_children() {

@@ -14,9 +14,10 @@ def peak_memory_kb(pid):
         return int(re.search(r"VmHWM:\s*(\d+)", status.read())[1])
 
 
-def shrink(*parts, limit=LIMIT):
+def shrink(*parts, limit=LIMIT, keep=()):
     """Sends {"id":7,"x":X,"level":"error"} and returns what X became. Each part is (text, times)."""
     command = [os.environ["PROGRAM"], "--limit", str(limit), "--protect", "id", "--rank", "level"]
+    command += [f"--keep={text}" for text in keep]
     with subprocess.Popen(command, stdin=subprocess.PIPE, stdout=subprocess.PIPE) as program:
         for text, times in [('{"id":7,"x":', 1), *parts, (',"level":"error"}\n', 1)]:
             batch = max(1, 1_000_000 // len(text))
@@ -68,6 +69,28 @@ assert json.dumps(deep) == "[" * 32 + '"[1 element omitted]"' + "]" * 32
 assert shrink(("9", 100_000_000)) == "[100000000 chars omitted]"
 assert shrink(('{"', 1), ("k", 100_000_000), ('":1}', 1)) == {"_omitted_fields": 1}
 assert shrink((" ", 100_000_000), ("1", 1)) == 1
+
+# One match in the middle of a gigabyte, and millions of them, take no more memory.
+half = ("QUJD", 125_000_000)
+cause = shrink(('"start', 1), half, (r"\nCaused by: x\n", 1), half, ('end"', 1), keep=["Caused by:"])
+before, after = cause.split("\nCaused by: x\n")
+assert characters_in(before) == 500_000_005 and characters_in(after) == 500_000_003
+assert before.startswith("startQUJD") and after.endswith("QUJDend") and len(cause) > 0.95 * LIMIT
+
+for line, times in [("X", 50_000_000), (r"\nX\nok", 5_000_000), (r"\nX\n" + "-" * 40, 2_000_000)]:
+    lines = shrink(('"X first', 1), (line, times), ('X last"', 1), keep=["X"])
+    counts = [int(count) for count in re.findall(r"\[(\d+) chars omitted\]", lines)]
+    shown = re.sub(r"\[\d+ chars omitted\]", "", lines)
+    assert len(shown) + sum(counts) == 13 + len(json.loads(f'"{line}"')) * times
+    assert lines.startswith("X first") and lines.endswith("X last") and shown.count("X") > 100
+
+passed = (',{"status":"ok"}', 1_000_000)
+batch = shrink(("[0", 1), passed, (',{"n":1,"status":"failed"}', 1), passed, ("]", 1), keep=["failed"])
+at = batch.index({"n": 1, "status": "failed"})
+assert elements_in(batch[:at]) == 1_000_001 and elements_in(batch[at + 1 :]) == 1_000_000
+
+failed = shrink(('[0,["X1"]', 1), (',["X"]', 2_000_000), (',["X2"],0]', 1), keep=["X"])
+assert failed[1] == ["X1"] and failed[-2] == ["X2"] and elements_in(failed) == 2_000_004
 
 # Too many protected fields are rejected at once, and the stream goes on.
 result = subprocess.run(
