@@ -3,7 +3,7 @@
 part gaps
 
 import hint
-import ./characters { count_between }
+import ./characters { Run, count_between }
 import ./notes
 import ./outer_first { Cost, glimpse_size }
 import ./passages { Passage }
@@ -77,6 +77,17 @@ pub fn Excerpt.new() -> Excerpt { Excerpt {} }
 pub fn Excerpt.add(edit self, text: [u8], count: Int) {
   claim @whole == (old @whole).followed_by(text, count)
 
+  proof if @whole.followed_by(text, count).is_counted_right {
+    spec longer = @whole.bytes + text
+    characters.counts_alike_in_part(longer, 0, @whole.bytes.size, 0, @whole.bytes.size)
+    characters.counts_add_up(longer, 0, @whole.bytes.size, longer.size)
+    prove every section in @sections { is_exact(section.gap, longer) } by {
+      still_marks(@whole.bytes, text, section.gap.from)
+      still_marks(@whole.bytes, text, section.gap.to)
+      counts_between_marks(longer, section.gap.from, section.gap.to)
+    }
+  }
+
   @rest.extend(text)
   @whole = proof_only(@whole.followed_by(text, count))
   @total += count
@@ -140,6 +151,11 @@ inline fn Excerpt.gaps_before(self, offset: Int) -> Int {
 
 // Returns the text from an offset that isn't inside a gap, as far as the next gap.
 inline fn Excerpt.text_from(self, offset: Int) -> [u8] {
+  claim @whole.bytes.slice(offset, offset + result.size) == result
+  claim if @whole.is_counted_right {
+    count_between(@whole.bytes, 0, offset + result.size) is not none
+  }
+
   index = @gaps_before(offset)
   text = if index < @sections.size { @sections[index].text[..] } else { @rest[..] }
   text[offset - start_after(@sections, index).offset..]
@@ -148,21 +164,55 @@ inline fn Excerpt.text_from(self, offset: Int) -> [u8] {
 // Returns the first mark at or after an offset that isn't inside a gap. It only has to count from
 // `earlier`, or from the last gap if that's nearer.
 inline fn Excerpt.mark_at(self, offset: Int, earlier: Mark) -> Mark {
+  claim earlier.offset <= result.offset <= @whole.bytes.size
+  claim if @whole.is_counted_right and is_mark(@whole.bytes, earlier) {
+    is_mark(@whole.bytes, result) and result.offset >= offset
+  }
+
   after_gap = start_after(@sections, @gaps_before(offset))
   start = if earlier.offset > after_gap.offset { earlier } else { after_gap }
-  start.after(characters.run_before(@text_from(start.offset), max(offset - start.offset, 0)))
+  text = @text_from(start.offset)
+  run = characters.run_before(text, max(offset - start.offset, 0))
+  proof if @whole.is_counted_right and is_mark(@whole.bytes, earlier) {
+    run_ends_at_mark(@whole.bytes, start, text, run)
+  }
+
+  start.after(run)
 }
 
 // Leaves out each character that has a byte in one of the spans. They have to be in order, and to
 // cover the gaps that it has already.
 fn Excerpt.omit(edit self, spans: [Span]) {
+  claim @whole == old @whole and @total == old @total and @passages == old @passages
+  claim if @whole.is_counted_right and spans is [span] {
+    @size() <= quotes_size + span.from + notes.characters_size(@total) + @whole.bytes.size - span.to
+  }
+
   var sections = List<Section>(), start = Mark {}
-  for span in spans {
+  for done, span in spans {
+    invariant sections.size == done and start == start_after(sections, done)
+    invariant are_sections_of(sections, @whole.bytes)
+    invariant if @whole.is_counted_right {
+      is_mark(@whole.bytes, start)
+        and every section in sections { is_exact(section.gap, @whole.bytes) }
+    }
+
+    invariant if @whole.is_counted_right and done == 1 {
+      sections[0].text.size <= spans[0].from and start.offset >= spans[0].to
+    }
+
     text = @text_from(start.offset)
     kept = characters.run_within(text, span.from - start.offset)
+    proof if @whole.is_counted_right { run_ends_at_mark(@whole.bytes, start, text, kept) }
     from = start.after(kept)
     start = @mark_at(span.to, from)
+    proof if @whole.is_counted_right { counts_between_marks(@whole.bytes, from, start) }
     sections.push(Section { text: text[..kept.size], gap: Stretch { from, to: start } })
+  }
+
+  proof if @whole.is_counted_right and sections is [section] {
+    characters.counts_add_up(@whole.bytes, 0, start.offset, @whole.bytes.size)
+    notes.smaller_counts_are_no_longer(section.gap.count(), @total)
   }
 
   // Unlike truncating, copying gives the memory back.
@@ -191,4 +241,42 @@ pub fn Excerpt.write(self, edit out: List<u8>) {
 
   out.extend(@rest)
   out.push('"')
+}
+
+proof fn counts_between_marks(text: [u8], from: Mark, to: Mark) {
+  require is_mark(text, from), is_mark(text, to), from.offset <= to.offset
+  claim count_between(text, from.offset, to.offset) == to.position - from.position
+
+  characters.counts_add_up(text, 0, from.offset, to.offset)
+}
+
+// A run at the start of a part of a text is one in the text too, and what's left of it is valid.
+proof fn run_ends_at_mark(text: [u8], start: Mark, part: [u8], run: Run) {
+  require is_mark(text, start), text.slice(start.offset, start.offset + part.size) == part
+  require count_between(text, 0, start.offset + part.size) is not none
+  require 0 <= run.size <= part.size, count_between(part, 0, run.size) == run.count
+  claim count_between(text, 0, start.offset + run.size) == start.position + run.count
+  claim count_between(text, start.offset + run.size, text.size) is not none
+  claim count_between(part, run.size, part.size) is not none
+
+  spec (from, at, to) = (start.offset, start.offset + run.size, start.offset + part.size)
+  characters.counts_add_up(text, 0, from, to)
+  characters.counts_alike_in_part(text, from, to, from, at)
+  characters.counts_alike_in_part(text, from, to, from, to)
+  characters.counts_add_up(part, 0, run.size, part.size)
+  characters.counts_add_up(text, 0, from, at)
+  characters.counts_add_up(text, from, at, text.size)
+}
+
+// A mark is still one when more characters follow.
+proof fn still_marks(text: [u8], piece: [u8], mark: Mark) {
+  require is_mark(text, mark), 0 <= mark.offset <= text.size
+  require count_between(text + piece, 0, text.size) is not none
+  require count_between(text + piece, text.size, text.size + piece.size) is not none
+  claim is_mark(text + piece, mark)
+
+  spec longer = text + piece
+  characters.counts_alike_in_part(longer, 0, text.size, 0, mark.offset)
+  characters.counts_add_up(longer, 0, mark.offset, text.size)
+  characters.counts_add_up(longer, mark.offset, text.size, longer.size)
 }

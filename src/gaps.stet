@@ -3,6 +3,12 @@ part of excerpt
 
 // Returns the gaps that leave it within the budget, which it must be too large for now.
 fn Excerpt.choose_gaps(self, budget: Int) -> List<Span> {
+  claim if not @has_passages() {
+    result is [span]
+      and quotes_size + span.from + notes.characters_size(@total) + @whole.bytes.size - span.to
+        <= budget
+  }
+
   if not @has_passages() {
     everything = Stretch { from: Mark {}, to: @end() }
     return @narrowed([everything], budget - quotes_size - everything.note_size())
