@@ -83,7 +83,6 @@ pub fn Excerpt.add(edit self, text: [u8], count: Int) {
     characters.counts_add_up(longer, 0, @whole.bytes.size, longer.size)
     prove every section in @sections { is_exact(section.gap, longer) } by {
       still_marks(@whole.bytes, text, section.gap.from)
-      still_marks(@whole.bytes, text, section.gap.to)
       counts_between_marks(longer, section.gap.from, section.gap.to)
     }
   }
