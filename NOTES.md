@@ -44,7 +44,7 @@
 - A branch that's inside 32 others is kept whole or summarized. Paths aren't followed into it, so it
   counts as protected, or as ranked, if such a path could lead there. Rule 8 takes it as such.
 - An array can have several gaps, when elements in its middle hold protected fields, or fields that
-  are ranked above the array's elements. If the ranked ones don't all fit, the first and last of
+  are ranked above the array's elements, or wanted parts. If the ranked ones don't all fit, the first and last of
   them stay, and up to a quarter of the room goes to the array's own first and last elements.
 - If an object keeps a field named `_omitted_fields`, its note is `_omitted_fields_2`, and so on.
 - Text in the input that looks like a note is ordinary text. So a second pass counts only what that
@@ -58,7 +58,9 @@
 - If the wanted parts don't all fit and there's room for only one, it's the last. The first and last
   share the room evenly if they can't both be whole, and then none between them stays. A string or an
   array that's one of those two divides its share in the same way, so it may keep only its own last.
-- A passage that's too large for its room keeps the text around its match, or around its first and
-  last matches. A row that's too large keeps the fields with a match before its others.
+- A passage that's too large for its room keeps the text around its match, or else around its first
+  or last one, or both. A row that's too large keeps the fields with a match before its others.
 - The quarter for short fields is taken in each object or array whose wanted parts don't all fit, as
   it is for a rank. In an array it goes to the first and last elements.
+- A TEXT that matches nothing can still change a little which parts of a large record stay, since the
+  record is then trimmed at other points as it's read.

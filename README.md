@@ -19,6 +19,7 @@ Build it with `stet release -o out/logfit`, and then:
 | `-l`, `--limit BYTES` | The most bytes in a record, not counting its LF. `16K` is 16,384. |
 | `-p`, `--protect PATHS` | Fields that stay whole, or else the record is rejected. |
 | `-r`, `--rank PATHS` | Fields from most to least valued. Unlisted ones come last. |
+| `-k`, `--keep TEXT` | Text whose lines and rows get room before the rest of their rank. |
 
 A rejected record is left out and reported on standard error, and the rest go on. The exit code is 0
 if every record came out, 1 if any was rejected, and 2 for a wrong option or unreadable input.
@@ -38,6 +39,32 @@ Separate paths with commas, or repeat the option. A path covers everything insid
 - Protection always wins. Among ranks, a deeper path beats a shallower one and a name beats a `*`,
   so `--rank 'error,*,request.body'` puts the body below everything else.
 
+## Keeping what explains a failure
+
+The root cause is often in the middle of a stack trace, and the middle is what goes:
+
+    $ frames() { printf '\\n\\tat %s' $(seq -f "$1.step%g" 40); }
+    $ record='{"id":"a41f","stack":"IllegalStateException: checkout'$(frames web)'\nCaused by: deadlock'$(frames db)'"}'
+    $ printf '%s\n' "$record" | out/logfit --limit 160
+    {"id":"a41f","stack":"IllegalStateException: checkout\n\tat web.step1\n\tat web.[1087 chars omitted] db.step37\n\tat db.step38\n\tat db.step39\n\tat db.step40"}
+    $ printf '%s\n' "$record" | out/logfit --limit 160 --keep 'Caused by:'
+    {"id":"a41f","stack":"IllegalStateException: checkout\n\tat [586 chars omitted]\nCaused by: deadlock\n[517 chars omitted]tep38\n\tat db.step39\n\tat db.step40"}
+
+Repeat `--keep` for more texts. Commas and spaces are part of TEXT, which can't be empty or have a
+line feed. If it starts with a dash, write `--keep=-x`. It's looked for in string values, exactly and
+with case, after their escapes are decoded. Names, numbers and a branch inside 32 others aren't
+searched, and a TEXT that matches nothing isn't reported. A match makes these parts *wanted*:
+
+- **Its passage:** the match and the text on each side, up to and including the nearest line feed,
+  but no more than 200 characters a side.
+- **Its row:** any array element that holds the match, or is the string itself, and has at most 1,000
+  bytes without its whitespace. A match in a protected field counts too.
+
+A wanted part keeps its rank, and comes before the rest of that rank. If a rank's wanted parts all
+fit, they stay whole. If they don't, they share its room, apart from up to a quarter for short
+fields, and a string or an array keeps its first and last before those between. `--keep` never
+causes a record to be rejected.
+
 ## What goes
 
 Whitespace goes first. Then the best ranks stay whole for as long as they fit, and the next rank gets
@@ -49,6 +76,7 @@ its note.
 | Value | What's left |
 |-|-|
 | A long string | `"start[1234 chars omitted]end"` |
+| A string with passages | `"Boom[812 chars omitted]\nCaused by: x\n[640 chars omitted]main"` |
 | A long array | `[1,2,"[96 elements omitted]",99,100]` |
 | An object with too many fields | `{"kept":1,"_omitted_fields":12}` |
 | A branch whose share has run out | `{"_omitted_fields":3}` or `["[8 elements omitted]"]` |
@@ -63,7 +91,7 @@ seconds, where a 200 MB string took a fifth of a second. At a limit of 1M, that 
 **Proved**
 - A record that already fits is kept byte for byte, in whatever pieces it arrives.
 - Each note's count is exact, and all the rest of a shrunk record is what was logged, in the same
-  order and spelling. A cut string keeps its own start and end, and no character is split.
+  order and spelling. That holds for each of a string's gaps, and no character is split.
 - A value that's marked as protected comes out whole, with its name, or the record is rejected. That
   holds however often the record is trimmed as it's read.
 - A protected path is followed at each step, through names, stars and arrays, and no rank beats it.
@@ -72,8 +100,11 @@ seconds, where a 200 MB string took a fifth of a second. At a limit of 1M, that 
   printed, and the run counts as incomplete.
 - While a line arrives, the parser is only given windows of it of one fixed size, each from where the
   parser left off, whatever the sizes of the reads.
-- A cut string fits the bytes that it was given. Given what some fields want and the spare bytes,
-  the even share is the largest that those bytes allow.
+- A cut string with no passages fits the bytes that it was given. Given what some fields want and
+  the spare bytes, the even share is the largest that those bytes allow.
+- Given what a string's or an array's wanted parts cost and the room for them, no more than that is
+  handed out, and none goes to those between unless the first and the last get all they need.
+  Working out the costs, and using the shares, is only tested.
 
 **Where the proofs stop**
 - Those about notes and protected values start from the lexer's tokens, and say what each token does
@@ -91,17 +122,21 @@ seconds, where a 200 MB string took a fifth of a second. At a limit of 1M, that 
 - What comes out is within the limit and is valid JSON. It's proved that no record gets around this
   check, but not that trimming always passes it. If a bug made a shrunk record fail it, that record
   would be rejected and the rest would go on.
+- A cut string with passages fits the bytes that it was given. This one is an assertion.
 
 **Only tested**
-- Ranks are respected, a cut array keeps its ends, the room is used, and an object's note has a name
-  of its own. A valid record isn't rejected if there's any way to fit it. These, and the notes and
-  protected fields from end to end, are tried on random records against an independent model, which
-  searches for each one's smallest form. The records have dotted, escaped and repeated names, text
-  that looks like a note, and very deep branches, and the paths have stars.
+- Ranks are respected, a cut string or array keeps its ends, the room is used, and an object's note
+  has a name of its own. A valid record isn't rejected if there's any way to fit it. These, and the
+  notes and protected fields from end to end, are tried on random records against an independent
+  model, which searches for each one's smallest form. The records have dotted, escaped and repeated
+  names, text that looks like a note, and very deep branches, and the paths have stars.
+- `--keep` finds the right passages and rows, keeps them all whole if there's any way to fit them,
+  and never causes a rejection. These are tried against the same model. If they don't all fit, they
+  get most of the room, and the first and last stay.
 - A record gets the same answer however it arrives and wherever it stands, and a finished line doesn't
   wait for later input.
 - A path with an index or a leading `$` is refused.
 - A first rank that's too large to stay whole gets most of the room, wherever its fields are.
 - What counts as valid JSON, which is compared with the standard library's parser.
-- The memory used, on records of up to a gigabyte, and that a record with too many protected fields
-  is rejected before its end.
+- The memory used, on records of up to a gigabyte and with millions of matches, and that a
+  record with too many protected fields is rejected before its end.
