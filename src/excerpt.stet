@@ -2,7 +2,6 @@
 // so a string of any length can be read in a fixed space.
 part gaps
 
-import hint
 import ./characters { Run, count_between }
 import ./notes
 import ./outer_first { Cost, glimpse_size }
@@ -121,7 +120,6 @@ pub fn Excerpt.has_passages(self) -> Bool { not @passages.is_empty() }
 
 // Returns the smallest budget that it can be cut to with all its passages whole.
 pub fn Excerpt.wanted_size(self) -> Int {
-  hint.no_inline()  // It would slow `Value.need` for the values that have none.
   @size_with(@gaps_around(@passages.map(passage => passage.stretch)))
 }
 

@@ -1,6 +1,5 @@
 // Follows a record's tokens, and tells the builder which parts `--keep` makes wanted. It only gives
 // advice, so no mistake here can spoil a note or a protected field.
-import hint
 import ./builder { max_levels }
 import ./lexer { Kind, Token }
 import ./passages { Finder, Needle, Passage }
@@ -23,7 +22,6 @@ pub type Search {
 pub fn Search.new() -> Search { Search {} }
 
 pub fn Search.add(edit self, token: Token, bytes: [u8], needles: [Needle]) {
-  hint.no_inline()  // It would slow the parser's loop when there's nothing to search for.
   @found.clear()
   @has_ended_row = false
   @offset += bytes.size
