@@ -44,8 +44,9 @@
 - A branch that's inside 32 others is kept whole or summarized. Paths aren't followed into it, so it
   counts as protected, or as ranked, if such a path could lead there. Rule 8 takes it as such.
 - An array can have several gaps, when elements in its middle hold protected fields, or fields that
-  are ranked above the array's elements, or wanted parts. If the ranked ones don't all fit, the first and last of
-  them stay, and up to a quarter of the room goes to the array's own first and last elements.
+  are ranked above the array's elements, or wanted parts. If the ranked ones don't all fit, the
+  first and last of them stay, and up to a quarter of the room goes to the array's own first and
+  last elements.
 - If an object keeps a field named `_omitted_fields`, its note is `_omitted_fields_2`, and so on.
 - Text in the input that looks like a note is ordinary text. So a second pass counts only what that
   pass removed, and takes the old notes for characters, elements or fields.
