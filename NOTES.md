@@ -19,6 +19,9 @@
     notes for the rest, every one of them comes out whole, however large the record is and wherever
     they stand in it.
 11. `--keep` never causes a record to be rejected.
+12. With `--rejects FILE`, every rejected line is in FILE, whole and byte for byte, or I'm told that
+    it couldn't be saved.
+13. Once the run has started on the records, `--rejects` never changes which of them come out, or how.
 
 ## Other rules that a user would notice
 - A record is one line of JSON. A value that's spread over several lines is judged a line at a time.
@@ -65,3 +68,17 @@
   it is for a rank. In an array it goes to the first and last elements.
 - A TEXT that matches nothing can still change a little which parts of a large record stay, since the
   record is then trimmed at other points as it's read.
+- If the file of `--rejects` doesn't end with an LF, one is added before the next rejected line, so
+  that the two stay apart.
+- A line that can't be saved leaves no part of itself in that file, unless the run is killed just
+  then. Later lines are still tried.
+- A saved line isn't synced, so it survives a kill but maybe not a power cut.
+- Runs that share the file take turns, a line at a time, by a lock on it. A line that has waited 10
+  seconds for its turn counts as one that couldn't be saved, so that the records go on (rule 13).
+- If the file is moved or removed during a run, the next rejected line starts a new one.
+- The file counts as the input under any name, and when it's standard input. It's refused in the same
+  way if it's standard output, where it would mix with the records. A device, such as a terminal or
+  /dev/null, is never refused for either reason.
+- The file can be a pipe. The run then waits for its reader, as it does for standard output's.
+- With `--rejects`, a line of over 1 MiB is copied to a temporary file as it arrives (rule 7). If that
+  fails, it only matters if the line is then rejected, when it counts as one that couldn't be saved.
