@@ -1,0 +1,55 @@
+// Keeps a line's bytes as they arrive, in case it's rejected, without holding a huge one in memory.
+import backoff
+import file_changes
+import io
+
+pub type LineCopy {
+  max_held: Size,
+  start: io.File? = none,  // The bytes before `rest`, once there are too many to hold.
+  rest: List<u8> = [],
+  failure: io.Error? = none,  // Why the copy was lost.
+}
+
+pub fn LineCopy.new(max_held: Size = 1 << 20) -> LineCopy { LineCopy { max_held } }
+
+// This can't fail, since a lost copy only matters if the line is rejected.
+pub fn LineCopy.add(edit self, piece: [u8]) {
+  if @failure is not none { return }
+
+  @rest.extend(piece)
+  if @rest.size <= @max_held { return }
+  @move_to_disk() catch failure { self = LineCopy { max_held: @max_held, failure } }
+}
+
+fn LineCopy.move_to_disk(edit self) {
+  file = @start.take() else create_temporary_file()
+  file.add(@rest)
+  @start = file
+  @rest.clear()
+}
+
+// Passes `write` the whole line and an LF, or fails.
+pub fn LineCopy.write_line(take self, write: fn([u8]) fails io.Error) {
+  if @failure is some(failure) { fail failure }
+
+  if @start is some(file) { file.read_with(write) }
+  @rest.push('\n')
+  write(@rest)
+}
+
+// The file has no name, so its space comes back when it's dropped, even after a kill. It's made in
+// a folder of our own because if the limits listed all of /tmp, an input there couldn't be a link
+// to somewhere else.
+fn create_temporary_file() -> io.File {
+  folder: Path = "{io.temp_folder()}/logfit-spool"
+
+  // Another run may be making or removing the folder just now.
+  file = backoff.retry_any_failure(max_attempts: 6, first_delay: 1ms, attempt: () => {
+    io.make_private_folders(folder, durable: false)
+    file_changes.create_unnamed(folder)
+  })
+
+  // A folder that stayed would be in the way of other users.
+  _ = io.remove_folder_if_empty(folder, durable: false)
+  file
+}
