@@ -5,8 +5,10 @@ import settings
 import ./builder { Limit, Policy }
 import ./field_path { FieldPath }
 import ./line { Line, Rejection }
+import ./line_copy { LineCopy }
 import ./passages { Needle }
 import ./ranking { Ranking }
+import ./rejects { Rejects }
 
 // Fits each line of JSON within a byte limit.
 data Options {
@@ -15,6 +17,7 @@ data Options {
   protect: List<Text>,    // fields to keep whole or else reject the record, such as id,error.code
   rank: List<Text>,       // fields from most to least valued, such as 'error,*,request.body'
   keep: List<Text>,       // text whose lines and rows get room first, such as 'Caused by:'
+  rejects: cli.File?,     // a file to add each rejected line to, exactly as it came
 }
 
 Options is cli.Cli {
@@ -22,7 +25,8 @@ Options is cli.Cli {
   limit as "-l --limit BYTES",
   protect as "-p --protect PATHS",
   rank as "-r --rank PATHS",
-  keep as "-k --keep TEXT"
+  keep as "-k --keep TEXT",
+  rejects as "--rejects FILE"
 }
 
 type ByteCount { bytes: Limit }
@@ -65,11 +69,11 @@ fn skip_byte_order_mark(edit input: io.Reader) {
   input.skip(byte_order_mark.size)
 }
 
-// Passes `line` the input up to the next LF, without ever holding all of it.
-fn read_line(edit input: io.Reader, edit line: Line) {
+// Passes `add` the input up to the next LF, without ever holding all of it.
+fn read_line(edit input: io.Reader, add: fn([u8])) {
   while input.fill(1) > 0 {
     end = input.buffered().find_or_end('\n')
-    line.add(input.buffered()[..end])
+    add(input.buffered()[..end])
     if end < input.buffered().size { return input.skip(end + 1) }
     input.skip(end)
   }
@@ -84,44 +88,74 @@ fn describe(rejection: Rejection, limit: Limit) -> Text {
   }
 }
 
-// Returns false if any record was rejected.
-fn filter(file: Path?, policy: Policy, write: fn([u8]) fails io.Error) -> Bool {
-  // Each rejection is reported, and makes the result false.
+// Returns false if the line should have been saved, and couldn't be.
+fn reject(line_number: Int, reason: Str, take original: LineCopy, rejects: Rejects?) -> Bool {
+  var failure: io.Error? = none
+  if rejects is some(file) {
+    file.save(original) catch e { failure = e }
+  }
+
+  io.print_error("logfit: line {line_number} rejected: {reason}")
+  if failure is some(e) {
+    io.print_error("logfit: line {line_number} couldn't be saved: {e}")
+  }
+
+  failure is none
+}
+
+// Returns the exit code.
+fn filter(
+  edit input: io.Reader,
+  policy: Policy,
+  rejects: Rejects?,
+  write: fn([u8]) fails io.Error,
+) -> u8 {
+  // Each rejection is reported, and shows in the exit code.
   claim if succeeds {
     after Line.finish returned :rejected(_) { io.print_error called }
   }
 
-  claim if succeeds { result == not Line.finish returned :rejected(_) }
+  claim if succeeds { (result == 0) == not Line.finish returned :rejected(_) }
 
-  var input = io.reader_or_stdin(file), line_number = 0, is_complete = true
+  var line_number = 0, is_complete = true, has_lost_line = false
   skip_byte_order_mark(edit input)
   while input.fill(1) > 0 {
-    var line = Line.new(policy)
-    read_line(edit input, edit line)
+    var line = Line.new(policy), original = LineCopy.new()
+    read_line(edit input, piece => {
+      line.add(piece)
+      if rejects is not none { original.add(piece) }
+    })
+
     line_number += 1
     match line.finish() {
       :blank => {}
       :record(record) => {
+        _ = take original  // The output may need its space on the disk.
         write(record)
         write("\n")
       }
       :rejected(rejection) => {
-        io.print_error("logfit: line {line_number} rejected: {describe(rejection, policy.limit)}")
+        reason = describe(rejection, policy.limit)
+        if not reject(line_number, reason, original, rejects) { has_lost_line = true }
         is_complete = false
       }
     }
   }
 
-  is_complete
+  if has_lost_line { 2 } else if is_complete { 0 } else { 1 }
 }
 
 fn main() -> u8 {
   options = cli.read<Options>("logfit") catch e { return cli.report(e) }
   policy = options.policy() catch e { return cli.report(e) }
-  var is_complete = false
-  io.with_stdout(write => is_complete = filter(options.file?.path(), policy, write)) catch e {
+  var exit_code: u8 = 0
+  io.with_stdout(write => {
+    var input = io.reader_or_stdin(options.file?.path())
+    rejects = if options.rejects is some(file) { some(Rejects.open(file.path())) } else { none }
+    exit_code = filter(edit input, policy, rejects, write)
+  }) catch e {
     return io.report(2, "logfit: {e}")
   }
 
-  if is_complete { 0 } else { 1 }
+  exit_code
 }

@@ -1,5 +1,7 @@
 // These tests run the real main on a simulated machine.
-import server/scenarios { CommandResult, becomes_true, run_command, start_command }
+import server/scenarios {
+  CommandResult, becomes_true, main_host, read_file, run_command, start_command, write_file,
+}
 
 fn with_tool(scene: fn()) {
   scenarios.run(main, autostart: false, files: [("in", "[1]\n[2]\n")], scene)
@@ -161,5 +163,99 @@ test "a text to keep that's empty or has a line feed is an error" with scenarios
 test "the help describes --keep" with scenarios {
   with_tool(() => {
     expect run_command("--help").stdout.contains("-k, --keep TEXT")
+  })
+}
+
+const large_id = `{"id": "order-2027-01-07-000000000000000000042", "msg": "caf\u00e9 é"}`
+
+test "rejected lines are saved, and can be run again with a larger limit" with scenarios {
+  input = "\{\"id\":1,\"msg\":\"started\"}\n{large_id}\n\{\"id\":3}\npanic: nil map\n"
+  with_tool(() => {
+    expect run_command("-l 40 -p id --rejects rejects.jsonl", input: input) == CommandResult {
+      exit_code: 1,
+      stdout: "\{\"id\":1,\"msg\":\"started\"}\n\{\"id\":3}\n",
+      stderr: """
+        logfit: line 2 rejected: its protected fields don't fit in 40 bytes
+        logfit: line 4 rejected: invalid JSON at byte 1
+
+        """,
+    }
+
+    expect read_file("rejects.jsonl") == "{large_id}\npanic: nil map\n"
+    expect run_command("-l 1K rejects.jsonl") == CommandResult {
+      exit_code: 1,
+      stdout: "{large_id}\n",
+      stderr: "logfit: line 2 rejected: invalid JSON at byte 1\n",
+    }
+  })
+}
+
+const spaced_out = `{ "id" : 4 ,     "msg" :     "spaced out"      }`
+
+test "a saved line is as it came, on a line of its own after what was there" with scenarios {
+  last = `  {"id":"order-2027-01-07-000000000000000000043"}` + "\r"
+  before = `{"old":true}` + each("\n", "")
+  with_tool(() => {
+    write_file("rejects.jsonl", before)
+    result = run_command(
+      "-l 40 -p id --rejects rejects.jsonl",
+      input: "\u{FEFF}{large_id}\n{spaced_out}\n \n{last}",
+    )
+    expect result.exit_code == 1 and result.stdout == `{"id":4,"msg":"spaced out"}` + "\n"
+    expect result.stderr.contains("line 4 rejected")
+
+    saved = "\{\"old\":true}\n{large_id}\n{last}\n"
+    expect read_file("rejects.jsonl") == saved
+    expect run_command("-l 1K rejects.jsonl") == CommandResult { stdout: saved }
+  })
+}
+
+test "with nothing rejected, the file is created or left as it was" with scenarios {
+  before = each(none, some("no line feed"))
+  input = "\{\"id\":1,\"msg\":\"started\"}\n\n{spaced_out}\n"
+  with_tool(() => {
+    if before is some(text) { write_file("none.jsonl", text) }
+    expect run_command("-l 40 --rejects none.jsonl", input: input) == CommandResult {
+      stdout: "\{\"id\":1,\"msg\":\"started\"}\n\{\"id\":4,\"msg\":\"spaced out\"}\n",
+    }
+
+    expect read_file("none.jsonl") == (before else "")
+  })
+}
+
+test "a file for rejects that can't be opened stops the run" with scenarios {
+  path = each("missing/rejects.jsonl", "in/rejects.jsonl", "/tmp")
+  with_tool(() => {
+    result = run_command("-l 40 --rejects {path}", input: "\{\"id\":1,\"msg\":\"started\"}\n")
+    expect result.exit_code == 2 and result.stdout == "" and result.stderr.contains(path)
+  })
+}
+
+test "a line that can't be saved is reported and leaves no part, and the rest go on"
+    with scenarios {
+  // The larger line fills the disk after it's been copied, and some of it has been saved.
+  (size, room) = each((100, 50), (1_500_000, 2_000_000))
+  input = "a\n1\n{"b".repeat(size)}\n2\nc\n"
+  with_tool(() => {
+    main_host().edit_disk(disk => disk.free_bytes = room)
+    expect run_command("-l 9 --rejects out", input: input) == CommandResult {
+      exit_code: 2,
+      stdout: "1\n2\n",
+      stderr: """
+        logfit: line 1 rejected: invalid JSON at byte 1
+        logfit: line 3 rejected: invalid JSON at byte 1
+        logfit: line 3 couldn't be saved: "out": the disk is full
+        logfit: line 5 rejected: invalid JSON at byte 1
+
+        """,
+    }
+
+    expect read_file("out") == "a\nc\n"
+  })
+}
+
+test "the help describes --rejects" with scenarios {
+  with_tool(() => {
+    expect run_command("--help").stdout.contains("--rejects FILE")
   })
 }
