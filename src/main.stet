@@ -150,8 +150,9 @@ fn main() -> u8 {
   policy = options.policy() catch e { return cli.report(e) }
   var exit_code: u8 = 0
   io.with_stdout(write => {
-    var input = io.reader_or_stdin(options.file?.path())
-    rejects = if options.rejects is some(file) { some(Rejects.open(file.path())) } else { none }
+    source = options.file?.path()
+    var input = io.reader_or_stdin(source), rejects: Rejects? = none
+    if options.rejects is some(file) { rejects = Rejects.open(file.path(), source) }
     exit_code = filter(edit input, policy, rejects, write)
   }) catch e {
     return io.report(2, "logfit: {e}")

@@ -231,6 +231,20 @@ test "a file for rejects that can't be opened stops the run" with scenarios {
   })
 }
 
+test "the input can't be the file for rejects" with scenarios {
+  path = each("app.log", "./app.log", "/here/app.log")
+  records = "\{\"id\":1,\"msg\":\"started\"}\npanic: nil map\n"
+  with_tool(() => {
+    write_file("app.log", records)
+    expect run_command("-l 40 --rejects {path} app.log") == CommandResult {
+      exit_code: 2,
+      stderr: "logfit: \"{path}\": --rejects can't be the input file\n",
+    }
+
+    expect read_file("app.log") == records
+  })
+}
+
 test "a line that can't be saved is reported and leaves no part, and the rest go on"
     with scenarios {
   // The larger line fills the disk after it's been copied, and some of it has been saved.

@@ -8,7 +8,23 @@ const max_wait_for_turn = 10s
 
 pub type Rejects { path: Path }
 
-pub fn Rejects.open(path: Path) -> Rejects {
+// A file that the run already uses for something else.
+pub data Clash { name: Text, other_use: Use }
+pub type Use = input | output
+
+Clash is Shown {
+  fn text(self) -> LogLine { "{@name}: --rejects can't be the {@other_use} file" }
+}
+
+// `input` is none for standard input.
+pub fn Rejects.open(path: Path, input: Path?) -> Rejects {
+  // A terminal or /dev/null keeps nothing, so it can have several uses.
+  if io.stat(path)?.kind != :char_device {
+    name = path.display()
+    if io.is_same_file(path, input else "/dev/stdin") { fail Clash { name, other_use: :input } }
+    if io.is_same_file(path, "/dev/stdout") { fail Clash { name, other_use: :output } }
+  }
+
   // This creates the file. If it's standard error too, that appends from now on, and so can't write
   // over a saved line.
   file_details.append(path, [], 0o666)

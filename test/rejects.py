@@ -1,0 +1,42 @@
+#!/usr/bin/env python3
+"""Tries $PROGRAM's --rejects with real files, links and redirections."""
+import os
+import subprocess
+from pathlib import Path
+
+RECORDS = b"1\npanic\n2\n"
+MESSAGE = b"logfit: line 2 rejected: invalid JSON at byte 1\n"
+
+
+def shell(script, input=RECORDS):
+    """Runs a script in which `logfit` has a limit of 40. Returns its code, output and messages."""
+    script = 'logfit() { "$PROGRAM" --limit 40 "$@"; }; ' + script
+    result = subprocess.run(["sh", "-c", script], input=input, capture_output=True, timeout=60)
+    return result.returncode, result.stdout, result.stderr
+
+
+def read(name):
+    return Path(name).read_bytes()
+
+
+# The input and the output are refused under any name.
+Path("app.log").write_bytes(RECORDS)
+os.link("app.log", "hard.log")
+os.symlink("app.log", "soft.log")
+for name in ["app.log", "hard.log", "soft.log"]:
+    for script, use in [
+        (f"logfit --rejects {name} app.log", "input"),
+        (f"logfit --rejects {name} < app.log", "input"),
+        (f"(read first; logfit --rejects {name} -) < app.log", "input"),
+        (f"logfit --rejects {name} >> app.log", "output"),
+    ]:
+        message = f"logfit: \"{name}\": --rejects can't be the {use} file\n"
+        assert shell(script) == (2, b"", message.encode()), script
+        assert read("app.log") == RECORDS
+
+assert shell("logfit --rejects /dev/stdout")[:2] == (2, b"")
+
+# Messages don't write over saved lines, and a line is saved before it's reported.
+for name in ["errors", "/dev/stderr"]:
+    assert shell(f"logfit --rejects {name} 2> errors") == (1, b"1\n2\n", b"")
+    assert read("errors") == b"panic\n" + MESSAGE
