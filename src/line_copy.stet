@@ -32,7 +32,13 @@ fn LineCopy.move_to_disk(edit self) {
 pub fn LineCopy.write_line(take self, write: fn([u8]) fails io.Error) {
   if @failure is some(failure) { fail failure }
 
-  if @start is some(file) { file.read_with(write) }
+  if @start is some(file) {
+    file.read_with(write) catch failure {
+      write("\n") catch _ {}  // A pipe can't take the part back, so keep it off the next line.
+      fail failure
+    }
+  }
+
   @rest.push('\n')
   write(@rest)
 }

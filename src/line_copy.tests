@@ -41,3 +41,11 @@ test "a copy with a piece missing fails, even if the disk has room again" {
   line.add("third")
   expect written(line) fails io.Error { reason: :full, .. }
 }
+
+test "a line that can't be read back fails, and is still ended" {
+  var bytes = List<u8>()
+  line = copy_of([concat(["first"]), concat(["end"])], 4)
+  Disk.read_at_yielding.answer_next(:failed(:other))
+  expect line.write_line(piece => bytes.extend(piece)) fails io.Error { reason: :other, .. }
+  expect bytes == "\n".bytes
+}

@@ -1,4 +1,5 @@
 // The file that --rejects names.
+import file_changes
 import file_details
 import io
 import ./line_copy { LineCopy }
@@ -6,7 +7,8 @@ import ./line_copy { LineCopy }
 // The records wait meanwhile, so another program that holds the lock mustn't stop them for good.
 const max_wait_for_turn = 10s
 
-pub type Rejects { path: Path }
+// A pipe or a device stays open for the whole run, and a file is opened for each line.
+pub type Rejects { path: Path, stream: io.File? = none }
 
 // A file that the run already uses for something else.
 pub data Clash { name: Text, other_use: Use }
@@ -18,11 +20,17 @@ Clash is Shown {
 
 // `input` is none for standard input.
 pub fn Rejects.open(path: Path, input: Path?) -> Rejects {
+  kind = io.stat(path)?.kind
+
   // A terminal or /dev/null keeps nothing, so it can have several uses.
-  if io.stat(path)?.kind != :char_device {
+  if kind != :char_device {
     name = path.display()
     if io.is_same_file(path, input else "/dev/stdin") { fail Clash { name, other_use: :input } }
     if io.is_same_file(path, "/dev/stdout") { fail Clash { name, other_use: :output } }
+  }
+
+  if kind is some(:pipe | :socket | :char_device) {
+    return Rejects { path, stream: file_changes.create(path, durable: false) }
   }
 
   // This creates the file. If it's standard error too, that appends from now on, and so can't write
@@ -31,9 +39,16 @@ pub fn Rejects.open(path: Path, input: Path?) -> Rejects {
   Rejects { path }
 }
 
-// The file is opened for each line, since other runs may share it, and its owner may move it.
 pub fn Rejects.save(self, take line: LineCopy) {
-  var log = io.open_appender(@path, wait: max_wait_for_turn)
+  match @stream {
+    some(stream) => line.write_line(piece => stream.add(piece))
+    none => append(@path, line)
+  }
+}
+
+// Other runs may share the file, and its owner may move it between one line and the next.
+fn append(path: Path, take line: LineCopy) {
+  var log = io.open_appender(path, wait: max_wait_for_turn)
   size_before = log.size
   {
     if ends_mid_line(log) { log.add("\n") }

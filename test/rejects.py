@@ -1,5 +1,5 @@
 #!/usr/bin/env python3
-"""Tries $PROGRAM's --rejects with real files, links and redirections."""
+"""Tries $PROGRAM's --rejects with real files, links, redirections, pipes and devices."""
 import os
 import subprocess
 from pathlib import Path
@@ -40,3 +40,23 @@ assert shell("logfit --rejects /dev/stdout")[:2] == (2, b"")
 for name in ["errors", "/dev/stderr"]:
     assert shell(f"logfit --rejects {name} 2> errors") == (1, b"1\n2\n", b"")
     assert read("errors") == b"panic\n" + MESSAGE
+
+# Pipes and devices work too.
+assert shell("logfit --rejects /dev/stderr") == (1, b"1\n2\n", b"panic\n" + MESSAGE)
+assert shell("logfit --rejects /dev/null > /dev/null") == (1, b"", MESSAGE)
+os.mkfifo("pipe")
+script = "cat pipe > piped & logfit --rejects pipe; code=$?; wait; exit $code"
+assert shell(script, RECORDS + b"again")[:2] == (1, b"1\n2\n")
+assert read("piped") == b"panic\nagain\n"
+
+# The records go on past a reader that has gone, a full disk and a limit on a file's size.
+failures = [
+    ("(: < pipe; touch gone) & (until [ -e gone ]; do sleep 0.1; done; cat) | logfit", "pipe"),
+    ("ulimit -f 0; logfit", "limited"),
+]
+if os.path.exists("/dev/full"):
+    failures.append(("logfit", "/dev/full"))
+for script, name in failures:
+    code, output, messages = shell(f"{script} --rejects {name}")
+    assert (code, output) == (2, b"1\n2\n"), name
+    assert messages.startswith(MESSAGE + f"logfit: line 2 couldn't be saved: \"{name}".encode())
