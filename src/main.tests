@@ -1,6 +1,8 @@
 // These tests run the real main on a simulated machine.
+import io
 import server/scenarios {
-  CommandResult, becomes_true, main_host, read_file, run_command, start_command, write_file,
+  CommandResult, becomes_true, main_host, read_file, read_file_bytes, run_command, start_command,
+  write_file,
 }
 
 fn with_tool(scene: fn()) {
@@ -271,5 +273,111 @@ test "a line that can't be saved is reported and leaves no part, and the rest go
 test "the help describes --rejects" with scenarios {
   with_tool(() => {
     expect run_command("--help").stdout.contains("--rejects FILE")
+  })
+}
+
+type InputLine = fits | shrinks | too_large | blank | other(List<u8>)
+
+fn InputLine.bytes(self) -> List<u8> {
+  match self {
+    :fits => concat([` {"id":1}` + "\r"])
+    :shrinks => concat([spaced_out])
+    :too_large => concat([large_id])
+    :blank => concat([" \t\r"])
+    :other(bytes) => bytes.filter(byte => byte != '\n')
+  }
+}
+
+test "--rejects saves just the reported lines, and changes nothing else" (
+  kinds: List<InputLine>,
+  has_last_line_feed: Bool,
+) with scenarios {
+  set_time_limit(120s)
+  lines = kinds.map(kind => kind.bytes())
+  input = concat(["\u{FEFF}", lines.join("\n"), if has_last_line_feed { "\n" } else { "" }])
+  with_tool(() => {
+    plain = run_command("-l 40 -p id", input: input)
+    expect run_command("-l 40 -p id --rejects out", input: input) == plain
+
+    var expected = List<u8>()
+    for index, line in lines {
+      if plain.stderr.contains("line {index + 1} rejected") { expected += concat([line, "\n"]) }
+    }
+
+    expect read_file_bytes("out") == expected
+  })
+}
+
+test "whichever disk call fails, each rejected line is saved or reported" with scenarios {
+  set_time_limit(120s)
+  lines = ["a", "1", "b".repeat(1_100_000), "2", "c"]
+  failing_call = each(0..=160)
+  with_tool(() => {
+    write_file("out", "old")
+    process = start_command("-l 9 --rejects out")
+    scenarios.wait(1s)
+    main_host().edit_disk(disk => disk.failing_calls = [failing_call])
+    process.type_text(lines.join("\n"))
+    process.close_input()
+    exit_code = process.wait_for_exit(1m)
+
+    saved = [1, 3, 5].filter(number => not process.stderr().contains("line {number} couldn't"))
+    expect read_file("out") == "old\n" + saved.map(number => "{lines[number - 1]}\n").join("")
+    expect process.stdout() == "1\n2\n" and exit_code == if saved.size == 3 { 1 } else { 2 }
+
+    // The last run has no fault left to meet, so every call has been tried.
+    if failing_call == 160 {
+      expect main_host().edit_disk(disk => disk.failing_calls.size) == 1
+    }
+  })
+}
+
+test "a huge line that can't be copied only matters if it's rejected" with scenarios {
+  long = "x".repeat(1_100_000)
+  with_tool(() => {
+    main_host().edit_disk(disk => disk.free_bytes = 1000)
+    expect run_command("-l 25 --rejects out", input: "\"{long}\"\n")
+      == CommandResult { stdout: "\"[1100000 chars omitted]\"\n" }
+
+    result = run_command("-l 25 --rejects out", input: "{long}\n1\nshort\n")
+    expect result.exit_code == 2 and result.stdout == "1\n"
+    expect result.stderr.contains("line 1 couldn't be saved") and read_file("out") == "short\n"
+  })
+}
+
+test "in a live pipe, a line is saved at once, even if the file has been removed" with scenarios {
+  with_tool(() => {
+    process = start_command("-l 9 --rejects out")
+    for index, line in ["first\n", "second\n"] {
+      process.type_text(line)
+      expect becomes_true(1s, () => process.stderr().contains("line {index + 1} rejected"))
+      expect read_file("out") == line
+      scenarios.remove_file("out")
+    }
+  })
+}
+
+test "a lock that's never released doesn't stop the records" with scenarios {
+  with_tool(() => {
+    lock = main_host().run_function(() => io.lock("out"))
+    result = run_command("-l 9 --rejects out", input: "x\n1\n")
+    expect result.exit_code == 2 and result.stdout == "1\n"
+    expect result.stderr.contains("line 1 couldn't be saved")
+    _ = take lock
+  })
+}
+
+test "two runs can share a file for rejects" with scenarios {
+  set_time_limit(120s)
+  size = each(1, 1_100_000)
+  with_tool(() => {
+    command = "-l 9 --rejects out"
+    scenarios.check_concurrent(
+      command,
+      command,
+      busy: ["busy"],  // The first may be paused during its turn for longer than the second waits.
+      first_input: "a".repeat(size),
+      second_input: "b".repeat(size),
+    )
   })
 }

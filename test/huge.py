@@ -116,3 +116,20 @@ for limit, expected in [(len(smallest), (0, smallest + "\n")), (len(smallest) - 
     command = [os.environ["PROGRAM"], "--limit", str(limit), "--protect", "a.id"]
     result = subprocess.run(command, input=record, capture_output=True, text=True, timeout=60)
     assert (result.returncode, result.stdout) == expected
+
+# A huge line that's only rejected at its end is saved whole, with no more memory.
+command = [os.environ["PROGRAM"], "--limit", str(LIMIT), "--rejects", "rejects"]
+pieces = [b"%07d," % n * 125_000 for n in range(300)]
+pipes = {"stdin": subprocess.PIPE, "stdout": subprocess.PIPE, "stderr": subprocess.PIPE}
+with subprocess.Popen(command, **pipes) as program:
+    program.stdin.writelines([b'"', *pieces, b'"\n"', *pieces, b"\xff\r\n"])
+    program.stdin.flush()
+    assert characters_in(json.loads(program.stdout.readline())) == 300_000_000
+    assert program.stderr.readline() == b"logfit: line 2 rejected: invalid JSON at byte 300000002\n"
+    with open("rejects", "rb") as saved:
+        assert all(saved.read(len(piece)) == piece for piece in [b'"', *pieces, b"\xff\r\n"])
+        assert saved.read() == b""
+    if os.path.exists("/proc"):
+        assert peak_memory_kb(program.pid) < MAX_MEMORY_KB, peak_memory_kb(program.pid)
+assert program.returncode == 1
+os.remove("rejects")

@@ -60,3 +60,16 @@ for script, name in failures:
     code, output, messages = shell(f"{script} --rejects {name}")
     assert (code, output) == (2, b"1\n2\n"), name
     assert messages.startswith(MESSAGE + f"logfit: line 2 couldn't be saved: \"{name}".encode())
+
+# Runs at the same time keep each line whole and in their own order, however long the lines are.
+inputs = {
+    letter: [b"%s%d " % (letter, n) * (400_000 if n % 100 == 0 else 5) for n in range(2000)]
+    for letter in [b"a", b"b", b"c", b"d"]
+}
+for letter, lines in inputs.items():
+    Path(letter.decode()).write_bytes(b"\n".join(lines))
+shell("mkdir temp; for x in a b c d; do TMPDIR=temp logfit --rejects shared $x & done; wait")
+saved = read("shared").splitlines()
+assert len(saved) == 8000 and os.listdir("temp") == []
+for letter, lines in inputs.items():
+    assert [line for line in saved if line.startswith(letter)] == lines
