@@ -90,6 +90,15 @@ fn describe(rejection: Rejection, limit: Limit) -> Text {
 
 // Returns false if the line should have been saved, and couldn't be.
 fn reject(line_number: Int, reason: Str, take original: LineCopy, rejects: Rejects?) -> Bool {
+  // By the time that it's reported, the line has been saved, or else saving it has failed.
+  claim before io.print_error(_) {
+    rejects is none or Rejects.save returned _ or Rejects.save failed
+  }
+
+  // A line that couldn't be saved gets a second message.
+  claim result == not Rejects.save failed
+  claim io.print_error.calls.size == if result { 1 } else { 2 }
+
   var failure: io.Error? = none
   if rejects is some(file) {
     file.save(original) catch e { failure = e }
@@ -116,6 +125,14 @@ fn filter(
   }
 
   claim if succeeds { (result == 0) == not Line.finish returned :rejected(_) }
+
+  // Just the rejected lines are saved, and the exit code is 2 just if one of them couldn't be.
+  claim if succeeds {
+    after Line.finish returned :rejected(_) { reject called }
+  }
+
+  claim before Rejects.save(_, _) { last Line.finish returned :rejected(_) }
+  claim if succeeds { (result == 2) == Rejects.save failed }
 
   var line_number = 0, is_complete = true, has_lost_line = false
   skip_byte_order_mark(edit input)
