@@ -1,5 +1,4 @@
 // Keeps a line's bytes as they arrive, in case it's rejected, without holding a huge one in memory.
-import backoff
 import file_changes
 import io
 
@@ -43,17 +42,26 @@ pub fn LineCopy.write_line(take self, write: fn([u8]) fails io.Error) {
   write(@rest)
 }
 
+const max_attempts = 10
+
 // The file has no name, so its space comes back when it's dropped, even after a kill. It's made in
 // a folder of our own because if the limits listed all of /tmp, an input there couldn't be a link
 // to somewhere else.
 fn create_temporary_file() -> io.File {
   folder: Path = "{io.temp_folder()}/logfit-spool"
 
-  // Another run may be making or removing the folder just now.
-  file = backoff.retry_any_failure(max_attempts: 6, first_delay: 1ms, attempt: () => {
-    io.make_private_folders(folder, durable: false)
-    file_changes.create_unnamed(folder)
-  })
+  // Another run may be making or removing the folder just now. This doesn't use std/backoff, which
+  // would bring in the runtime for tasks, and slow down every run.
+  for _ in 1..max_attempts {
+    return create_through(folder) catch _ { continue }
+  }
+
+  create_through(folder)
+}
+
+fn create_through(folder: Path) -> io.File {
+  io.make_private_folders(folder, durable: false)
+  file = file_changes.create_unnamed(folder)
 
   // A folder that stayed would be in the way of other users.
   _ = io.remove_folder_if_empty(folder, durable: false)
