@@ -5,7 +5,6 @@ import settings
 import ./builder { Limit, Policy }
 import ./field_path { FieldPath }
 import ./line { Line, Rejection }
-import ./line_copy { LineCopy }
 import ./passages { Needle }
 import ./ranking { Ranking }
 import ./rejects { Rejects }
@@ -89,19 +88,19 @@ fn describe(rejection: Rejection, limit: Limit) -> Text {
 }
 
 // Returns false if the line should have been saved, and couldn't be.
-fn reject(line_number: Int, reason: Str, take original: LineCopy, rejects: Rejects?) -> Bool {
+fn reject(line_number: Int, reason: Str, edit rejects: Rejects?) -> Bool {
   // By the time that it's reported, the line has been saved, or else saving it has failed.
   claim before io.print_error(_) {
-    rejects is none or Rejects.save returned _ or Rejects.save failed
+    old rejects is none or Rejects.save_line returned _ or Rejects.save_line failed
   }
 
   // A line that couldn't be saved gets a second message.
-  claim result == not Rejects.save failed
+  claim result == not Rejects.save_line failed
   claim io.print_error.calls.size == if result { 1 } else { 2 }
 
   var failure: io.Error? = none
-  if rejects is some(file) {
-    file.save(original) catch e { failure = e }
+  if edit rejects is some(file) {
+    file.save_line() catch e { failure = e }
   }
 
   io.print_error("logfit: line {line_number} rejected: {reason}")
@@ -116,7 +115,7 @@ fn reject(line_number: Int, reason: Str, take original: LineCopy, rejects: Rejec
 fn filter(
   edit input: io.Reader,
   policy: Policy,
-  rejects: Rejects?,
+  edit rejects: Rejects?,
   write: fn([u8]) fails io.Error,
 ) -> u8 {
   // Each rejection is reported, and shows in the exit code.
@@ -131,29 +130,33 @@ fn filter(
     after Line.finish returned :rejected(_) { reject called }
   }
 
-  claim before Rejects.save(_, _) { last Line.finish returned :rejected(_) }
-  claim if succeeds { (result == 2) == Rejects.save failed }
+  claim before Rejects.save_line(_) { last Line.finish returned :rejected(_) }
+  claim if succeeds { (result == 2) == Rejects.save_line failed }
 
   var line_number = 0, is_complete = true, has_lost_line = false
   skip_byte_order_mark(edit input)
   while input.fill(1) > 0 {
-    var line = Line.new(policy), original = LineCopy.new()
+    var line = Line.new(policy)
     read_line(edit input, piece => {
       line.add(piece)
-      if rejects is not none { original.add(piece) }
+      if edit rejects is some(file) { file.add_to_line(piece) }
     })
 
     line_number += 1
-    match line.finish() {
+    outcome = line.finish()
+
+    // This comes first, since the output may need the copy's space on the disk.
+    if outcome is not :rejected(_) and edit rejects is some(file) { file.drop_line() }
+
+    match outcome {
       :blank => {}
       :record(record) => {
-        _ = take original  // The output may need its space on the disk.
         write(record)
         write("\n")
       }
       :rejected(rejection) => {
         reason = describe(rejection, policy.limit)
-        if not reject(line_number, reason, original, rejects) { has_lost_line = true }
+        if not reject(line_number, reason, edit rejects) { has_lost_line = true }
         is_complete = false
       }
     }
@@ -170,7 +173,7 @@ fn main() -> u8 {
     source = options.file?.path()
     var input = io.reader_or_stdin(source), rejects: Rejects? = none
     if options.rejects is some(file) { rejects = Rejects.open(file.path(), source) }
-    exit_code = filter(edit input, policy, rejects, write)
+    exit_code = filter(edit input, policy, edit rejects, write)
   }) catch e {
     return io.report(2, "logfit: {e}")
   }

@@ -7,8 +7,11 @@ import ./line_copy { LineCopy }
 // The records wait meanwhile, so another program that holds the lock mustn't stop them for good.
 const max_wait_for_turn = 10s
 
-// A pipe or a device stays open for the whole run, and a file is opened for each line.
-pub type Rejects { path: Path, stream: io.File? = none }
+pub type Rejects {
+  path: Path,
+  stream: io.File? = none,  // A pipe or a device stays open, and a file is opened for each line.
+  line: LineCopy = LineCopy.new(),  // The line that's being read.
+}
 
 // A file that the run already uses for something else.
 pub data Clash { name: Text, other_use: Use }
@@ -39,7 +42,13 @@ pub fn Rejects.open(path: Path, input: Path?) -> Rejects {
   Rejects { path }
 }
 
-pub fn Rejects.save(self, take line: LineCopy) {
+pub fn Rejects.add_to_line(edit self, piece: [u8]) { @line.add(piece) }
+
+pub fn Rejects.drop_line(edit self) { @line = LineCopy.new() }
+
+// The next line starts afresh, even if this fails.
+pub fn Rejects.save_line(edit self) {
+  line = replace(edit @line, LineCopy.new())
   match @stream {
     some(stream) => line.write_line(piece => stream.add(piece))
     none => append(@path, line)
