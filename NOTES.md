@@ -69,9 +69,9 @@
 - A TEXT that matches nothing can still change a little which parts of a large record stay, since the
   record is then trimmed at other points as it's read.
 - If the file of `--rejects` doesn't end with an LF, one is added before the next rejected line, so
-  that the two stay apart.
+  that the two stay apart. So a file that can be written but not read is refused at the start.
 - A line that can't be saved leaves no part of itself in that file, unless the run is killed just
-  then. Later lines are still tried.
+  then, or the disk won't let the file be cut back. Later lines are still tried.
 - A saved line isn't synced, so it survives a kill but maybe not a power cut.
 - Runs that share the file take turns, a line at a time, by a lock on it. A line that has waited 10
   seconds for its turn counts as one that couldn't be saved, so that the records go on (rule 13).

@@ -94,21 +94,29 @@ fn reject(line_number: Int, reason: Str, edit rejects: Rejects?) -> Bool {
     old rejects is none or Rejects.save_line returned _ or Rejects.save_line failed
   }
 
-  // A line that couldn't be saved gets a second message.
+  // It's reported in one write, so that the news of a failure can't be lost by itself.
   claim result == not Rejects.save_line failed
-  claim io.print_error.calls.size == if result { 1 } else { 2 }
+  claim io.print_error.calls.size == 1
+  claim before io.print_error(message) {
+    if Rejects.save_line failed {
+      any unsaved_notice returned notice { message.ends_with(notice) }
+    }
+  }
 
-  var failure: io.Error? = none
+  var notice = "", is_saved = true
   if edit rejects is some(file) {
-    file.save_line() catch e { failure = e }
+    file.save_line() catch failure {
+      notice = unsaved_notice(line_number, failure)
+      is_saved = false
+    }
   }
 
-  io.print_error("logfit: line {line_number} rejected: {reason}")
-  if failure is some(e) {
-    io.print_error("logfit: line {line_number} couldn't be saved: {e}")
-  }
+  io.print_error("logfit: line {line_number} rejected: {reason}" + notice)
+  is_saved
+}
 
-  failure is none
+fn unsaved_notice(line_number: Int, failure: io.Error) -> Text {
+  "\nlogfit: line {line_number} couldn't be saved: {failure}"
 }
 
 // Returns the exit code.

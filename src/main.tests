@@ -1,4 +1,5 @@
 // These tests run the real main on a simulated machine.
+import file_details
 import io
 import server/scenarios {
   CommandResult, becomes_true, main_host, read_file, read_file_bytes, run_command, start_command,
@@ -379,5 +380,33 @@ test "two runs can share a file for rejects" with scenarios {
       first_input: "a".repeat(size),
       second_input: "b".repeat(size),
     )
+  })
+}
+
+test "a line that was reported is in the file, even if the run is then killed" with scenarios {
+  with_tool(() => {
+    var messages = ""
+    simulate(except: [:power_loss], () => {  // Saved lines aren't synced.
+      messages = run_command("-l 9 --rejects out", input: "first\n1\nthird\n").stderr
+    })
+
+    expect run_command("-l 9 --rejects out", input: "later").exit_code == 1
+    saved = (read_file("out") else "").lines().map(line => "{line}")
+    expect saved.last() == "later"
+    for (number, line) in [(1, "first"), (3, "third")] {
+      if messages.contains("line {number} rejected") {
+        // Both are true if a write seems to fail, and the disk then won't let it be undone.
+        expect saved.has(line) or messages.contains("line {number} couldn't be saved")
+      }
+    }
+  })
+}
+
+test "a file for rejects that can't be read stops the run too" with scenarios {
+  with_tool(() => {
+    write_file("out", "old\n")
+    main_host().run_function(() => file_details.chmod("out", 0o200))
+    expect run_command("-l 9 --rejects out", input: "1\nx")
+      == CommandResult { exit_code: 2, stderr: "logfit: \"out\": access is denied\n" }
   })
 }

@@ -39,6 +39,12 @@ pub fn Rejects.open(path: Path, input: Path?) -> Rejects {
   // This creates the file. If it's standard error too, that appends from now on, and so can't write
   // over a saved line.
   file_details.append(path, [], 0o666)
+
+  // Saving a line has to read the file too, so find out now if it can't.
+  _ = io.open_appender(path, wait: 0s) catch io.Error { reason: :busy, .. } {
+    return Rejects { path }
+  }
+
   Rejects { path }
 }
 
@@ -69,9 +75,5 @@ fn append(path: Path, take line: LineCopy) {
 }
 
 fn ends_mid_line(log: io.Appender) -> Bool {
-  if log.size == 0 { return false }
-
-  // A file that we may only write is taken to have whole lines.
-  last = log.file.read_exact(log.size - 1, 1) catch io.Error { reason: :denied, .. } { none }
-  last is some(byte) and byte != "\n".bytes
+  log.size > 0 and log.file.read_exact(log.size - 1, 1) != concat(["\n"])
 }
