@@ -20,9 +20,11 @@ Build it with `stet release -o out/logfit`, and then:
 | `-p`, `--protect PATHS` | Fields that stay whole, or else the record is rejected. |
 | `-r`, `--rank PATHS` | Fields from most to least valued. Unlisted ones come last. |
 | `-k`, `--keep TEXT` | Text whose lines and rows get room before the rest of their rank. |
+| `--rejects FILE` | A file to add each rejected line to, exactly as it came. |
 
 A rejected record is left out and reported on standard error, and the rest go on. The exit code is 0
-if every record came out, 1 if any was rejected, and 2 for a wrong option or unreadable input.
+if every record came out, 1 if any was rejected, and 2 for a wrong option, unreadable input, or a
+file for rejects that can't be used or that a line couldn't be saved in.
 
 ## Paths
 
@@ -65,6 +67,31 @@ fit, they stay whole. If they don't, they share its room, apart from up to a qua
 fields, and a string or an array keeps its first and last before those between. `--keep` never
 causes a record to be rejected.
 
+## Saving rejected lines
+
+With `--rejects FILE`, you can read the rejected lines later, or run them again with a larger limit:
+
+    $ printf '%s\n' '{"id":"a41f"}' '{"id":"a41f-0000-0042"}' 'panic: nil map' > app.log
+    $ out/logfit --limit 20 --protect id --rejects rejects.jsonl app.log
+    {"id":"a41f"}
+    logfit: line 2 rejected: its protected fields don't fit in 20 bytes
+    logfit: line 3 rejected: invalid JSON at byte 1
+    $ cat rejects.jsonl
+    {"id":"a41f-0000-0042"}
+    panic: nil map
+
+Each one is added to the end of FILE before its rejection is reported, byte for byte and followed by
+an LF. FILE is created if it's missing, and what it holds stays. It can be a pipe, and several runs
+can share a file.
+
+- If FILE can't be opened, or is the input or the output, the run stops before any record, with exit
+  code 2.
+- If a line can't be saved, as when the disk is full, a message gives its number, the other records
+  go on, and the exit code is 2.
+- A line may only turn out to be rejected at its last byte. So any line of over 1 MiB is copied to a
+  temporary file in `$TMPDIR`, or else /tmp, until it ends. If your lines are huge and /tmp is kept
+  in memory, set `TMPDIR` to a folder on a disk.
+
 ## What goes
 
 Whitespace goes first. Then the best ranks stay whole for as long as they fit, and the next rank gets
@@ -98,6 +125,9 @@ seconds, where a 200 MB string took a fifth of a second. At a limit of 1M, that 
   A `*` matches a whole name, whatever is in it.
 - A line is only skipped without a word if it's all whitespace. After each rejection a message is
   printed, and the run counts as incomplete.
+- With `--rejects`, a save is tried for each rejection before it's reported, and only after a
+  rejection. If the save fails, the report has a notice of that, and the run's result is 2. What the
+  save writes, and the notice's words, are only tested.
 - While a line arrives, the parser is only given windows of it of one fixed size, each from where the
   parser left off, whatever the sizes of the reads.
 - A cut string with no passages fits the bytes that it was given. Given what some fields want and
@@ -135,6 +165,9 @@ seconds, where a 200 MB string took a fifth of a second. At a limit of 1M, that 
   get most of the room, and the first and last stay.
 - A record gets the same answer however it arrives and wherever it stands, and a finished line doesn't
   wait for later input.
+- `--rejects` saves just the rejected lines, byte for byte, and changes nothing else. That's tried on
+  random lines, and also with a failure at each call to the disk, with kills, with runs that share
+  the file, and on a line of 300 MB. The input and the output are refused under other names too.
 - A path with an index or a leading `$` is refused.
 - A first rank that's too large to stay whole gets most of the room, wherever its fields are.
 - What counts as valid JSON, which is compared with the standard library's parser.
