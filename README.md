@@ -119,40 +119,41 @@ seconds, where a 200 MB string took a fifth of a second. At a limit of 1M, that 
 - A record that already fits is kept byte for byte, in whatever pieces it arrives.
 - Each note's count is exact, and all the rest of a shrunk record is what was logged, in the same
   order and spelling. That holds for each of a string's gaps, and no character is split.
-- A value that's marked as protected comes out whole, with its name, or the record is rejected. That
-  holds however often the record is trimmed as it's read.
-- A protected path is followed at each step, through names, stars and arrays, and no rank beats it.
+- Once a field is known to be protected, it comes out whole, with its name, or the record is rejected.
+  That holds however often the record is trimmed as it's read.
+- Each step of a protected path is followed, through names, stars and arrays, and no rank beats it.
   A `*` matches a whole name, whatever is in it.
-- A line is only skipped without a word if it's all whitespace. After each rejection a message is
-  printed, and the run counts as incomplete.
-- With `--rejects`, a save is tried for each rejection before it's reported, and only after a
-  rejection. If the save fails, the report has a notice of that, and the run's result is 2. What the
-  save writes, and the notice's words, are only tested.
-- While a line arrives, the parser is only given windows of it of one fixed size, each from where the
-  parser left off, whatever the sizes of the reads.
-- A cut string with no passages fits the bytes that it was given. Given what some fields want and
-  the spare bytes, the even share is the largest that those bytes allow.
-- Given what a string's or an array's wanted parts cost and the room for them, no more than that is
-  handed out, and none goes to those between unless the first and the last get all they need.
-  Working out the costs, and using the shares, is only tested.
+- A line is kept, shrunk or rejected, unless it's all whitespace. If any is rejected, a message is
+  printed and the run doesn't count as a success.
+- With `--rejects`, nothing is saved unless a line has just been rejected. A failed save is reported
+  along with the rejection, and the run counts as failed.
+- A long line is split at the same places for parsing, whatever pieces it arrives in.
+- A cut string with no passages fits its share of the room. When fields share room evenly, the share
+  is the largest that there's room for.
+- When a string's or an array's wanted parts don't all fit, they're given no more room than there is,
+  and those in the middle get none unless the first and the last get all they need.
 
 **Where the proofs stop**
-- Those about notes and protected values start from the lexer's tokens, and say what each token does
-  to the record (src/reading.stet). That the lexer finds the right tokens, and that all of them are
-  passed on, is only tested. The claims about a cut string suppose that its pieces came with true
-  counts and split no surrogate pair, which is tested too.
-- Marking a value as protected is only proved one step of a path at a time. Parsing the paths,
-  decoding a name, splitting it at its dots and taking the right step for it are only tested.
-- They start from a line and end at its output's bytes (src/written.stet says what those must be).
-  Reading the lines, printing, the messages' words and the exit code are only tested.
-- They don't say that an oversized record is ever accepted, or that the program never panics. A bug
-  that broke one of its own assertions would stop it, and the later records would go unread.
+
+These jobs come before or after the proved ones, and are only tested:
+- Reading the options and the lines, printing the records, the messages' words and the exit code.
+- Deciding what's valid JSON, breaking a record into its names and values, and handing all of those
+  on, with each string's characters counted right.
+- Finding the protected fields: parsing the paths, decoding a name, splitting it at its dots, and
+  putting a path's steps together.
+- Working out how much room each part needs, and what a passage shows in the room that it gets.
+- Saving every rejected line, and the bytes that are saved. It's proved that a save comes before the
+  report if the reporting code is handed FILE, but not that it always is.
+
+The proofs don't say that an oversized record is ever accepted, or that the program never crashes. A
+crash would leave the later records unread. [REVIEWS.md](REVIEWS.md) lists the bugs that reviews found.
 
 **Checked on every record**
 - What comes out is within the limit and is valid JSON. It's proved that no record gets around this
   check, but not that trimming always passes it. If a bug made a shrunk record fail it, that record
   would be rejected and the rest would go on.
-- A cut string with passages fits the bytes that it was given. This one is an assertion.
+- A cut string with passages fits its share of the room. If a bug made it too large, the program would
+  crash.
 
 **Only tested**
 - Ranks are respected, a cut string or array keeps its ends, the room is used, and an object's note
@@ -167,7 +168,8 @@ seconds, where a 200 MB string took a fifth of a second. At a limit of 1M, that 
   wait for later input.
 - `--rejects` saves just the rejected lines, byte for byte, and changes nothing else. That's tried on
   random lines, and also with a failure at each call to the disk, with kills, with runs that share
-  the file, and on a line of 300 MB. The input and the output are refused under other names too.
+  a regular file (but not a pipe), and on a line of 300 MB. The input and the output are refused under
+  other names too.
 - A path with an index or a leading `$` is refused.
 - A first rank that's too large to stay whole gets most of the room, wherever its fields are.
 - What counts as valid JSON, which is compared with the standard library's parser.
