@@ -72,3 +72,90 @@ Each of these was seen. They look deliberate, or the program does report them.
   slowest took 11 s. Two million short records took 14 MB of memory.
 - `--rejects` through links, `>(…)`, /dev/fd and standard error, with closed streams, a full disk, a
   limit on file size and a reader that has gone. Also appending the output to the input.
+
+## 2027-01-07, second review, at 681f10c
+
+The code hasn't changed since the review above, and its bugs aren't repeated here.
+
+### Bugs, worst first
+
+**4. `--keep` drops the match and keeps its neighbors, when it's in an array inside a row.**
+
+    python3 -c "
+    import json
+    f = ['at app.step%d' % i for i in range(40)]
+    f[20] = 'Caused by: deadlock'
+    print(json.dumps({'errors': [{'id': 1, 'frames': f}]}))" | logfit -l 500 -k 'Caused by:'
+
+- Right: `"Caused by: deadlock"` stays, with fewer of the other frames. It's the only match, it takes
+  21 bytes of the 500, and it's a row itself. NOTES.md says that a row that's too large keeps the
+  fields with a match before its others.
+- Seen: `…"at app.step13","[12 elements omitted]","at app.step26"…`. There are 28 frames with no match,
+  and no trace of the one that was asked for. It was lost at each limit tried, from 120 to 660.
+- A larger record does better: with 80 frames and the match in their middle, it stays at `-l 500`. It
+  also stays at `-l 200` if `errors` is an object and not an array of one.
+- At `-l 16K`, a record with 40 fields like `errors` lost all 40 matches. A row that's an array itself,
+  as in `{"rows":[["ok",…,"failed",…,"ok"]]}`, loses its match too.
+
+**5. With `--keep`, a small, deep record that logfit has shrunk before takes minutes.**
+
+    python3 -c "
+    import json
+    r = {'stack': ('x' * 3000 + '\nCaused by: ' + 'y' * 200 + '\n') * 3}
+    for _ in range(30): r = {'cause': r, 'locals': 'v' * 100}
+    print(json.dumps(r))" | logfit -l 1700 -k 'Caused by:' > once
+    time logfit -l 1300 -k 'Caused by:' once
+
+- Right: an answer in milliseconds. The record has 1,700 bytes, and NOTES.md allows a second pass. It
+  takes 2 ms without `--keep`, and so does going from the original straight to `-l 1300` with it.
+- Seen: 80 seconds of CPU, during which a live pipe's later records would wait.
+- The time about doubles with each nested object that has a field named `_omitted_fields`. A 7 KB
+  record took 0.2 s with 20 of those, 3 s with 24, and 168 s with 30. So anyone who can get their own
+  JSON into a log, with TEXT in it, can stall the filter.
+
+**6. A first rank that's nested a few levels down gets less room than the unlisted fields.**
+
+    python3 -c "
+    import json
+    r = 'E' * 50000
+    for k in 'stack', 'cause', 'error', 'event': r = {k: r, **{'f%d' % i: 'v' * 30 for i in range(30)}}
+    print(json.dumps(r))" | logfit -l 4K -r event.error.cause.stack | tr -cd E | wc -c
+
+- Right: over 2,048, and about 3,000. README.md says that a first rank that's too large "gets most of
+  the room, wherever its fields are", and that short fields below it get up to a quarter.
+- Seen: 1,260, while the unlisted fields took 2,690 bytes, or two thirds of the record.
+- With other short fields, the stack got 74% of the room one level down, then 55%, 41%, 31%, 22% and 16%.
+- README.md also says that each nested object divides its share in the same way. If the owner does want
+  a quarter taken at every level, it's the promise of most of the room that has to go.
+
+### For the owner to decide
+
+Each of these was seen, and the documents allow it or don't say.
+
+- `-p=id` protects a field named `=id`, so `id` is cut with no message and exit code 0. `-l=90` is
+  refused, and `--protect=id` is the usual form, so it's an easy slip. `-r` and `-k` take it too.
+- A dotted name can rank lower than the same field nested. With `-r 'error.stack,*.*'`, the array in
+  `{"error":{"stack":[…]}}` stayed whole, but the one in `{"error.stack":[…]}` was cut for a field of
+  the second rank. The stars can be read as the whole name and its elements, which is the deeper path.
+- With no ranks, a record of `time`, `level`, `msg` and 3,000 fields such as `"k7":7` lost its first
+  three fields at `-l 300`, and kept 32 of the tiny ones.
+- A second pass hides how much went. A string of 50,000 characters, through `-l 200` and then `-l 60`,
+  keeps 39 and says `[159 chars omitted]`.
+- Ctrl-C or SIGTERM while a huge line is being saved leaves a part of it in the file of `--rejects`,
+  with no message. That happened in 4 tries of 10 on lines of 30 MB. Every line that had been reported
+  was there.
+
+### Tried, with nothing found
+
+The first review checked the parts that have to stay whole, so this one looked at those that are cut.
+
+- 42,000 random records of up to 20 or more times the limit, a third of them with `--keep` and a third
+  with ranks, measured for unused room, uneven shares, lost ends and lost matches. Bug 4 came from
+  these. At limits of 1,000 and up, each used at least 83% of its room. In those with neither option,
+  fields shared evenly, and no array that kept 170 bytes or more had lost an end.
+- Standard streams that are a terminal, a socket, non-blocking, full or merged by `2>&1`. A live named
+  pipe as the input, file names that aren't UTF-8, and odd spellings of the options and the limit.
+- The file of `--rejects` moved, emptied or replaced by a link during a run, and its folder switched.
+  A `TMPDIR` that's empty, relative, missing, a link or a file. Saving 500,000 lines took 11 s.
+- Time with 500 texts to keep, a million passages at `-l 1M`, and a name with five million dots. Each
+  took under 2 s. The slowest was 500 ranks on a 4 MB record, at 19 s.
