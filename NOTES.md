@@ -22,6 +22,8 @@
 12. With `--rejects FILE`, every rejected line is in FILE, whole and byte for byte, or I'm told that
     it couldn't be saved.
 13. Once the run has started on the records, `--rejects` never changes which of them come out, or how.
+14. A record of a few kilobytes never takes seconds, however it's nested and whatever its fields are
+    named.
 
 ## Other rules that a user would notice
 - A record is one line of JSON. A value that's spread over several lines is judged a line at a time.

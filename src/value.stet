@@ -230,12 +230,17 @@ fn Branch.into_wanted(take self) -> Branch {
 }
 
 // Returns the size that the branch would have if each child's value had the size that `size_of`
-// gives for its index. A child is left out if that's none.
+// gives for its index. A child is left out if that's none. It asks just once about each, since
+// `size_of` may recurse, and asking twice would then double the time at each level of nesting.
 pub fn Branch.size_with(self, size_of: fn(Int) -> Int?) -> Int {
   // Each child and note is counted with the comma or bracket that follows it.
   var size = 1, kept = 0, next_position = 0
+  var is_kept = List<Bool>()  // This only matters if a field has the note's name.
   for index, child in @children {
-    value_size = size_of(index) else continue
+    child_size = size_of(index)
+    if @note_variant != 1 { is_kept.push(child_size is not none) }
+
+    value_size = child_size else continue
     size += @gap_size(child.position - next_position) + child.label.size + value_size + 1
     kept += 1
     next_position = child.position + 1
@@ -243,7 +248,7 @@ pub fn Branch.size_with(self, size_of: fn(Int) -> Int?) -> Int {
 
   size += @gap_size(@total - next_position)
   if @is_object and kept < @total {
-    size += notes.fields_size(@total - kept, @variant_with(at => size_of(at) is not none)) + 1
+    size += notes.fields_size(@total - kept, @variant_with(at => is_kept[at])) + 1
   }
 
   if @total == 0 { size + 1 } else { size }
