@@ -2,6 +2,8 @@
 """Tries $PROGRAM's --rejects with real files, links, redirections, pipes and devices."""
 import os
 import subprocess
+import time
+from concurrent.futures import ThreadPoolExecutor
 from pathlib import Path
 
 RECORDS = b"1\npanic\n2\n"
@@ -73,3 +75,35 @@ saved = read("shared").splitlines()
 assert len(saved) == 8000 and os.listdir("temp") == []
 for letter, lines in inputs.items():
     assert [line for line in saved if line.startswith(letter)] == lines
+
+
+def share_a_pipe(script, inputs, pause=0):
+    """Runs a script for each input at once. Returns their exit codes, and what the pipe got."""
+    runs = []
+    reader = os.open("pipe", os.O_RDONLY | os.O_NONBLOCK)
+    with open("pipe", "wb") as writer:
+        for letter, lines in inputs.items():
+            Path(letter.decode()).write_bytes(b"\n".join(lines))
+            command = f'exec "$PROGRAM" --limit 40 {letter.decode()} {script}'
+            runs.append(subprocess.Popen(["sh", "-c", command], stderr=writer))
+        os.set_blocking(reader, True)
+        with ThreadPoolExecutor() as pool:
+            received = pool.submit(read_slowly, reader, pause)
+            codes = [run.wait(timeout=120) for run in runs]
+            writer.close()
+    return codes, received.result().splitlines()
+
+
+def read_slowly(reader, pause):
+    pieces = []
+    while piece := os.read(reader, 16_384):
+        pieces.append(piece)
+        time.sleep(pause)
+    os.close(reader)
+    return b"".join(pieces)
+
+
+inputs = {letter: [letter * 20_000] * 300 for letter in [b"a", b"b"]}
+codes, saved = share_a_pipe("--rejects pipe 2> /dev/null", inputs)
+spoiled = [line for line in saved if line not in (b"a" * 20_000, b"b" * 20_000)]
+assert (codes, len(saved), len(spoiled)) == ([1, 1], 600, 0), (codes, len(saved), len(spoiled))
