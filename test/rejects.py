@@ -1,6 +1,9 @@
 #!/usr/bin/env python3
 """Tries $PROGRAM's --rejects with real files, links, redirections, pipes and devices."""
+import fcntl
 import os
+import random
+import re
 import subprocess
 import time
 from concurrent.futures import ThreadPoolExecutor
@@ -107,3 +110,33 @@ inputs = {letter: [letter * 20_000] * 300 for letter in [b"a", b"b"]}
 codes, saved = share_a_pipe("--rejects pipe 2> /dev/null", inputs)
 spoiled = [line for line in saved if line not in (b"a" * 20_000, b"b" * 20_000)]
 assert (codes, len(saved), len(spoiled)) == ([1, 1], 600, 0), (codes, len(saved), len(spoiled))
+
+# However the runs come to share it, the pipe gets just their lines and messages, each one whole.
+rng = random.Random(0)
+for script, pause in [
+    ("--rejects pipe 2> /dev/null", 0),
+    ("--rejects pipe 2> /dev/null", 0.002),
+    ("--rejects /dev/fd/3 3>&2 2> /dev/null", 0),
+    ("--rejects pipe", 0),
+    ("--rejects /dev/stderr", 0),
+    ("--rejects /dev/stderr", 0.002),
+]:
+    inputs = {}
+    for letter in [b"a", b"b", b"c", b"d"]:
+        sizes = rng.choices([1, 100, 4095, 4096, 20_000, 70_000], k=60) + [1_200_000]
+        rng.shuffle(sizes)
+        inputs[letter] = [letter * size for size in sizes]
+    codes, received = share_a_pipe(script, inputs, pause)
+    message = rb"logfit: line \d+ rejected: invalid JSON at byte 1"
+    saved = [line for line in received if not re.fullmatch(message, line)]
+    assert codes == [1, 1, 1, 1] and len(saved) == 4 * 61, (script, codes, len(saved))
+    for letter, lines in inputs.items():
+        assert [line for line in saved if line.startswith(letter)] == lines, script
+
+# A line that never gets its turn is reported, and none of it is sent.
+with open("pipe", "rb+", buffering=0) as pipe:
+    fcntl.flock(pipe, fcntl.LOCK_EX)
+    notice = b"logfit: line 2 couldn't be saved: \"pipe\": it's busy\n"
+    assert shell("logfit --rejects pipe") == (2, b"1\n2\n", MESSAGE + notice)
+    fcntl.flock(pipe, fcntl.LOCK_UN)
+    assert shell("logfit --rejects pipe", b"later")[0] == 1 and pipe.read(99) == b"later\n"
