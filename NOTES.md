@@ -20,7 +20,7 @@
     they stand in it.
 11. `--keep` never causes a record to be rejected.
 12. With `--rejects FILE`, every rejected line is in FILE, whole and byte for byte, or I'm told that
-    it couldn't be saved.
+    it couldn't be saved, even when runs share a pipe.
 13. Once the run has started on the records, `--rejects` never changes which of them come out, or how.
 14. A record of a few kilobytes never takes seconds, however it's nested and whatever its fields are
     named.
@@ -81,6 +81,8 @@
 - The file counts as the input under any name, and when it's standard input. It's refused in the same
   way if it's standard output, where it would mix with the records. A device, such as a terminal or
   /dev/null, is never refused for either reason.
-- The file can be a pipe. The run then waits for its reader, as it does for standard output's.
+- The file can be a pipe. The run then waits for its reader, as it does for standard output's. Runs
+  that share a pipe take turns too, so if its reader stops for 10 seconds, the lines of the runs that
+  are waiting their turn count as unsaved. Other programs that write to it have to take its lock.
 - With `--rejects`, a line of over 1 MiB is copied to a temporary file as it arrives (rule 7). If that
   fails, it only matters if the line is then rejected, when it counts as one that couldn't be saved.

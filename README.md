@@ -82,7 +82,7 @@ With `--rejects FILE`, you can read the rejected lines later, or run them again 
 
 Each one is added to the end of FILE before its rejection is reported, byte for byte and followed by
 an LF. FILE is created if it's missing, and what it holds stays. It can be a pipe, and several runs
-can share a file.
+can share a file or a pipe.
 
 - If FILE can't be opened, or is the input or the output, the run stops before any record, with exit
   code 2.
@@ -168,8 +168,8 @@ crash would leave the later records unread. [REVIEWS.md](REVIEWS.md) lists the b
   wait for later input.
 - `--rejects` saves just the rejected lines, byte for byte, and changes nothing else. That's tried on
   random lines, and also with a failure at each call to the disk, with kills, with runs that share
-  a regular file (but not a pipe), and on a line of 300 MB. The input and the output are refused under
-  other names too.
+  a file or a pipe, and on a line of 300 MB. The input and the output are refused under other names
+  too.
 - A path with an index or a leading `$` is refused.
 - A first rank that's too large to stay whole gets most of the room, wherever its fields are.
 - What counts as valid JSON, which is compared with the standard library's parser.

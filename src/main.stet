@@ -112,6 +112,7 @@ fn reject(line_number: Int, reason: Str, edit rejects: Rejects?) -> Bool {
   }
 
   io.print_error("logfit: line {line_number} rejected: {reason}" + notice)
+  if edit rejects is some(file) { file.end_turn() }
   is_saved
 }
 

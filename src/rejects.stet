@@ -3,13 +3,12 @@ import file_changes
 import file_details
 import io
 import ./line_copy { LineCopy }
-
-// The records wait meanwhile, so another program that holds the lock mustn't stop them for good.
-const max_wait_for_turn = 10s
+import ./turns { Turns, max_wait_for_turn }
 
 pub type Rejects {
   path: Path,
   stream: io.File? = none,  // A pipe or a device stays open, and a file is opened for each line.
+  turns: Turns? = none,  // A pipe has these.
   line: LineCopy = LineCopy.new(),  // The line that's being read.
 }
 
@@ -33,7 +32,9 @@ pub fn Rejects.open(path: Path, input: Path?) -> Rejects {
   }
 
   if kind is some(:pipe | :socket | :char_device) {
-    return Rejects { path, stream: file_changes.create(path, durable: false) }
+    stream = file_changes.create(path, durable: false)
+    turns = if kind == :char_device { none } else { some(Turns.new(stream)) }
+    return Rejects { path, stream, turns }
   }
 
   // This creates the file. If it's standard error too, that appends from now on, and so can't write
@@ -52,13 +53,19 @@ pub fn Rejects.add_to_line(edit self, piece: [u8]) { @line.add(piece) }
 
 pub fn Rejects.drop_line(edit self) { @line = LineCopy.new() }
 
-// The next line starts afresh, even if this fails.
+// The next line starts afresh, even if this fails. Either way, call `end_turn` afterward.
 pub fn Rejects.save_line(edit self) {
   line = replace(edit @line, LineCopy.new())
-  match @stream {
-    some(stream) => line.write_line(piece => stream.add(piece))
-    none => append(@path, line)
-  }
+  stream = @stream else return append(@path, line)
+  if edit @turns is some(turns) { turns.begin(stream) }
+  line.write_line(piece => stream.add(piece))
+}
+
+// Lets other runs at the pipe again. This follows the line's message, which may go to the same pipe
+// and so mustn't land in the middle of another run's line.
+pub fn Rejects.end_turn(edit self) {
+  stream = @stream else return
+  if edit @turns is some(turns) { turns.end(stream) }
 }
 
 // Other runs may share the file, and its owner may move it between one line and the next.
