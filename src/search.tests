@@ -184,3 +184,35 @@ test "a deep record that was shrunk before takes no longer the second time" {
   output = kept("{nested.0}\{\"stack\":\"{stack}\"}{nested.1}", 969, ["Caused by: deadlock"])
   expect output.starts_with(nested.0 + `{"stack":"`) and output.ends_with(`"}` + nested.1)
 }
+
+// Writes an array of `count` items, of which the one at this index is special.
+fn among(count: Int, index: Int, special: Str, ordinary: fn(Int) -> Text) -> Text {
+  "[{List.filled_by(count, at => if at == index { copy special } else { ordinary(at) }).join(",")}]"
+}
+
+fn errors_with_cause() -> Text {
+  "[\{\"id\":1,\"frames\":{among(40, 20, `"Caused by: deadlock"`, at => "\"at app.step{at}\"")}}]"
+}
+
+test "a row that's too large keeps a match that's in an array inside it" {
+  input = "\{\"errors\":{errors_with_cause()}}"
+  expect kept(input, each(102, 120, 500, 660), ["Caused by:"]).contains(`"Caused by: deadlock"`)
+  expect kept(input.replace(`"id":1,`, ""), 95, ["Caused by:"])
+    == `{"errors":[{"frames":["[20 elements omitted]","Caused by: deadlock",`
+      + `"[19 elements omitted]"]}]}`
+}
+
+test "a row that's too large keeps the smaller row inside it" {
+  expect kept("\{\"rows\":[{among(71, 30, `"failed"`, _ => `"ok"`)}]}", 69, ["failed"])
+    == `{"rows":[["[30 elements omitted]","failed","[40 elements omitted]"]]}`
+
+  steps = among(25, 12, `{"n":12,"status":"failed"}`, at => "\{\"n\":{at},\"status\":\"ok\"}")
+  expect kept("\{\"jobs\":[\{\"steps\":{steps}}]}", 97, ["failed"])
+    == `{"jobs":[{"steps":["[12 elements omitted]",{"n":12,"status":"failed"},`
+      + `"[12 elements omitted]"]}]}`
+}
+
+test "rows that share the room each keep their match" {
+  input = "\{{List.filled_by(40, at => "\"errors{at}\":{errors_with_cause()}").join(",")}}"
+  expect kept(input, each(6000, 16_384), ["Caused by:"]).count(`"Caused by: deadlock"`) == 40
+}
