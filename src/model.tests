@@ -2,7 +2,14 @@
 import json
 import ./samples { Doc }
 
-pub data Wishes { protected: List<Text>, ranked: List<Text>, kept: List<Text> = [] }
+// An element that's inside no more than `cut_depth` branches is taken to be too large for its room,
+// and so counts as one of over 1,000 bytes.
+pub data Wishes {
+  protected: List<Text>,
+  ranked: List<Text>,
+  kept: List<Text> = [],
+  cut_depth: Int = 0,
+}
 
 // An array, or a part of a name between its dots. `name_parts` is how many parts the name has if
 // this is its first, and otherwise 1.
@@ -129,7 +136,8 @@ pub fn Wishes.apply(self, doc: Doc, route: Route = [], depth: Int = 0) -> Node {
     :array(items) if depth == 32 => :whole(doc.written(), "[{elements_note(items.size)}]")
     :array(items) => :array(items.map(item => {
       node = @apply(item, route + [Turn { part: none }], depth + 1)
-      if node.has_match and item.written().size <= 1000 { node.all_wanted() } else { node }
+      is_row = node.has_match and item.written().size <= 1000 and depth >= @cut_depth
+      if is_row { node.all_wanted() } else { node }
     }))
     :object(fields) if depth == 32 => :whole(doc.written(), "\{{fields_note(fields.size)}}")
     :object(fields) => :object(fields.map(((name, field)) => {

@@ -91,7 +91,7 @@ test "a random record with matches keeps the rules at any limit" (seed: u64) {
   expect_rules_at_any_limit(edit rng, doc, wishes)
 }
 
-fn expect_rules_when_tight(edit rng: random.Rng, doc: Doc, kept: [Text]) {
+fn expect_rules_when_tight(edit rng: random.Rng, doc: Doc, kept: [Text], cut_depth: Int = 0) {
   (protected, ranked): (List<Text>, List<Text>) = (
     ["id", "*.id", "*.*.id", "*.*.*.id", "_omitted_fields", "*._omitted_fields"],
     ["*.*.id", "*.id", "id", "*.a", "b"],
@@ -101,6 +101,7 @@ fn expect_rules_when_tight(edit rng: random.Rng, doc: Doc, kept: [Text]) {
     protected: protected.filter(_ => rng.below(3) > 0),
     ranked: ranked.filter(_ => rng.below(3) == 0),
     kept,
+    cut_depth,
   }
 
   (input, root) = (doc.written(), wishes.apply(doc))
@@ -126,6 +127,30 @@ test "wanted parts are only cut if there's no way to fit them, and reject nothin
     plain = tight_doc(edit rng, rng.below(5))
     doc = with_traces(edit rng, plain, 1 + rng.below(12))
     expect_rules_when_tight(edit rng, doc, ["X"])
+  }
+}
+
+// Puts a value in an array or an object, among others that have no match.
+fn surrounded(edit rng: random.Rng, take doc: Doc, is_array: Bool) -> Doc {
+  var items = List.filled_by(rng.below(5), _ => tight_doc(edit rng, rng.below(2)))
+  items.insert(rng.below(items.size + 1), doc)
+  names: List<Text> = ["a", "b", "n", "field", "_omitted_fields_2"]
+  if is_array { return :array(items) }
+  :object(items.map(item => (names[rng.below(names.size)], item)))
+}
+
+test "a cut row keeps the passages and rows inside it, if there's any way to fit them" (seed: u64) {
+  var rng = random.new(seed)
+  for _ in 0..10 {
+    plain = tight_doc(edit rng, rng.below(4))
+    var doc = with_traces(edit rng, plain, 2 + rng.below(12))
+    depth = 1 + rng.below(4)
+    for level in 0..depth {
+      is_array = level == 0 or rng.below(2) == 0
+      doc = surrounded(edit rng, doc, is_array)
+    }
+
+    expect_rules_when_tight(edit rng, doc, ["X"], cut_depth: depth)
   }
 }
 
