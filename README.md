@@ -67,6 +67,9 @@ fit, they stay whole. If they don't, they share its room, apart from up to a qua
 fields, and a string or an array keeps its first and last before those between. `--keep` never
 causes a record to be rejected.
 
+A row that's too large for its room is cut as an element of over 1,000 bytes is. The passages and
+smaller rows inside it come first, at any depth, and stay whole if they can all fit.
+
 ## Saving rejected lines
 
 With `--rejects FILE`, you can read the rejected lines later, or run them again with a larger limit:

@@ -239,7 +239,7 @@ fn Builder.add_value(edit self, take value: Value, policy: Policy) {
     return
   }
 
-  if @search.has_ended_row { value = value.into_wanted() }
+  if @search.has_ended_row { value = value.into_row() }
   parent.end_child(value)
 
   // What a row needs isn't known until it ends, which is soon.

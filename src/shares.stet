@@ -1,5 +1,5 @@
 // Divides a branch's bytes among its children.
-part wanted_shares
+part reach, wanted_shares
 
 import ./outer_first { Cost, glimpse_size }
 import ./ranking { Rank }
@@ -51,8 +51,8 @@ pub fn divide(branch: Branch, budget: Int, limit: Int) -> Grants {
     whole_rank = branch.rank_after(whole_rank)
   }
 
-  var grants = least_grants(branch, whole_rank)
   var level = branch.rank_after(whole_rank)
+  var grants = lone_grants(branch, level, min(budget, limit)) else least_grants(branch, whole_rank)
   reserve_glimpses(branch, edit grants, level, budget)
 
   while level <= branch.worst_rank() {
@@ -80,6 +80,22 @@ fn least_grants(branch: Branch, level: Rank) -> Grants {
     for index in run.from..run.to { grants[index] = branch.children[index].value.need(level) }
   }
 
+  grants
+}
+
+// If just one child has anything of this rank, these grants give it what's vital before short
+// fields can take the room. It's none if there are more, or if nothing vital fits.
+fn lone_grants(branch: Branch, level: Rank, room: Int) -> Grants? {
+  claim if result is some(grants) {
+    drops_none(branch.children.map(child => child.value.need_if_kept(level)), grants)
+  }
+
+  if not ranking.is_wanted(level) { return none }
+
+  lone = try lone_holder(branch, level)
+  size = try vital_size(branch.children[lone.index].value, level, room - lone.size_around)
+  var grants = least_grants(branch, level)
+  grants[lone.index] = size
   grants
 }
 
@@ -130,7 +146,8 @@ fn reserve_glimpses(branch: Branch, edit grants: Grants, cut_rank: Rank, budget:
     offers.push(offer(branch, grants, index, size))
   }
 
-  accept(branch, edit grants, offers, spare(branch, grants, budget) / 4)
+  quarter = (budget - branch.need(cut_rank - 1)) / 4
+  accept(branch, edit grants, offers, min(quarter, spare(branch, grants, budget)))
 }
 
 // Keeps all the fields of this level if there's room for their names and notes. If there isn't,

@@ -16,7 +16,11 @@ pub fn trim(take value: Value, budget: Int, limit: Int) -> Value {
       shorter.cut(budget)
       :text(rank, shorter)
     }
-    :branch(branch) => :branch(trim_branch(branch, budget, limit))
+    :branch(branch) => {
+      is_row = branch.is_row
+      shorter: Value = :branch(trim_branch(branch, budget, limit))
+      if is_row { shorter.into_row() } else { shorter }
+    }
   }
 }
 

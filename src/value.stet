@@ -29,7 +29,7 @@ pub type Block {
   pub readonly original: ProofOnly<Verbatim>,
 }
   // It's either just as it was logged, or else it isn't protected and its summary is exact.
-  claim @rank == @original.rank or @rank == ranking.wanted(@original.rank)
+  claim @rank == @original.rank
   claim if @json is some(json) { json == @original.json } else { @rank != protected_rank }
   claim @summary.describes(@original)
 
@@ -72,8 +72,12 @@ pub fn Child.least_size(self) -> Int { @label.size + @value.least_size() + 1 }
 
 // An object or an array. Its notes are worked out from `total` and the children's positions, so
 // dropping a child can't leave a count wrong.
+//
+// All of a row is wanted, but only as its parent sees it, through Value's methods. Its own ranks
+// stay as they were, so if it has to be cut, it's cut like any other branch.
 pub type Branch {
   pub readonly is_object: Bool,
+  pub readonly is_row: Bool = false,
   pub readonly rank: Rank,
   pub readonly total: Int,  // How many children the original had.
   pub readonly children: List<Child>,
@@ -121,7 +125,7 @@ pub fn Branch.new(
     and result.members == members
     and result.children == old children
 
-  var best_child_rank = Int.max_value(), worst_rank = rank, has_wanted = ranking.is_wanted(rank)
+  var best_child_rank = Int.max_value(), worst_rank = rank, has_wanted = false
   for done, child in children {
     invariant 0 <= best_child_rank
       and every each in children[..done] { best_child_rank <= each.value.best_rank() }
@@ -129,9 +133,7 @@ pub fn Branch.new(
     child_rank = child.value.best_rank()
     best_child_rank = min(best_child_rank, child_rank)
     worst_rank = max(worst_rank, child.value.worst_rank())
-    if ranking.is_wanted(child_rank) or (child.value is :branch(inner) and inner.has_wanted) {
-      has_wanted = true
-    }
+    if child.value.has_wanted() { has_wanted = true }
   }
 
   best_rank = min(rank, best_child_rank)
@@ -214,19 +216,14 @@ pub fn Branch.size(self) -> Int { @need(@worst_rank()) }
 
 pub fn Branch.into_children(take self) -> List<Child> { take @children }
 
-fn Branch.into_wanted(take self) -> Branch {
-  claim result.original() == (old self).original()
+// Returns how its parent sees one of its ranks.
+fn Branch.outer_rank(self, rank: Rank) -> Rank {
+  if @is_row { ranking.wanted(rank) } else { rank }
+}
 
-  if ranking.is_wanted(@rank) { return self }  // It's a row inside a row.
-
-  (is_object, rank, total, members) = (@is_object, @rank, @total, @members)
-  var children = List<Child>()
-  for child in take @into_children() {
-    value = (take child.value).into_wanted()
-    children.push(Child { position: child.position, label: take child.label, value })
-  }
-
-  Branch.new(is_object, ranking.wanted(rank), total, children, members)
+// Returns the worst of its own ranks that its parent sees as this one or better.
+fn Branch.inner_rank(self, rank: Rank) -> Rank {
+  if @is_row and ranking.is_wanted(rank) { rank + 1 } else { rank }
 }
 
 // Returns the size that the branch would have if each child's value had the size that `size_of`
@@ -309,7 +306,7 @@ pub fn Value.best_rank(self) -> Rank {
   match self {
     :block(block) => block.rank
     :text(rank, excerpt) => if excerpt.has_passages() { ranking.wanted(rank) } else { rank }
-    :branch(branch) => branch.best_rank
+    :branch(branch) => branch.outer_rank(branch.best_rank)
   }
 }
 
@@ -318,35 +315,23 @@ pub fn Value.rank(self) -> Rank {
   match self {
     :block(block) => block.rank
     :text(rank, _) => rank
-    :branch(branch) => branch.rank
+    :branch(branch) => branch.outer_rank(branch.rank)
   }
 }
 
-// Says whether it has a wanted part of just this rank.
-pub fn Value.has_wanted_at(self, level: Rank) -> Bool {
-  :branch(branch) = self else return @best_rank() == level
-  branch.has_wanted
-    and (branch.rank == level or branch.children.any(child => child.value.has_wanted_at(level)))
-}
-
-// Says whether it has a match that isn't protected.
-pub fn Value.has_passages(self) -> Bool {
-  match self {
-    :block(_) => false
-    :text(_, excerpt) => excerpt.has_passages()
-    :branch(branch) =>
-      branch.has_wanted and branch.children.any(child => child.value.has_passages())
-  }
+fn Value.has_wanted(self) -> Bool {
+  :branch(branch) = self else return ranking.is_wanted(@best_rank())
+  branch.is_row or branch.has_wanted
 }
 
 // Makes all of it wanted, with each part before the rest of its own rank.
-pub fn Value.into_wanted(take self) -> Value {
+pub fn Value.into_row(take self) -> Value {
   claim result.original() == (old self).original()
 
   match take self {
-    :block(block) => :block(Block { ..block, rank: ranking.wanted(block.rank) })
+    :block(block) => :block(block)  // A block only has a match if it's protected.
     :text(rank, excerpt) => :text(ranking.wanted(rank), excerpt)
-    :branch(branch) => :branch(branch.into_wanted())
+    :branch(branch) => :branch(Branch { ..take branch, is_row: true })
   }
 }
 
@@ -364,7 +349,7 @@ pub fn Value.need(self, level: Rank) -> Int {
     :text(rank, excerpt) if rank <= level => excerpt.size()
     :text(_, excerpt) if @best_rank() <= level => excerpt.wanted_size()
     :text(_, excerpt) => excerpt.least_size()
-    :branch(branch) => branch.need(level)
+    :branch(branch) => branch.need(branch.inner_rank(level))
   }
 }
 

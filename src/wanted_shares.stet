@@ -4,11 +4,7 @@ part of shares
 fn admit_wanted(branch: Branch, edit grants: Grants, level: Rank, budget: Int) {
   claim drops_none(old grants, grants)
 
-  var holders = List<Int>()
-  for index, child in branch.children {
-    if child.value.has_wanted_at(level) { holders.push(index) }
-  }
-
+  holders = holders_of(branch, level)
   if branch.is_object {
     admit_wanted_fields(branch, edit grants, holders, level, budget)
   } else {
@@ -16,23 +12,7 @@ fn admit_wanted(branch: Branch, edit grants: Grants, level: Rank, budget: Int) {
   }
 }
 
-// Returns the fewest bytes in which a value shows something of use of its last wanted part.
-fn glimpse_of_wanted(value: Value, level: Rank) -> Int {
-  size = match value {
-    :branch(branch) if branch.rank != level => {
-      last = branch.children.find_last_where(child => child.value.has_wanted_at(level))
-      branch.size_with(index => {
-        inner = branch.children[index].value
-        if index == last { glimpse_of_wanted(inner, level) } else { inner.need_if_kept(level - 1) }
-      })
-    }
-    else => value.need(level - 1) + glimpse_size
-  }
-
-  min(size, value.need(level))
-}
-
-// Keeps as many fields as can each show something. In a row, those with a match come first.
+// Keeps as many fields as can each show something.
 fn admit_wanted_fields(
   object: Branch,
   edit grants: Grants,
@@ -42,18 +22,12 @@ fn admit_wanted_fields(
 ) {
   claim drops_none(old grants, grants)
 
-  for has_match in [true, false] {
-    var offers = List<Offer>()
-    for index in holders {
-      value = object.children[index].value
-      if value.has_passages() != has_match { continue }
+  offers = holders.map(index => {
+    size = max(glimpse_of_wanted(object.children[index].value, level), grants[index] else 0)
+    offer(object, grants, index, size)
+  })
 
-      size = max(glimpse_of_wanted(value, level), grants[index] else 0)
-      offers.push(offer(object, grants, index, size))
-    }
-
-    accept(object, edit grants, offers, spare(object, grants, budget))
-  }
+  accept(object, edit grants, offers, spare(object, grants, budget))
 }
 
 // Keeps the first and last elements that have a wanted part, and then those between.
