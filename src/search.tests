@@ -181,8 +181,8 @@ test "a wanted row in the middle doesn't come in as one of the array's ends" {
 test "a deep record that was shrunk before takes no longer the second time" {
   nested = (`{"cause":`.repeat(30), `,"_omitted_fields":1}`.repeat(30))
   stack = "{"x".repeat(500)}Caused by: deadlock{"y".repeat(500)}"
-  output = kept("{nested.0}\{\"stack\":\"{stack}\"}{nested.1}", 969, ["Caused by: deadlock"])
-  expect output.starts_with(nested.0 + `{"stack":"`) and output.ends_with(`"}` + nested.1)
+  expect kept("{nested.0}\{\"stack\":\"{stack}\"}{nested.1}", 969, ["Caused by: deadlock"])
+    == nested.0 + `{"stack":"[500 chars omitted]Caused by: deadlock[500 chars omitted]"}` + nested.1
 }
 
 // Writes an array of `count` items, of which the one at this index is special.
@@ -215,4 +215,30 @@ test "a row that's too large keeps the smaller row inside it" {
 test "rows that share the room each keep their match" {
   input = "\{{List.filled_by(40, at => "\"errors{at}\":{errors_with_cause()}").join(",")}}"
   expect kept(input, each(6000, 16_384), ["Caused by:"]).count(`"Caused by: deadlock"`) == 40
+}
+
+const no_connection = "java.sql.SQLTransientConnectionException: Connection is not available"
+
+fn in_long_line(text: Str) -> Text { "\"{"a".repeat(500)}{text}{"b".repeat(600)}\"" }
+
+test "a passage that's too large keeps a long match whole" {
+  input = "\{\"msg\":{in_long_line(no_connection)}}"
+  expect kept(input, 117, [no_connection])
+    == "\{\"msg\":\"[500 chars omitted]{no_connection}[600 chars omitted]\"}"
+  expect kept(input, each(150, 500), [no_connection]).contains("aaa{no_connection}bbb")
+}
+
+test "passages that share the room each keep their match" {
+  input = "\{{List.filled_by(40, at => "\"m{at}\":{in_long_line(no_connection)}").join(",")}}"
+  expect kept(input, each(4631, 16_384), [no_connection]).count(no_connection) == 40
+}
+
+test "a passage that's too large keeps its last match, and then its first" {
+  refused = "upstream connection refused by peer"
+  input = "\{\"msg\":{in_long_line("{refused}{"-".repeat(90)}{refused}")}}"
+  expect kept(input, 83, [refused])
+    == "\{\"msg\":\"[625 chars omitted]{refused}[600 chars omitted]\"}"
+  expect kept(input, 136, [refused])
+    == "\{\"msg\":\"[500 chars omitted]{refused}[90 chars omitted]{refused}[600 chars omitted]\"}"
+  expect kept(input, 400, [refused]).count(refused) == 2
 }
