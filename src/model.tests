@@ -3,12 +3,13 @@ import json
 import ./samples { Doc }
 
 // An element that's inside no more than `cut_depth` branches is taken to be too large for its room,
-// and so counts as one of over 1,000 bytes.
+// and so counts as one of over 1,000 bytes. `context` is how far a passage reaches on each side.
 pub data Wishes {
   protected: List<Text>,
   ranked: List<Text>,
   kept: List<Text> = [],
   cut_depth: Int = 0,
+  context: Int = 200,
 }
 
 // An array, or a part of a name between its dots. `name_parts` is how many parts the name has if
@@ -84,7 +85,7 @@ fn decoded(written: Str) -> Text {
 }
 
 // Says of each character whether it's in a passage.
-pub fn wanted_characters(written: [Text], needles: [Text]) -> List<Bool> {
+pub fn wanted_characters(written: [Text], needles: [Text], context: Int = 200) -> List<Bool> {
   var is_wanted = List.filled(written.size, false)
   if needles.is_empty() { return is_wanted }
 
@@ -95,8 +96,8 @@ pub fn wanted_characters(written: [Text], needles: [Text]) -> List<Bool> {
       if text[start..].first_items(sought.size) != sought { continue }
 
       var from = start, to = start + sought.size
-      while from > max(start - 200, 0) and text[from] != "\n" { from -= 1 }
-      while to < min(start + sought.size + 200, text.size) and text[to - 1] != "\n" { to += 1 }
+      while from > max(start - context, 0) and text[from] != "\n" { from -= 1 }
+      while to < min(start + sought.size + context, text.size) and text[to - 1] != "\n" { to += 1 }
       for at in from..to { is_wanted[at] = true }
     }
   }
@@ -128,7 +129,7 @@ pub fn Wishes.apply(self, doc: Doc, route: Route = [], depth: Int = 0) -> Node {
     @rank_at(route)
   }
 
-  is_wanted = if doc is :text(characters) { wanted_characters(characters, @kept) } else { [] }
+  is_wanted = if doc is :text(characters) { wanted_characters(characters, @kept, @context) } else { [] }
   shape: Shape = match doc {
     :scalar(text) => :whole(text, "\"[{text.size} chars omitted]\"")
     :text(characters) =>

@@ -154,6 +154,75 @@ test "a cut row keeps the passages and rows inside it, if there's any way to fit
   }
 }
 
+// A passage with a match of its own at each end, and any number of X's between. All the rest of it
+// is one letter. The matches are in their decoded form.
+type Marked { characters: List<Text>, letter: Text, first: Text, last: Text }
+
+fn marked_passage(edit rng: random.Rng, letter: Str) -> Marked {
+  first = "<{letter.lower_ascii()}{"é".repeat(rng.below(40))}"
+  last = "{"=".repeat(rng.below(90))}{letter.lower_ascii()}>"
+  (reach, middles) = (if rng.below(2) == 0 { 20 } else { 200 }, rng.below(1 + 5.pow(rng.below(4))))
+  var text = letter.repeat(rng.below(reach)) + first
+  for _ in 0..middles { text.add("{letter.repeat(rng.below(reach))}X") }
+  text.add("{letter.repeat(rng.below(reach))}{last}{letter.repeat(rng.below(reach))}")
+  Marked { characters: text.char_list().map(character => "{character}"), letter, first, last }
+}
+
+fn dashes(count: Int) -> List<Text> { List.filled(count, "-") }
+
+test "a cut passage keeps its last match and its first, if there's any way to fit them" (
+  seed: u64,
+) {
+  var rng = random.new(seed)
+  passage = marked_passage(edit rng, "P")
+  (before, after) = (dashes(rng.below(2) * rng.below(1200)), dashes(rng.below(2) * rng.below(1200)))
+  var doc = Doc.text(before + passage.characters + after)
+  for _ in 0..rng.below(4) {
+    is_array = rng.below(2) == 0
+    doc = surrounded(edit rng, doc, is_array)
+  }
+
+  needles: List<Text> = [passage.first, "X", passage.last]
+  wishes = Wishes { protected: ["id", "*.id"], ranked: [], kept: needles }
+  root = wishes.apply(doc)
+  for matches in [needles[2..], [needles[0], needles[2]]] {
+    need = Wishes { ..wishes, kept: matches, cut_depth: 32, context: 0 }.apply(doc).least_size(1)
+    for limit in [need, need + rng.below(30), need + rng.below(600)] {
+      outcome = run(doc.written(), wishes.policy(limit), 1 + rng.below(3000))
+      :record(output) = outcome else panic("it was rejected")
+      expect root.allows(output.utf8_lossy(), 0) and matches.all(each => output.contains(each))
+    }
+  }
+}
+
+test "each passage spends its room on its last match, then its first, then the rest" (seed: u64) {
+  var rng = random.new(seed)
+  passages = "PQRST".char_list()[rng.below(4)..].map(letter => marked_passage(edit rng, "{letter}"))
+  strings = passages.chunks(1 + rng.below(5)).map(some_passages => {
+    Doc.text(some_passages.flat_map(each => dashes(450) + each.characters) + dashes(450))
+  })
+
+  doc: Doc = if rng.below(2) == 0 {
+    :array(strings)
+  } else {
+    :object(strings.map(text => ("a", text)))
+  }
+
+  needles = passages.flat_map(each => [each.first, each.last, "X"])
+  for _ in 0..20 {
+    policy = policy_of(30 + rng.below(30 * 3.pow(1 + rng.below(4))), keep: needles)
+    :record(output) = run(doc.written(), policy, 1 + rng.below(3000)) else panic("it was rejected")
+    for Marked { letter, first, last, .. } in passages {
+      matches = [first, last].filter(each => output.contains(each))
+      room = output.utf8_lossy().count(letter) + matches.sum(each => each.size)
+      if room >= last.size { expect matches.has(last) }
+
+      // Keeping both takes another note.
+      if room >= first.size + last.size + "[99999 chars omitted]".size { expect matches.size == 2 }
+    }
+  }
+}
+
 fn shrunk(doc: Doc, limit: Int, piece_size: Int) -> Text {
   :record(output) = run(doc.written(), policy_of(limit), piece_size) else panic("it was rejected")
   output.utf8_lossy()
