@@ -24,7 +24,8 @@
 13. Once the run has started on the records, `--rejects` never changes which of them come out, or how.
 14. A record of a few kilobytes never takes seconds, however it's nested and whatever its fields are
     named.
-15. A cut row keeps the passages and smaller rows inside it whole, whenever its room can hold them.
+15. A cut passage keeps its last match whole, and a cut row keeps the passages and smaller rows inside
+    it whole, whenever its room can hold them.
 
 ## Other rules that a user would notice
 - A record is one line of JSON. A value that's spread over several lines is judged a line at a time.
@@ -65,8 +66,12 @@
 - If the wanted parts don't all fit and there's room for only one, it's the last. The first and last
   share the room evenly if they can't both be whole, and then none between them stays. A string or an
   array that's one of those two divides its share in the same way, so it may keep only its own last.
-- A passage that's too large for its room keeps the text around its match, or else around its first
-  or last one, or both.
+- Passages that touch or overlap are one. Its last match is the one that ends last and its first is
+  the one that starts first, or the longest if there's a tie.
+- A cut passage on one line keeps all from its first match to its last, if that fits. One that has
+  several lines with matches keeps its first and last lines before those between.
+- If a rank has just one wanted part, short fields give way to what that part has to keep (rule 15).
+  If an object's fields can't each keep their last match, fewer of them stay.
 - The quarter for short fields is taken in each object or array whose wanted parts don't all fit, as
   it is for a rank. In an array it goes to the first and last elements.
 - A TEXT that matches nothing can still change a little which parts of a large record stay, since the

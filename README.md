@@ -67,6 +67,10 @@ fit, they stay whole. If they don't, they share its room, apart from up to a qua
 fields, and a string or an array keeps its first and last before those between. `--keep` never
 causes a record to be rejected.
 
+A passage that's too large for its room loses the text beside its matches first. Its last match stays
+whole if that room can hold it with exact notes, and so does its first if the room can hold both.
+Matches between those two may go, and a match that can't fit may be cut.
+
 A row that's too large for its room is cut as an element of over 1,000 bytes is. The passages and
 smaller rows inside it come first, at any depth, and stay whole if they can all fit.
 

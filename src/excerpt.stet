@@ -1,6 +1,6 @@
 // A JSON string that may have gaps in it. It can be cut again and again, and can grow between cuts,
 // so a string of any length can be read in a fixed space.
-part gaps
+part cut_passages, gaps
 
 import ./characters { Run, count_between }
 import ./notes
@@ -53,7 +53,7 @@ spec fn is_exact(gap: Stretch, whole: [u8]) -> Bool {
 pub type Excerpt {
   sections: List<Section> = [],
   rest: List<u8> = [],           // What follows the last gap. Until a cut, that's everything.
-  passages: List<Passage> = [],  // In order. None has a gap in it.
+  passages: List<Passage> = [],  // In order. Their first and last matches have no gap in them.
   pub readonly total: Int = 0,   // How many characters the whole string has.
   pub readonly whole: ProofOnly<Spelling> = proof_only(Spelling {}),
 }
@@ -119,8 +119,19 @@ pub fn Excerpt.want(edit self, found: [Passage]) {
 pub fn Excerpt.has_passages(self) -> Bool { not @passages.is_empty() }
 
 // Returns the smallest budget that it can be cut to with all its passages whole.
-pub fn Excerpt.wanted_size(self) -> Int {
-  @size_with(@gaps_around(@passages.map(passage => passage.stretch)))
+pub fn Excerpt.wanted_size(self) -> Int { @size_keeping(@passages.map(passage => passage.stretch)) }
+
+// Returns the smallest budget that it can be cut to with its last match whole.
+pub fn Excerpt.last_match_size(self) -> Int {
+  @size_keeping(@passages.last_items(1).map(passage => passage.last))
+}
+
+// Returns the bytes in which it keeps as much as it must, given this much room: all its passages,
+// or else a lone passage's first and last matches, or else its last match.
+pub fn Excerpt.vital_size(self, room: Int) -> Int? {
+  var sizes: List<Int> = [@wanted_size(), @last_match_size()]
+  if @passages is [only] { sizes.push(@size_keeping([only.first, only.last])) }
+  sizes.filter(size => size <= room).max()
 }
 
 // While the string is still arriving, its last `spared` bytes may yet turn out to be in a passage.
@@ -144,6 +155,12 @@ pub fn Excerpt.cut(edit self, budget: Int, spared: Size = 0) {
 // Returns how many gaps end at or before this offset.
 inline fn Excerpt.gaps_before(self, offset: Int) -> Int {
   @sections.partition_point(section => section.gap.to.offset <= offset)
+}
+
+// Returns the sections whose gaps overlap a stretch.
+fn Excerpt.sections_in(self, stretch: Stretch) -> [Section] {
+  later = @sections[@gaps_before(stretch.from.offset)..]
+  later[..later.partition_point(section => section.gap.from.offset < stretch.to.offset)]
 }
 
 // Returns the text from an offset that isn't inside a gap, as far as the next gap.

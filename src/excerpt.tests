@@ -105,11 +105,16 @@ test "a passage that's too large keeps what's around its match" {
     == `"[297 chars omitted]789X012[297 chars omitted]"`
 }
 
+test "matches that are close together in a line all stay, before the text beside them" {
+  text = "{filler}{filler}X{filler}X{filler}X{filler}{filler}"
+  expect cut_for_x(text, 245) == "\"[199 chars omitted]9X{filler}X{filler}X0[199 chars omitted]\""
+}
+
 test "a passage with many matches keeps what's around the first and the last" {
   lines = List.filled_by(1000, index => "X{index}").join(`\n`)
   cut = cut_for_x("{filler}\\n{lines}\\n{filler}", 200)
-  expect cut.starts_with(`"0[99 chars omitted]\nX0\nX1\n`)
-  expect cut.ends_with(`\nX998\nX999\n[99 chars omitted]9"`) and cut.count("omitted") == 3
+  expect cut.starts_with(`"[100 chars omitted]\nX0\nX1\n`)
+  expect cut.ends_with(`\nX998\nX999\n[100 chars omitted]"`) and cut.count("omitted") == 3
 }
 
 test "a passage that's only a little too large loses its middle, and not its last line's end" {

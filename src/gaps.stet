@@ -19,18 +19,41 @@ fn Excerpt.choose_gaps(self, budget: Int) -> List<Span> {
   @narrowed(gaps, budget - @size_with(gaps))
 }
 
-// Returns the stretches around these, apart from any that are no longer than their notes. A gap is
-// always longer than its note, so these cover all that the string has lost already.
+// Returns the stretches around what's left of these, apart from any that are no longer than their
+// notes. A gap is always longer than its note, so they cover all that the string has lost already.
+// `kept` has to be in order of their starts, but they may overlap.
 fn Excerpt.gaps_around(self, kept: [Stretch]) -> List<Stretch> {
   var gaps = List<Stretch>(), from = Mark {}
-  for index in 0..=kept.size {
-    gap = Stretch { from, to: kept.get(index)?.from else @end() }
+  for part in @parts_left(kept) {
+    gap = Stretch { from, to: part.from }
     if gap.saving() > 0 { gaps.push(gap) }
-    from = kept.get(index)?.to else break
+    if part.to.offset > from.offset { from = part.to }
   }
 
+  tail = Stretch { from, to: @end() }
+  if tail.saving() > 0 { gaps.push(tail) }
   gaps
 }
+
+// Splits the stretches at the gaps that they have already.
+fn Excerpt.parts_left(self, stretches: [Stretch]) -> List<Stretch> {
+  var parts = List<Stretch>()
+  for stretch in stretches {
+    var from = stretch.from
+    for section in @sections_in(stretch) {
+      parts.push(Stretch { from, to: section.gap.from })
+      from = section.gap.to
+    }
+
+    parts.push(Stretch { from, to: stretch.to })
+  }
+
+  parts.retain(part => part.size() > 0)
+  parts
+}
+
+// Returns the size of the whole string with no more than it needs to show these.
+fn Excerpt.size_keeping(self, kept: [Stretch]) -> Int { @size_with(@gaps_around(kept)) }
 
 // Returns the size of the whole string with just these gaps.
 fn Excerpt.size_with(self, gaps: [Stretch]) -> Int {
@@ -64,22 +87,40 @@ fn Excerpt.narrowed(self, gaps: [Stretch], spare: Size) -> List<Span> {
 fn Excerpt.outer_passages(self, budget: Int) -> List<Stretch> {
   note_size = notes.characters_size(@total)  // No note is longer.
   costs = List.filled_by(@passages.size, index => {
-    outside = @outer_side(index)
-    whole = @passages[index].stretch.size() + min(outside.size(), outside.note_size())
-    Cost { whole, least: min(whole, note_size + glimpse_size) }
+    (passage, outside) = (@passages[index], @outer_side(index))
+    whole = @size_left(passage.stretch) + min(outside.size(), outside.note_size())
+    Cost { whole, least: min(whole, note_size + max(glimpse_size, passage.last.size())) }
   })
 
-  var kept = List<Stretch>()
-  for index, share in outer_first.share(costs, budget - quotes_size - note_size) {
-    passage = @passages[index]
-    if share == costs[index].whole {
-      kept.push(passage.stretch)
-    } else if share - note_size >= min(passage.core.size(), glimpse_size) {
-      kept.append(@around_matches(index, share - note_size))
+  // The shares allow for the longest notes, so a little more may fit than they say.
+  shares = outer_first.share(costs, budget - quotes_size - note_size)
+  last = @passages.size - 1
+  if shares[0] == 0 and @size_keeping([@passages[last].stretch]) <= budget {
+    return [@passages[last].stretch]
+  }
+
+  var whole = List<Stretch>(), cuts = List<Cut>()
+  for index, passage in reverse @passages {
+    // A long match is of use even with nothing beside it.
+    is_tried = index == last or (index == 0 and passage.last.size() >= glimpse_size / 2)
+    if shares[index] == costs[index].whole {
+      whole.push(passage.stretch)
+    } else if shares[index] > 0 or is_tried {
+      cuts.push(Cut { passage, share: shares[index] - note_size })
     }
   }
 
-  kept.filter(each => each.size() > 0)
+  @cut_passages(Selection { whole, cuts }, budget)
+}
+
+// Returns the size of what's left of a stretch, with the notes for its gaps.
+fn Excerpt.size_left(self, stretch: Stretch) -> Int {
+  stretch.size() - @sections_in(stretch).sum(section => {
+    gap = section.gap
+    min(gap.to.offset, stretch.to.offset)
+      - max(gap.from.offset, stretch.from.offset)
+      - gap.note_size()
+  })
 }
 
 // Returns what lies between a passage and the next one on its way to the string's nearer end.
@@ -90,40 +131,6 @@ fn Excerpt.outer_side(self, index: Int) -> Stretch {
   } else {
     Stretch { from: passage.to, to: @passages.get(index + 1)?.stretch.from else @end() }
   }
-}
-
-// Returns what stays of a passage that's cut to this size. If its matches are far apart, that's
-// the side that faces the string's nearer end. The middle passage has two of those.
-fn Excerpt.around_matches(self, index: Int, size: Int) -> List<Stretch> {
-  passage = @passages[index]
-  if passage.core.size() <= glimpse_size {
-    return [@part_of(passage.stretch, passage.core.from - (size - passage.core.size()) / 2, size)]
-  }
-
-  half = (size - notes.characters_size(@total)) / 2
-  if 2 * index + 1 == @passages.size and half >= glimpse_size {
-    (front, back) = (@front_of(passage, half), @back_of(passage, half))
-    if front.to.offset < back.from.offset { return [front, back] }
-  }
-
-  is_front = outer_first.is_in_front_half(index, @passages.size)
-  [if is_front { @front_of(passage, size) } else { @back_of(passage, size) }]
-}
-
-// These two stay as near to the passage's edge as they can, and still show its outermost match.
-fn Excerpt.front_of(self, passage: Passage, size: Int) -> Stretch {
-  @part_of(passage.stretch, passage.core.from + glimpse_size / 2 - size, size)
-}
-
-fn Excerpt.back_of(self, passage: Passage, size: Int) -> Stretch {
-  @part_of(passage.stretch, passage.core.to - glimpse_size / 2, size)
-}
-
-// Returns up to `size` bytes of a longer stretch, from as near to this offset as they can start.
-fn Excerpt.part_of(self, stretch: Stretch, offset: Int, size: Int) -> Stretch {
-  from = @mark_at(offset.clamp(stretch.from.offset, stretch.to.offset - size), stretch.from)
-  text = @text_from(from.offset)[..stretch.to.offset - from.offset]
-  Stretch { from, to: from.after(characters.run_within(text, size)) }
 }
 
 // Takes the last `count` bytes out of the gaps. They have to begin with a whole character.
@@ -138,19 +145,15 @@ fn Excerpt.spare_last(self, edit gaps: List<Span>, count: Int) {
   if Stretch { from, to: @mark_at(limit, from) }.saving() <= 0 { gaps.truncate(gaps.size - 1) }
 }
 
-// Returns what the gaps have left of the passages.
+// Returns the passages that still show their last match, or its start. A passage that's been cut
+// stays as one, so that the next cut knows which matches are its first and last.
 fn Excerpt.surviving_passages(self) -> List<Passage> {
-  var parts = List<Passage>()
-  for passage in @passages {
-    var from = passage.stretch.from
-    for section in @sections[@gaps_before(from.offset)..] {
-      if section.gap.from.offset >= passage.stretch.to.offset { break }
-      if passage.part(from, section.gap.from) is some(part) { parts.push(part) }
-      from = section.gap.to
-    }
+  @passages.filter_map(passage => {
+    var last = passage.last
+    if @sections_in(last).first() is some(section) { last.to = section.gap.from }
+    if last.size() <= 0 { return none }
 
-    if passage.part(from, passage.stretch.to) is some(part) { parts.push(part) }
-  }
-
-  parts
+    first = if @sections_in(passage.first).is_empty() { passage.first } else { last }
+    Passage { stretch: passage.stretch, first, last }
+  })
 }

@@ -129,7 +129,12 @@ pub fn Wishes.apply(self, doc: Doc, route: Route = [], depth: Int = 0) -> Node {
     @rank_at(route)
   }
 
-  is_wanted = if doc is :text(characters) { wanted_characters(characters, @kept, @context) } else { [] }
+  is_wanted = if doc is :text(characters) {
+    wanted_characters(characters, @kept, @context)
+  } else {
+    []
+  }
+
   shape: Shape = match doc {
     :scalar(text) => :whole(text, "\"[{text.size} chars omitted]\"")
     :text(characters) =>

@@ -8,29 +8,31 @@ const context_count = 200
 // What the user looks for. A passage ends at a line feed, so no match can have one inside it.
 pub type Needle = Text where not it.is_empty() and not it.has('\n')
 
-// `core` goes from the start of its first match to the end of its last.
-pub data Passage { stretch: Stretch, core: Span }
+// `first` is the match that starts first and `last` is the one that ends last, or the longest such.
+pub data Passage { stretch: Stretch, first: Stretch, last: Stretch }
 
-// Returns the part between two marks, or none if that has nothing of its core.
-pub fn Passage.part(self, from: Mark, to: Mark) -> Passage? {
-  core = Span { from: max(@core.from, from.offset), to: min(@core.to, to.offset) }
-  if core.size() > 0 { Passage { stretch: Stretch { from, to }, core } } else { none }
-}
+// Returns the part from the start of its first match to the end of its last.
+pub fn Passage.core(self) -> Stretch { Stretch { from: @first.from, to: @last.to } }
 
 // Adds a passage that ends after all those in the list, and joins it with any that it touches.
 pub fn push_joined(edit passages: List<Passage>, take passage: Passage) {
   var joined = passage
-  while passages.last() is some(last) and last.stretch.to.offset >= joined.stretch.from.offset {
-    if last.stretch.from.offset < joined.stretch.from.offset {
-      joined.stretch.from = last.stretch.from
+  while passages.last() is some(earlier)
+      and earlier.stretch.to.offset >= joined.stretch.from.offset {
+    if earlier.stretch.from.offset < joined.stretch.from.offset {
+      joined.stretch.from = earlier.stretch.from
     }
 
-    joined.core.from = min(joined.core.from, last.core.from)
+    if starts_first(earlier.first.span(), joined.first.span()) { joined.first = earlier.first }
+    if ends_last(earlier.last.span(), joined.last.span()) { joined.last = earlier.last }
     passages.truncate(passages.size - 1)
   }
 
   passages.push(joined)
 }
+
+fn starts_first(one: Span, other: Span) -> Bool { (one.from, other.to) < (other.from, one.to) }
+fn ends_last(one: Span, other: Span) -> Bool { (one.to, other.from) > (other.to, one.from) }
 
 // Searches one string as it arrives.
 pub type Finder {
@@ -52,11 +54,14 @@ pub fn Finder.add(edit self, piece: [u8], needles: [Needle]) -> List<Passage> {
   var passages = List<Passage>(), cursor = Cursor { written: @recent, start: @recent_start }
   for found in find_all(decoded, needles) {
     from = cursor.advance(found.span.from)
-    core_from = cursor.advance(found.core.from).offset
-    core = Span { from: core_from, to: cursor.advance(found.core.to).offset }
+    first_from = cursor.advance(found.first.from)
+
+    var ahead = copy cursor  // The last match may overlap the first, or be the same one.
+    first = Stretch { from: first_from, to: ahead.advance(found.first.to) }
+    last = Stretch { from: cursor.advance(found.last.from), to: cursor.advance(found.last.to) }
     to = cursor.advance(found.span.to)
     if to.offset > piece_start {
-      passages.push(Passage { stretch: Stretch { from, to }, core })
+      passages.push(Passage { stretch: Stretch { from, to }, first, last })
     }
   }
 
@@ -82,7 +87,7 @@ fn Cursor.advance(edit self, decoded_offset: Int) -> Mark {
 }
 
 // A passage in decoded text.
-type Found { span: Span, core: Span }
+type Found { span: Span, first: Span, last: Span }
 
 // The text between two matches is read at most twice, so a million matches cost little more than
 // finding them.
@@ -90,22 +95,23 @@ fn find_all(text: [u8], needles: [Needle]) -> List<Found> {
   var passages = List<Found>()
   for hit in find_matches(text, needles) {
     var floor = 0
-    if edit passages.last() is some(last) {
-      last.span.to = context_end(text, last.core.to, hit.from)
-      if context_start(text, hit.from, last.span.to) <= last.span.to {
-        last.core.to = max(last.core.to, hit.to)
+    if edit passages.last() is some(latest) {
+      latest.span.to = context_end(text, latest.last.to, hit.from)
+      if context_start(text, hit.from, latest.span.to) <= latest.span.to {
+        if starts_first(hit, latest.first) { latest.first = hit }
+        if ends_last(hit, latest.last) { latest.last = hit }
         continue
       }
 
-      floor = last.span.to
+      floor = latest.span.to
     }
 
     span = Span { from: context_start(text, hit.from, floor), to: hit.to }
-    passages.push(Found { span, core: hit })
+    passages.push(Found { span, first: hit, last: hit })
   }
 
-  if edit passages.last() is some(last) {
-    last.span.to = context_end(text, last.core.to, text.size)
+  if edit passages.last() is some(latest) {
+    latest.span.to = context_end(text, latest.last.to, text.size)
   }
 
   passages

@@ -58,7 +58,14 @@ test "the passages are the model's, in whatever pieces the string arrives" (seed
   for passage in passages {
     Stretch { from, to } = passage.stretch
     expect from.position > previous_end
-    expect from.offset <= passage.core.from < passage.core.to <= to.offset
+    expect from.offset <= passage.first.from.offset <= passage.last.from.offset
+    expect passage.first.to.offset <= passage.last.to.offset <= to.offset
+    for found in [passage.first, passage.last] {
+      written = text[found.from.position..found.to.position].join("")
+      expect needles.any(needle => needle.bytes == characters.decode(written))
+      expect written.size == found.size()
+    }
+
     for mark in [from, to] { expect text[..mark.position].join("").size == mark.offset }
     for position in from.position..to.position { is_wanted[position] = true }
     previous_end = to.position

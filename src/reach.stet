@@ -23,33 +23,51 @@ fn lone_holder(branch: Branch, level: Rank) -> LoneHolder? {
 }
 
 // Returns the bytes in which a value keeps whole as much as it must, given this much room: all of
-// a wanted rank, or else what's inside a row that's too large. It's none if neither fits.
+// a wanted rank, or else what's inside a row that's too large, or else some of its matches. It's
+// none if not even its last match fits.
 fn vital_size(value: Value, level: Rank, room: Int) -> Int? {
   if value.need(level) <= room { return value.need(level) }
 
   match value {
     :block(_) => none
-    :text(_, excerpt) => if excerpt.wanted_size() <= room { excerpt.wanted_size() } else { none }
+    :text(_, excerpt) => excerpt.vital_size(room)
     :branch(branch) if branch.need(level) <= room => branch.need(level)
-    :branch(branch) => {
-      lone = try lone_holder(branch, level)
+    :branch(branch) if lone_holder(branch, level) is some(lone) => {
       holder = branch.children[lone.index].value
       lone.size_around + try vital_size(holder, level, room - lone.size_around)
+    }
+    :branch(_) => {
+      size = reach_of(value, level).last_match
+      if size <= room { size } else { none }
     }
   }
 }
 
-// Returns the fewest bytes in which a value shows something of use of its last wanted part.
-fn glimpse_of_wanted(value: Value, level: Rank) -> Int {
-  var size = value.need(level - 1) + glimpse_size
+// The bytes in which a value shows its last wanted part of some rank.
+type Reach {
+  last_match: Int,  // That part's last match is whole.
+  glimpse: Int,     // It shows something of use, even if the match is short, or too long to fit.
+}
+
+fn reach_of(value: Value, level: Rank) -> Reach {
+  bare = value.need(level - 1)
+  var reach = Reach { last_match: bare, glimpse: bare + glimpse_size }
+  if value is :text(_, excerpt) { reach.last_match = excerpt.last_match_size() }
   if value is :branch(branch) and holders_of(branch, level).last() is some(last) {
-    to_last = branch.size_with(index => {
-      inner = branch.children[index].value
-      if index == last { glimpse_of_wanted(inner, level) } else { inner.need_if_kept(level - 1) }
+    inner = reach_of(branch.children[last].value, level)
+    around = branch.size_with(index => {
+      if index == last { 0 } else { branch.children[index].value.need_if_kept(level - 1) }
     })
 
-    size = if branch.is_row { max(size, to_last) } else { to_last }
+    reach.last_match = around + inner.last_match
+    reach.glimpse = max(around + inner.glimpse, if branch.is_row { reach.glimpse } else { 0 })
   }
 
-  min(size, value.need(level))
+  need = value.need(level)
+  Reach { last_match: min(reach.last_match, need), glimpse: min(reach.glimpse, need) }
+}
+
+// Returns the fewest bytes in which it's worth showing, if it can't have more than `room`.
+fn Reach.least_within(self, room: Int) -> Int {
+  if @last_match <= room { max(@last_match, min(@glimpse, room)) } else { @glimpse }
 }

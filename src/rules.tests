@@ -212,6 +212,12 @@ test "each passage spends its room on its last match, then its first, then the r
   for _ in 0..20 {
     policy = policy_of(30 + rng.below(30 * 3.pow(1 + rng.below(4))), keep: needles)
     :record(output) = run(doc.written(), policy, 1 + rng.below(3000)) else panic("it was rejected")
+    if strings.size == 1 {
+      last = passages[passages.size - 1].last
+      smallest = `{"a":"[99999 chars omitted][450 chars omitted]"}`.size + last.size + 1
+      if policy.limit >= smallest { expect output.contains(last) }
+    }
+
     for Marked { letter, first, last, .. } in passages {
       matches = [first, last].filter(each => output.contains(each))
       room = output.utf8_lossy().count(letter) + matches.sum(each => each.size)

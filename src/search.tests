@@ -242,3 +242,11 @@ test "a passage that's too large keeps its last match, and then its first" {
     == "\{\"msg\":\"[500 chars omitted]{refused}[90 chars omitted]{refused}[600 chars omitted]\"}"
   expect kept(input, 400, [refused]).count(refused) == 2
 }
+
+test "of two passages, the last one's match gets the room first, even if it has to be cut" {
+  input = in_long_line("{no_connection}{"-".repeat(500)}{no_connection}")
+  (limit, count) = each((100, 0), (110, 1), (196, 1), (197, 2), (260, 2))
+  output = kept(input, limit, [no_connection])
+  expect output.count(no_connection) == count
+  expect output.count("java.sql.SQLTransientConnectionException") == max(count, 1)
+}

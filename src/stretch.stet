@@ -15,6 +15,7 @@ pub data Stretch { from: Mark, to: Mark }
 
 pub fn Stretch.size(self) -> Int { @to.offset - @from.offset }
 pub fn Stretch.count(self) -> Int { @to.position - @from.position }
+pub fn Stretch.span(self) -> Span { Span { from: @from.offset, to: @to.offset } }
 pub fn Stretch.note_size(self) -> Int { notes.characters_size(@count()) }
 
 // Returns how many more bytes it takes than its note would.

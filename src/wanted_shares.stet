@@ -22,12 +22,21 @@ fn admit_wanted_fields(
 ) {
   claim drops_none(old grants, grants)
 
-  offers = holders.map(index => {
-    size = max(glimpse_of_wanted(object.children[index].value, level), grants[index] else 0)
-    offer(object, grants, index, size)
-  })
+  room = spare(object, grants, budget)
+  var with_all = copy grants, offers = List<Offer>()
+  for index in holders {
+    most = room - object.note_growth() - offer(object, grants, index, 0).cost
+    least = reach_of(object.children[index].value, level).least_within(most)
+    size = max(least, grants[index] else 0)
+    with_all[index] = size
+    offers.push(offer(object, grants, index, size))
+  }
 
-  accept(object, edit grants, offers, spare(object, grants, budget))
+  if spare(object, with_all, budget) >= 0 {
+    grants = with_all
+  } else {
+    accept(object, edit grants, offers, room)
+  }
 }
 
 // Keeps the first and last elements that have a wanted part, and then those between.
@@ -40,6 +49,7 @@ fn admit_wanted_elements(
 ) {
   claim drops_none(old grants, grants)
 
+  room = spare(array, grants, budget)
   var costs = List<Cost>()
   for at, index in holders {
     value = array.children[index].value
@@ -47,11 +57,11 @@ fn admit_wanted_elements(
     overhead = offer(array, grants, index, 0).cost + note_size
     costs.push(Cost {
       whole: max(value.need(level) + overhead, 0),
-      least: max(glimpse_of_wanted(value, level) + overhead, 0),
+      least: max(reach_of(value, level).least_within(room - overhead) + overhead, 0),
     })
   }
 
-  for at, share in outer_first.share(costs, spare(array, grants, budget)) {
+  for at, share in outer_first.share(costs, room) {
     value = array.children[holders[at]].value
     size = value.need(level) - (costs[at].whole - share)
     if share > 0 and size >= value.need(level - 1) { grants[holders[at]] = size }
