@@ -311,3 +311,24 @@ test "a record gives the same answer from a file as from a slow pipe" {
   reads = input.chunks(each(50, 1, 7, 333)).map(piece => copy piece)
   expect run_reads(reads, policy_of(100)) == run_reads([input], policy_of(100))
 }
+
+// Puts a value under each of these names in turn, beside 30 short fields at each level.
+fn among_short_fields(names: [Str], json: Str) -> Text {
+  [name, ..] = names else return copy json
+  short = List.filled_by(30, index => "\"f{index}\":{quoted("v", 30)}").join(",")
+  "\{\"{name}\":{among_short_fields(names[1..], json)},{short}}"
+}
+
+const deep_names: [Str; 4] = ["event", "error", "cause", "stack"]
+
+test "a nested first rank gives up just one quarter of its room" {
+  input = among_short_fields(deep_names, quoted("E", 50_000))
+  output = shrunk(input, 4096, rank: "event.error.cause.stack")
+  expect output.count("E") >= 2900 and output.count(quoted("v", 30)) >= 24
+}
+
+test "nested wanted parts give up just one quarter of their room" {
+  input = among_short_fields(deep_names, quoted("E", 50_000))
+  :record(output) = run(input, policy_of(4096, keep: ["E"])) else panic("it was rejected")
+  expect output.count(byte => byte == 'E') >= 2900
+}
