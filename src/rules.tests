@@ -317,6 +317,50 @@ test "a first rank that's too large gets most of the room, wherever its fields a
   expect output.count(byte => byte == 'E') > limit / 2
 }
 
+// Puts copies of a value in an object named "a" or an array, among short values that are all v's.
+fn among_short_values(edit rng: random.Rng, doc: Doc, copies: Int, is_array: Bool) -> Doc {
+  var fields: List<(Text, Doc)> = List.filled_by(1 + rng.below(30), _ => {
+    short = letters("v", 20 + rng.below(40))
+    ("v", if rng.below(5) == 0 { Doc.object([("v", short), ("v", short)]) } else { short })
+  })
+
+  for _ in 0..copies { fields.insert(rng.below(fields.size + 1), ("a", doc)) }
+  if is_array { :array(fields.map(((_, value)) => value)) } else { :object(fields) }
+}
+
+test "short fields get one quarter of a cut rank's room, however it's nested" (seed: u64) {
+  var rng = random.new(seed)
+  (limit, is_lone) = (2000 + rng.below(3000), rng.below(2) == 0)
+  var doc = Doc.object([("stack", :text(["E".repeat(limit + rng.below(4 * limit))]))])
+  var path = "stack", frame = `{"stack":"[99999 chars omitted]"}`.size, stacks = 1
+  for _ in 0..rng.below(if is_lone { 25 } else { 7 }) {
+    copies = if is_lone or stacks > 6 { 1 } else { 1 + rng.below(2) * rng.below(6) }
+    is_array = rng.below(4) == 0
+    doc = among_short_values(edit rng, doc, copies, is_array)
+    stacks *= copies
+    if not is_array { path = "a.{path}" }
+    frame += if is_array {
+      2 * `["[99 elements omitted]"`.size
+    } else {
+      `{"a":,"_omitted_fields":99}`.size
+    }
+  }
+
+  policy = if rng.below(2) == 0 {
+    policy_of(limit, rank: path)
+  } else {
+    policy_of(limit, keep: ["E"])
+  }
+
+  :record(output) = run(doc.written(), policy, 1 + rng.below(3000)) else panic("it was rejected")
+  expect output.count(byte => byte == 'v') <= limit / 4
+
+  // A cut passage has one more note than a cut string.
+  if stacks == 1 {
+    expect output.count(byte => byte == 'E') >= (limit - frame) * 3 / 4 - 25
+  }
+}
+
 // Buries a value in objects and arrays. Returns the record, the steps to the value as some tool or
 // other would write them, and the same steps as README.md says to write them.
 fn with_route(edit rng: random.Rng, take value: Doc) -> (Doc, List<Text>, List<Text>) {
