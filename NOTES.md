@@ -72,8 +72,8 @@
   several lines with matches keeps its first and last lines before those between.
 - If a rank has just one wanted part, short fields give way to what that part has to keep (rule 15).
   If an object's fields can't each keep their last match, fewer of them stay.
-- The quarter for short fields is taken in each object or array whose wanted parts don't all fit, as
-  it is for a rank. In an array it goes to the first and last elements.
+- The quarter for short fields goes to the best-ranked first, then the outermost, then the shortest.
+  In an array it goes to the first and last elements.
 - A TEXT that matches nothing can still change a little which parts of a large record stay, since the
   record is then trimmed at other points as it's read.
 - If the file of `--rejects` doesn't end with an LF, one is added before the next rejected line, so

@@ -63,8 +63,8 @@ searched, and a TEXT that matches nothing isn't reported. A match makes these pa
   bytes without its whitespace. A match in a protected field counts too.
 
 A wanted part keeps its rank, and comes before the rest of that rank. If a rank's wanted parts all
-fit, they stay whole. If they don't, they share its room, apart from up to a quarter for short
-fields, and a string or an array keeps its first and last before those between. `--keep` never
+fit, they stay whole. If they don't, they share its room, apart from the record's one quarter for
+short fields, and a string or an array keeps its first and last before those between. `--keep` never
 causes a record to be rejected.
 
 A passage that's too large for its room loses the text beside its matches first. Its last match stays
@@ -103,9 +103,10 @@ can share a file or a pipe.
 
 Whitespace goes first. Then the best ranks stay whole for as long as they fit, and the next rank gets
 what's left, apart from up to a quarter that keeps short fields below it. Fields of one rank share
-evenly, so the bulkiest lose most. Each nested object or array divides its share in the same way.
-A record, or a rank, fits if there's any way to fit it, such as by keeping a `0` that's shorter than
-its note.
+evenly, so the bulkiest lose most. Each nested object or array divides its share in the same way, but
+the quarter is taken just once for the whole record, and the names, brackets and notes that have to be
+there don't count toward it. A record, or a rank, fits if there's any way to fit it, such as by
+keeping a `0` that's shorter than its note.
 
 | Value | What's left |
 |-|-|

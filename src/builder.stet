@@ -9,6 +9,7 @@ import ./passages { Needle }
 import ./ranking { NameMatcher, Place, Rank, Ranking, protected_rank, wanted }
 import ./reading { Leaf, Opened, Reading }
 import ./search { Search }
+import ./shares { Quarter }
 import ./short_runs
 import ./trim
 import ./value { Block, Branch, Child, Summary, Value, are_left_of }
@@ -281,7 +282,9 @@ fn Builder.trim_so_far(edit self, policy: Policy) {
   least_size = root.need(protected_rank)
   if root.best_rank == protected_rank and least_size > policy.limit { fail ProtectedTooLarge {} }
 
-  var rest: Branch? = trim.trim_branch(root, max(policy.low_water(), least_size), policy.limit)
+  budget = max(policy.low_water(), least_size)
+  var quarter = Quarter.new()
+  var rest: Branch? = trim.trim_branch(root, budget, policy.limit, edit quarter)
   var held_size = 0
   for index, edit branch in @branches {
     // The branches that are open again have all their protected children back.

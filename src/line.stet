@@ -2,6 +2,7 @@
 import ./builder { Builder, Policy, ProtectedTooLarge }
 import ./characters
 import ./lexer { Invalid, Lexer, is_blank, is_json }
+import ./shares { Quarter }
 import ./trim
 import ./value { Value, keeps_protected, shows }
 
@@ -133,7 +134,8 @@ fn fit(take root: Value, limit: Size) -> Outcome {
     return :rejected(if root.has_protected() { :protected_too_large } else { :limit_too_small })
   }
 
-  checked(trim.trim(root, limit, limit).json(), limit)
+  var quarter = Quarter.new()
+  checked(trim.trim(root, limit, limit, edit quarter).json(), limit)
 }
 
 // A shrunk record is small, so it costs little to make sure of it. A bad one is rejected like any

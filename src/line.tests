@@ -332,3 +332,15 @@ test "nested wanted parts give up just one quarter of their room" {
   :record(output) = run(input, policy_of(4096, keep: ["E"])) else panic("it was rejected")
   expect output.count(byte => byte == 'E') >= 2900
 }
+
+test "a better-ranked short field gets the quarter first, even if it's further down" {
+  message = "\"message\":{quoted("m", 40)}"
+  input = among_short_fields(["error"], "\{\"stack\":{quoted("E", 5000)},{message}}")
+  expect shrunk(input, 1000, rank: "error.stack,error.message").contains(message)
+}
+
+test "if a rank's fields are too many for the names that lead to them, fewer stay" {
+  job = among_short_fields(deep_names, quoted("E", 500))
+  output = shrunk(object(List.filled(35, ("job", job))), 4096, rank: "job.event.error.cause.stack")
+  expect output.count("E") > 1000 and output.count("vvv") == 0
+}

@@ -14,18 +14,32 @@ fn holders_of(branch: Branch, level: Rank) -> List<Int> {
   holders
 }
 
-// A branch's only holder of some rank, and the fewest bytes that the rest of the branch takes.
-type LoneHolder { index: Int, size_around: Int }
+// One of a branch's holders, and the bytes that the branch takes apart from that child's value.
+type Holder { index: Int, size_around: Int }
 
-fn lone_holder(branch: Branch, level: Rank) -> LoneHolder? {
+// Returns none if there's more than one. There's no way to make its `size_around` smaller.
+fn lone_holder(branch: Branch, level: Rank) -> Holder? {
   [index] = holders_of(branch, level) else return none
-  LoneHolder { index, size_around: branch.need(level) - branch.children[index].value.need(level) }
+  Holder { index, size_around: branch.need(level) - branch.children[index].value.need(level) }
 }
 
-// Returns the bytes in which a value keeps whole as much as it must, given this much room: all of
-// a wanted rank, or else what's inside a row that's too large, or else some of its matches. It's
-// none if not even its last match fits.
+// Its `size_around` leaves out the other holders. It's none if the branch has this rank itself.
+fn last_holder(branch: Branch, level: Rank) -> Holder? {
+  if branch.rank == level { return none }
+
+  index = try holders_of(branch, level).last()
+  size_around = branch.size_with(at => {
+    if at == index { 0 } else { branch.children[at].value.need_if_kept(level - 1) }
+  })
+
+  Holder { index, size_around }
+}
+
+// Returns the bytes in which a value keeps whole as much as it must, given this much room. For a
+// wanted rank, that's all of it, or else what's inside a row that's too large, or else some of its
+// matches. For any other, it's just the frame. It's none if not even the least of those fits.
 fn vital_size(value: Value, level: Rank, room: Int) -> Int? {
+  if not ranking.is_wanted(level) { return if_within(reach_of(value, level).frame, room) }
   if value.need(level) <= room { return value.need(level) }
 
   match value {
@@ -36,38 +50,66 @@ fn vital_size(value: Value, level: Rank, room: Int) -> Int? {
       holder = branch.children[lone.index].value
       lone.size_around + try vital_size(holder, level, room - lone.size_around)
     }
-    :branch(_) => {
-      size = reach_of(value, level).last_match
-      if size <= room { size } else { none }
-    }
+    :branch(_) => if_within(reach_of(value, level).last_match, room)
   }
 }
 
-// The bytes in which a value shows its last wanted part of some rank.
+fn if_within(size: Int, room: Int) -> Int? {
+  if size <= room { size } else { none }
+}
+
+// The bytes in which a value shows its last part of some rank, along with all the better ranks.
 type Reach {
-  last_match: Int,  // That part's last match is whole.
+  frame: Int,       // It has the names, brackets and notes that lead to that part, and its summary.
+  last_match: Int,  // That part's last match is whole, if it has one.
   glimpse: Int,     // It shows something of use, even if the match is short, or too long to fit.
 }
 
-fn reach_of(value: Value, level: Rank) -> Reach {
-  bare = value.need(level - 1)
-  var reach = Reach { last_match: bare, glimpse: bare + glimpse_size }
-  if value is :text(_, excerpt) { reach.last_match = excerpt.last_match_size() }
-  if value is :branch(branch) and holders_of(branch, level).last() is some(last) {
-    inner = reach_of(branch.children[last].value, level)
-    around = branch.size_with(index => {
-      if index == last { 0 } else { branch.children[index].value.need_if_kept(level - 1) }
-    })
+fn Reach.of_summary(size: Int) -> Reach {
+  Reach { frame: size, last_match: size, glimpse: size + glimpse_size }
+}
 
-    reach.last_match = around + inner.last_match
-    reach.glimpse = max(around + inner.glimpse, if branch.is_row { reach.glimpse } else { 0 })
+fn reach_of(value: Value, level: Rank) -> Reach {
+  summary = Reach.of_summary(value.need(level - 1))
+  reach = match value {
+    :block(_) => summary
+    :text(_, excerpt) => Reach { ..summary, last_match: excerpt.last_match_size() }
+    :branch(branch) => {
+      inner = reach_in(branch, level)
+      if branch.is_row {
+        Reach { ..inner, glimpse: max(inner.glimpse, summary.glimpse) }
+      } else {
+        inner
+      }
+    }
   }
 
   need = value.need(level)
-  Reach { last_match: min(reach.last_match, need), glimpse: min(reach.glimpse, need) }
+  Reach {
+    frame: min(reach.frame, need),
+    last_match: min(reach.last_match, need),
+    glimpse: min(reach.glimpse, need),
+  }
+}
+
+fn reach_in(branch: Branch, level: Rank) -> Reach {
+  last = last_holder(branch, level) else return Reach.of_summary(branch.need(level - 1))
+  inner = reach_of(branch.children[last.index].value, level)
+  Reach {
+    frame: last.size_around + inner.frame,
+    last_match: last.size_around + inner.last_match,
+    glimpse: last.size_around + inner.glimpse,
+  }
 }
 
 // Returns the fewest bytes in which it's worth showing, if it can't have more than `room`.
 fn Reach.least_within(self, room: Int) -> Int {
   if @last_match <= room { max(@last_match, min(@glimpse, room)) } else { @glimpse }
+}
+
+// Returns the fewest bytes in which a value is worth keeping for the sake of this rank. If the rank
+// is further down, then with any fewer, all of them would go to lower ones.
+fn frame_size(value: Value, level: Rank) -> Int {
+  is_further_down = value.best_rank() == level and value.rank() > level
+  if is_further_down { reach_of(value, level).frame } else { value.least_size() }
 }

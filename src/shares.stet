@@ -1,5 +1,5 @@
 // Divides a branch's bytes among its children.
-part reach, wanted_shares
+part quarter, reach, wanted_shares
 
 import ./outer_first { Cost, glimpse_size }
 import ./ranking { Rank }
@@ -37,7 +37,7 @@ fn fair_share(wants: [Size], available: Size) -> Size {
 //
 // While a record is still being read, the budget may be above the record's limit. A rank that's
 // over the limit will be cut in the end, so it mustn't crowd out the others in the meantime.
-pub fn divide(branch: Branch, budget: Int, limit: Int) -> Grants {
+pub fn divide(branch: Branch, budget: Int, limit: Int, edit quarter: Quarter) -> Grants {
   require branch.need(ranking.protected_rank) <= budget < branch.size()
 
   // A child that holds a protected field is never dropped.
@@ -52,8 +52,11 @@ pub fn divide(branch: Branch, budget: Int, limit: Int) -> Grants {
   }
 
   var level = branch.rank_after(whole_rank)
-  var grants = lone_grants(branch, level, min(budget, limit)) else least_grants(branch, whole_rank)
-  reserve_glimpses(branch, edit grants, level, budget)
+  var grants = least_grants(branch, whole_rank)
+  if level < branch.worst_rank() or ranking.is_wanted(level) {
+    if lone_grants(branch, level, min(budget, limit)) is some(lone) { grants = lone }
+    reserve_glimpses(branch, edit grants, level, budget, edit quarter)
+  }
 
   while level <= branch.worst_rank() {
     if ranking.is_wanted(level) {
@@ -90,8 +93,6 @@ fn lone_grants(branch: Branch, level: Rank, room: Int) -> Grants? {
     drops_none(branch.children.map(child => child.value.need_if_kept(level)), grants)
   }
 
-  if not ranking.is_wanted(level) { return none }
-
   lone = try lone_holder(branch, level)
   size = try vital_size(branch.children[lone.index].value, level, room - lone.size_around)
   var grants = least_grants(branch, level)
@@ -105,7 +106,9 @@ pub fn spare(branch: Branch, grants: Grants, budget: Int) -> Int {
 
 // Raising a child's grant to `size` takes at most `cost` more bytes. It may take fewer, since a
 // note gets shorter or goes away when there's less for it to count.
-type Offer { index: Int, size: Int, cost: Int }
+//
+// An offer with no index is for something further down, and accepting it only sets its cost aside.
+type Offer { index: Int?, rank: Rank, size: Int, cost: Int }
 
 fn offer(branch: Branch, grants: Grants, index: Int, size: Int) -> Offer {
   cost = match grants[index] {
@@ -113,41 +116,21 @@ fn offer(branch: Branch, grants: Grants, index: Int, size: Int) -> Offer {
     none => branch.children[index].label.size + size + 1
   }
 
-  Offer { index, size, cost }
+  Offer { index, rank: branch.children[index].value.best_rank(), size, cost }
 }
 
-// Accepts the offers that the allowance covers: best rank first, and within a rank, cheapest first.
+// Accepts the offers that the allowance covers: best rank first, and within a rank, the branch's
+// own first, and then the cheapest.
 fn accept(branch: Branch, edit grants: Grants, take offers: List<Offer>, allowance: Int) {
   claim drops_none(old grants, grants)
 
-  offers.sort_by(each => (branch.children[each.index].value.best_rank(), each.cost))
+  offers.sort_by(each => (each.rank, each.index is none, each.cost))
   var left = allowance - branch.note_growth()
   for each in offers {
     if each.cost > left { continue }
-    grants[each.index] = each.size
+    if each.index is some(index) { grants[index] = each.size }
     left -= each.cost
   }
-}
-
-// The fields of `cut_rank` would use any amount of room and still be cut, so they give up to a
-// quarter of it to those below them. That keeps a record's level and time beside a huge stack
-// trace, and an array's first and last elements.
-fn reserve_glimpses(branch: Branch, edit grants: Grants, cut_rank: Rank, budget: Int) {
-  claim drops_none(old grants, grants)
-
-  var offers = List<Offer>()
-  for index, child in branch.children {
-    need = child.value.need_if_kept(cut_rank)
-    is_below = need is none or need == grants[index]
-    is_middle_element = not branch.is_object and 0 < child.position < branch.total - 1
-    if not is_below or is_middle_element { continue }
-
-    size = min(child.value.size(), (grants[index] else child.value.least_size()) + glimpse_size)
-    offers.push(offer(branch, grants, index, size))
-  }
-
-  quarter = (budget - branch.need(cut_rank - 1)) / 4
-  accept(branch, edit grants, offers, min(quarter, spare(branch, grants, budget)))
 }
 
 // Keeps all the fields of this level if there's room for their names and notes. If there isn't,
@@ -160,7 +143,7 @@ fn admit_fields(object: Branch, edit grants: Grants, level: Rank, budget: Int) {
     if grants[index] is not none { continue }
 
     need = child.value.need_if_kept(level) else continue
-    least = child.value.least_size()
+    least = frame_size(child.value, level)
     with_all[index] = least
     offers.push(offer(object, grants, index, min(need, least + glimpse_size)))
   }
@@ -195,7 +178,7 @@ fn admit_ends(array: Branch, edit grants: Grants, level: Rank, budget: Int) {
         continue
       }
 
-      size = min(need, max(portion, child.value.least_size() + glimpse_size))
+      size = min(need, max(portion, frame_size(child.value, level) + glimpse_size))
       gap = (child.position - end.position).abs()
       cost = offer(array, grants, end.index, size).cost + array.gap_size(gap)
 

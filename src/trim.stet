@@ -1,9 +1,10 @@
 // Cuts a value down to a number of bytes, by passing shares of them down through its branches.
-import ./shares
+import ./shares { Quarter }
 import ./value { Branch, Child, Value }
 
-// `limit` is the size that the whole record will have to fit in the end.
-pub fn trim(take value: Value, budget: Int, limit: Int) -> Value {
+// `limit` is the size that the whole record will have to fit in the end, and `quarter` is shared by
+// all of its branches.
+pub fn trim(take value: Value, budget: Int, limit: Int, edit quarter: Quarter) -> Value {
   require value.least_size() <= budget
   claim result.original() == (old value).original()
   claim (result is :branch(_)) == (old value is :branch(_))
@@ -18,18 +19,18 @@ pub fn trim(take value: Value, budget: Int, limit: Int) -> Value {
     }
     :branch(branch) => {
       is_row = branch.is_row
-      shorter: Value = :branch(trim_branch(branch, budget, limit))
+      shorter: Value = :branch(trim_branch(branch, budget, limit, edit quarter))
       if is_row { shorter.into_row() } else { shorter }
     }
   }
 }
 
-pub fn trim_branch(take branch: Branch, budget: Int, limit: Int) -> Branch {
+pub fn trim_branch(take branch: Branch, budget: Int, limit: Int, edit quarter: Quarter) -> Branch {
   claim result.original() == (old branch).original()
 
   if branch.size() <= budget { return branch }
 
-  grants = shares.divide(branch, budget, limit)
+  grants = shares.divide(branch, budget, limit, edit quarter)
   var unused = shares.spare(branch, grants, budget)
   (is_object, rank, total) = (branch.is_object, branch.rank, branch.total)
   (note_growth, members) = (branch.note_growth(), branch.members)
@@ -73,7 +74,7 @@ pub fn trim_branch(take branch: Branch, budget: Int, limit: Int) -> Branch {
         == copies(whole, position) + to_cut[..done].count(each => each.0.position == position)
     }
 
-    value = trim(take child.value, grant + unused, limit)
+    value = trim(take child.value, grant + unused, limit, edit quarter)
     unused += grant - value.size()
     kept.push(Child { position: child.position, label: take child.label, value })
   }

@@ -1,0 +1,77 @@
+// The parts of a rank that's being cut would use any amount of room and still be cut, so they give
+// up to a quarter of it to short fields below them. That keeps a record's level and time beside a
+// huge stack trace, and an array's first and last elements.
+part of shares
+
+// What's left of a record's one quarter. The outermost branch works it out, and each branch takes
+// from it before those inside it do.
+pub type Quarter { left: Int? = none }
+
+pub fn Quarter.new() -> Quarter { Quarter {} }
+
+fn reserve_glimpses(
+  branch: Branch,
+  edit grants: Grants,
+  cut_rank: Rank,
+  budget: Int,
+  edit quarter: Quarter,
+) {
+  claim drops_none(old grants, grants)
+
+  way = way_size(branch, cut_rank)
+  own_quarter = (budget - if way <= budget { way } else { branch.need(cut_rank - 1) }) / 4
+  left = quarter.left else own_quarter
+
+  spare_before = spare(branch, grants, budget)
+  offers = glimpse_offers(branch, grants, cut_rank) + offers_further_down(branch, cut_rank)
+  accept(branch, edit grants, offers, min(min(left, own_quarter), spare_before))
+  quarter.left = left - (spare_before - spare(branch, grants, budget))
+}
+
+// Returns the bytes that aren't the rank's room: the better ranks, and the names, brackets and
+// notes as far as the branch that its last part is in.
+fn way_size(branch: Branch, level: Rank) -> Int {
+  if last_holder(branch, level) is some(last)
+      and branch.children[last.index].value is :branch(inner)
+      and not inner.is_row
+      and inner.rank != level {
+    return last.size_around + way_size(inner, level)
+  }
+
+  branch.need(level - 1)
+}
+
+fn glimpse_offers(branch: Branch, grants: Grants, cut_rank: Rank) -> List<Offer> {
+  var offers = List<Offer>()
+  for index, child in branch.children {
+    need = child.value.need_if_kept(cut_rank)
+    is_below = need is none or need == child.value.need_if_kept(cut_rank - 1)
+    is_middle_element = not branch.is_object and 0 < child.position < branch.total - 1
+    if not is_below or is_middle_element { continue }
+
+    size = min(child.value.size(), (grants[index] else child.value.least_size()) + glimpse_size)
+    offers.push(offer(branch, grants, index, size))
+  }
+
+  offers
+}
+
+// Returns the offers that will be made further down, so that a better-ranked field there doesn't
+// find the quarter gone. It only looks in the first and last holders, since the others may not
+// stay.
+fn offers_further_down(branch: Branch, cut_rank: Rank) -> List<Offer> {
+  var offers = List<Offer>()
+  holders = holders_of(branch, cut_rank)
+  for at, index in holders {
+    :branch(inner) = branch.children[index].value else continue
+    if inner.is_row or 0 < at < holders.size - 1 { continue }
+
+    for each in glimpse_offers(inner, least_grants(inner, cut_rank - 1), cut_rank) {
+      offers.push(Offer { ..each, index: none })
+    }
+
+    offers.append(offers_further_down(inner, cut_rank))
+  }
+
+  offers
+}
