@@ -101,8 +101,9 @@ fn Excerpt.outer_passages(self, budget: Int) -> List<Stretch> {
 
   var whole = List<Stretch>(), cuts = List<Cut>()
   for index, passage in reverse @passages {
-    // A long match is of use even with nothing beside it.
-    is_tried = index == last or (index == 0 and passage.last.size() >= glimpse_size / 2)
+    // The first passage's bare match is only worth the last one's text if it's a long match.
+    is_tried =
+      index == last or (index == 0 and (cuts.is_empty() or passage.last.size() >= glimpse_size / 2))
     if shares[index] == costs[index].whole {
       whole.push(passage.stretch)
     } else if shares[index] > 0 or is_tried {
@@ -145,13 +146,13 @@ fn Excerpt.spare_last(self, edit gaps: List<Span>, count: Int) {
   if Stretch { from, to: @mark_at(limit, from) }.saving() <= 0 { gaps.truncate(gaps.size - 1) }
 }
 
-// Returns the passages that still show their last match, or its start. A passage that's been cut
-// stays as one, so that the next cut knows which matches are its first and last.
+// Returns the passages that still show their last match, or a glimpse of it. A passage that's been
+// cut stays as one, so that the next cut knows which matches are its first and last.
 fn Excerpt.surviving_passages(self) -> List<Passage> {
   @passages.filter_map(passage => {
     var last = passage.last
     if @sections_in(last).first() is some(section) { last.to = section.gap.from }
-    if last.size() <= 0 { return none }
+    if last.size() < min(passage.last.size(), glimpse_size) { return none }
 
     first = if @sections_in(passage.first).is_empty() { passage.first } else { last }
     Passage { stretch: passage.stretch, first, last }

@@ -18,27 +18,20 @@ fn reserve_glimpses(
 ) {
   claim drops_none(old grants, grants)
 
-  way = way_size(branch, cut_rank)
-  own_quarter = (budget - if way <= budget { way } else { branch.need(cut_rank - 1) }) / 4
+  // The rank's room is what's left by the better ranks, and by the names and notes on the way to
+  // it.
+  Reach { way, last_match, .. } = reach_in(branch, cut_rank)
+  taken = if way is some(size) and size <= budget { size } else { branch.need(cut_rank - 1) }
+  own_quarter = (budget - taken) / 4
   left = quarter.left else own_quarter
 
   spare_before = spare(branch, grants, budget)
+  var allowance = min(min(left, own_quarter), spare_before)
+  if last_match <= budget { allowance = min(allowance, budget - last_match) }
+
   offers = glimpse_offers(branch, grants, cut_rank) + offers_further_down(branch, cut_rank)
-  accept(branch, edit grants, offers, min(min(left, own_quarter), spare_before))
+  accept(branch, edit grants, offers, allowance)
   quarter.left = left - (spare_before - spare(branch, grants, budget))
-}
-
-// Returns the bytes that aren't the rank's room: the better ranks, and the names, brackets and
-// notes as far as the branch that its last part is in.
-fn way_size(branch: Branch, level: Rank) -> Int {
-  if last_holder(branch, level) is some(last)
-      and branch.children[last.index].value is :branch(inner)
-      and not inner.is_row
-      and inner.rank != level {
-    return last.size_around + way_size(inner, level)
-  }
-
-  branch.need(level - 1)
 }
 
 fn glimpse_offers(branch: Branch, grants: Grants, cut_rank: Rank) -> List<Offer> {

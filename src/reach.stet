@@ -14,25 +14,12 @@ fn holders_of(branch: Branch, level: Rank) -> List<Int> {
   holders
 }
 
-// One of a branch's holders, and the bytes that the branch takes apart from that child's value.
-type Holder { index: Int, size_around: Int }
+// A branch's only holder of some rank, and the fewest bytes that the rest of the branch takes.
+type LoneHolder { index: Int, size_around: Int }
 
-// Returns none if there's more than one. There's no way to make its `size_around` smaller.
-fn lone_holder(branch: Branch, level: Rank) -> Holder? {
+fn lone_holder(branch: Branch, level: Rank) -> LoneHolder? {
   [index] = holders_of(branch, level) else return none
-  Holder { index, size_around: branch.need(level) - branch.children[index].value.need(level) }
-}
-
-// Its `size_around` leaves out the other holders. It's none if the branch has this rank itself.
-fn last_holder(branch: Branch, level: Rank) -> Holder? {
-  if branch.rank == level { return none }
-
-  index = try holders_of(branch, level).last()
-  size_around = branch.size_with(at => {
-    if at == index { 0 } else { branch.children[at].value.need_if_kept(level - 1) }
-  })
-
-  Holder { index, size_around }
+  LoneHolder { index, size_around: branch.need(level) - branch.children[index].value.need(level) }
 }
 
 // Returns the bytes in which a value keeps whole as much as it must, given this much room. For a
@@ -58,11 +45,13 @@ fn if_within(size: Int, room: Int) -> Int? {
   if size <= room { size } else { none }
 }
 
-// The bytes in which a value shows its last part of some rank, along with all the better ranks.
+// The bytes in which a value shows one part of some rank, along with all the better ranks. It's the
+// part that would stay if there were room for just one: an array's last, or an object's cheapest.
 type Reach {
-  frame: Int,       // It has the names, brackets and notes that lead to that part, and its summary.
-  last_match: Int,  // That part's last match is whole, if it has one.
-  glimpse: Int,     // It shows something of use, even if the match is short, or too long to fit.
+  way: Int? = none,  // It gets to the branch that holds the part. None if it's the part itself.
+  frame: Int,        // It has the part's name and summary too.
+  last_match: Int,   // The part's last match is whole, if it's wanted.
+  glimpse: Int,      // It shows something of use, even if the match is short.
 }
 
 fn Reach.of_summary(size: Int) -> Reach {
@@ -72,20 +61,21 @@ fn Reach.of_summary(size: Int) -> Reach {
 fn reach_of(value: Value, level: Rank) -> Reach {
   summary = Reach.of_summary(value.need(level - 1))
   reach = match value {
-    :block(_) => summary
-    :text(_, excerpt) => Reach { ..summary, last_match: excerpt.last_match_size() }
-    :branch(branch) => {
-      inner = reach_in(branch, level)
-      if branch.is_row {
-        Reach { ..inner, glimpse: max(inner.glimpse, summary.glimpse) }
-      } else {
-        inner
-      }
+    :text(_, excerpt) if ranking.is_wanted(level) => Reach {
+      ..summary,
+      last_match: excerpt.last_match_size(),
     }
+    :text(..) | :block(_) => summary
+    :branch(branch) if branch.is_row => {
+      inner = reach_in(branch, level)
+      Reach { ..inner, way: none, glimpse: max(inner.glimpse, summary.glimpse) }
+    }
+    :branch(branch) => reach_in(branch, level)
   }
 
   need = value.need(level)
   Reach {
+    ..reach,
     frame: min(reach.frame, need),
     last_match: min(reach.last_match, need),
     glimpse: min(reach.glimpse, need),
@@ -93,18 +83,30 @@ fn reach_of(value: Value, level: Rank) -> Reach {
 }
 
 fn reach_in(branch: Branch, level: Rank) -> Reach {
-  last = last_holder(branch, level) else return Reach.of_summary(branch.need(level - 1))
-  inner = reach_of(branch.children[last.index].value, level)
+  holders = if branch.rank == level { [] } else { holders_of(branch, level) }
+  reaches = holders.last_items(if branch.is_object { holders.size } else { 1 })
+    .map(index => { (index, reach_of(branch.children[index].value, level)) })
+
+  cheapest =
+    reaches.min_by(((index, reach)) => branch.children[index].label.size + reach.last_match)
+  (holder, inner) = cheapest else return Reach.of_summary(branch.need(level - 1))
+  around = branch.size_with(index => {
+    if index == holder { 0 } else { branch.children[index].value.need_if_kept(level - 1) }
+  })
+
   Reach {
-    frame: last.size_around + inner.frame,
-    last_match: last.size_around + inner.last_match,
-    glimpse: last.size_around + inner.glimpse,
+    way: inner.way.map(way => around + way) else branch.need(level - 1),
+    frame: around + inner.frame,
+    last_match: around + inner.last_match,
+    glimpse: around + inner.glimpse,
   }
 }
 
-// Returns the fewest bytes in which it's worth showing, if it can't have more than `room`.
+// Returns the fewest bytes in which it's worth showing, if it can't have more than `room`. If its
+// match can't fit, that's all the room, so that it only stays if no other part does.
 fn Reach.least_within(self, room: Int) -> Int {
-  if @last_match <= room { max(@last_match, min(@glimpse, room)) } else { @glimpse }
+  if @last_match > room { return max(@glimpse, room) }
+  if @glimpse <= room { max(@glimpse, @last_match) } else { @last_match }
 }
 
 // Returns the fewest bytes in which a value is worth keeping for the sake of this rank. If the rank

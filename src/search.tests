@@ -250,3 +250,15 @@ test "of two passages, the last one's match gets the room first, even if it has 
   expect output.count(no_connection) == count
   expect output.count("java.sql.SQLTransientConnectionException") == max(count, 1)
 }
+
+test "a field whose match fits stays before one whose match is too long or too deep" {
+  other = each(in_long_line(no_connection), deep(amid("X", 999), 25))
+  input = "\{\"e\":\{\"a\":{amid("X", 999)},\"b\":{other}},\"c\":{other}}"
+  expect kept(input, each(100..120), ["X", no_connection]).contains("X")
+}
+
+test "short fields don't take the room that one of several matches needs" {
+  long = in_long_line("X")
+  smallest = `{"a":"[500 chars omitted]X[600 chars omitted]","_omitted_fields":2}`
+  expect kept("\{\"n\":1,\"a\":{long},\"b\":{long}}", smallest.size, ["X"]) == smallest
+}

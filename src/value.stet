@@ -324,6 +324,16 @@ fn Value.has_wanted(self) -> Bool {
   branch.is_row or branch.has_wanted
 }
 
+// Says whether it has a match that isn't protected.
+pub fn Value.has_passages(self) -> Bool {
+  match self {
+    :block(_) => false
+    :text(_, excerpt) => excerpt.has_passages()
+    :branch(branch) =>
+      branch.has_wanted and branch.children.any(child => child.value.has_passages())
+  }
+}
+
 // Makes all of it wanted, with each part before the rest of its own rank.
 pub fn Value.into_row(take self) -> Value {
   claim result.original() == (old self).original()

@@ -12,7 +12,8 @@ fn admit_wanted(branch: Branch, edit grants: Grants, level: Rank, budget: Int) {
   }
 }
 
-// Keeps as many fields as can each show something.
+// Keeps as many fields as can each show something. Those with a match come first, since a row may
+// have lost its own while the record was being read.
 fn admit_wanted_fields(
   object: Branch,
   edit grants: Grants,
@@ -22,20 +23,24 @@ fn admit_wanted_fields(
 ) {
   claim drops_none(old grants, grants)
 
-  room = spare(object, grants, budget)
-  var with_all = copy grants, offers = List<Offer>()
-  for index in holders {
-    most = room - object.note_growth() - offer(object, grants, index, 0).cost
-    least = reach_of(object.children[index].value, level).least_within(most)
-    size = max(least, grants[index] else 0)
-    with_all[index] = size
-    offers.push(offer(object, grants, index, size))
-  }
+  for has_match in [true, false] {
+    room = spare(object, grants, budget)
+    var with_all = copy grants, offers = List<Offer>()
+    for index in holders {
+      value = object.children[index].value
+      if value.has_passages() != has_match { continue }
 
-  if spare(object, with_all, budget) >= 0 {
-    grants = with_all
-  } else {
-    accept(object, edit grants, offers, room)
+      most = room - object.note_growth() - offer(object, grants, index, 0).cost
+      size = max(reach_of(value, level).least_within(most), grants[index] else 0)
+      with_all[index] = size
+      offers.push(offer(object, grants, index, size))
+    }
+
+    if spare(object, with_all, budget) >= 0 {
+      grants = with_all
+    } else {
+      accept(object, edit grants, offers, room)
+    }
   }
 }
 
