@@ -160,7 +160,7 @@ inline fn Excerpt.gaps_before(self, offset: Int) -> Int {
 // Returns the sections whose gaps overlap a stretch.
 fn Excerpt.sections_in(self, stretch: Stretch) -> [Section] {
   later = @sections[@gaps_before(stretch.from.offset)..]
-  later[..later.partition_point(section => section.gap.from.offset < stretch.to.offset)]
+  later[..later.find_where(section => section.gap.from.offset >= stretch.to.offset) else later.size]
 }
 
 // Returns the text from an offset that isn't inside a gap, as far as the next gap.

@@ -154,7 +154,8 @@ fn Excerpt.surviving_passages(self) -> List<Passage> {
     if @sections_in(last).first() is some(section) { last.to = section.gap.from }
     if last.size() < min(passage.last.size(), glimpse_size) { return none }
 
-    first = if @sections_in(passage.first).is_empty() { passage.first } else { last }
+    has_first = passage.first != passage.last and @sections_in(passage.first).is_empty()
+    first = if has_first { passage.first } else { last }
     Passage { stretch: passage.stretch, first, last }
   })
 }

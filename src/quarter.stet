@@ -29,7 +29,11 @@ fn reserve_glimpses(
   var allowance = min(min(left, own_quarter), spare_before)
   if last_match <= budget { allowance = min(allowance, budget - last_match) }
 
-  offers = glimpse_offers(branch, grants, cut_rank) + offers_further_down(branch, cut_rank)
+  var offers = glimpse_offers(branch, grants, cut_rank)
+  if offers.any(each => each.rank > branch.rank_after(cut_rank)) {
+    offers.append(offers_further_down(branch, cut_rank))
+  }
+
   accept(branch, edit grants, offers, allowance)
   quarter.left = left - (spare_before - spare(branch, grants, budget))
 }
@@ -54,10 +58,9 @@ fn glimpse_offers(branch: Branch, grants: Grants, cut_rank: Rank) -> List<Offer>
 // stay.
 fn offers_further_down(branch: Branch, cut_rank: Rank) -> List<Offer> {
   var offers = List<Offer>()
-  holders = holders_of(branch, cut_rank)
-  for at, index in holders {
+  for index in outer_holders(branch, cut_rank) {
     :branch(inner) = branch.children[index].value else continue
-    if inner.is_row or 0 < at < holders.size - 1 { continue }
+    if inner.is_row { continue }
 
     for each in glimpse_offers(inner, least_grants(inner, cut_rank - 1), cut_rank) {
       offers.push(Offer { ..each, index: none })

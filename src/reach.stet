@@ -1,24 +1,25 @@
 // Works out how many bytes a value takes to show some of a rank that it can't keep whole.
 part of shares
 
-// Returns the indexes of the children that have something of just this rank, unless it takes them
-// no more bytes to keep that than the better ranks alone.
-fn holders_of(branch: Branch, level: Rank) -> List<Int> {
-  var holders = List<Int>()
-  for index, child in branch.children {
-    if child.value.need_if_kept(level) != child.value.need_if_kept(level - 1) {
-      holders.push(index)
-    }
-  }
+// A child holds a rank if it has something of just that rank, unless it takes no more bytes to keep
+// that than the better ranks alone.
+fn holds(child: Child, level: Rank) -> Bool {
+  child.value.need_if_kept(level) is some(need) and need != child.value.need_if_kept(level - 1)
+}
 
-  holders
+// Returns the indexes of the first and last holders, or of the only one. Each branch of a deep
+// record looks all the way down, so it would be slow to look into them all.
+fn outer_holders(branch: Branch, level: Rank) -> List<Int> {
+  first = branch.children.find_where(child => holds(child, level)) else return []
+  last = branch.children[first + 1..].find_last_where(child => holds(child, level))
+  if last is some(after_first) { [first, first + 1 + after_first] } else { [first] }
 }
 
 // A branch's only holder of some rank, and the fewest bytes that the rest of the branch takes.
 type LoneHolder { index: Int, size_around: Int }
 
 fn lone_holder(branch: Branch, level: Rank) -> LoneHolder? {
-  [index] = holders_of(branch, level) else return none
+  [index] = outer_holders(branch, level) else return none
   LoneHolder { index, size_around: branch.need(level) - branch.children[index].value.need(level) }
 }
 
@@ -46,7 +47,7 @@ fn if_within(size: Int, room: Int) -> Int? {
 }
 
 // The bytes in which a value shows one part of some rank, along with all the better ranks. It's the
-// part that would stay if there were room for just one: an array's last, or an object's cheapest.
+// part that's likeliest to stay: an array's last, or the cheaper of an object's first and last.
 type Reach {
   way: Int? = none,  // It gets to the branch that holds the part. None if it's the part itself.
   frame: Int,        // It has the part's name and summary too.
@@ -83,8 +84,8 @@ fn reach_of(value: Value, level: Rank) -> Reach {
 }
 
 fn reach_in(branch: Branch, level: Rank) -> Reach {
-  holders = if branch.rank == level { [] } else { holders_of(branch, level) }
-  reaches = holders.last_items(if branch.is_object { holders.size } else { 1 })
+  holders = if branch.rank == level { [] } else { outer_holders(branch, level) }
+  reaches = holders.last_items(if branch.is_object { 2 } else { 1 })
     .map(index => { (index, reach_of(branch.children[index].value, level)) })
 
   cheapest =

@@ -4,7 +4,11 @@ part of shares
 fn admit_wanted(branch: Branch, edit grants: Grants, level: Rank, budget: Int) {
   claim drops_none(old grants, grants)
 
-  holders = holders_of(branch, level)
+  var holders = List<Int>()
+  for index, child in branch.children {
+    if holds(child, level) { holders.push(index) }
+  }
+
   if branch.is_object {
     admit_wanted_fields(branch, edit grants, holders, level, budget)
   } else {
