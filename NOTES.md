@@ -66,8 +66,8 @@
 - If the wanted parts don't all fit and there's room for only one, it's the last. The first and last
   share the room evenly if they can't both be whole, and then none between them stays. A string or an
   array that's one of those two divides its share in the same way, so it may keep only its own last.
-- Passages that touch or overlap are one. Its last match is the one that ends last and its first is
-  the one that starts first, or the longest if there's a tie.
+- Passages that touch or overlap are one. A passage's last match is the one that ends last, and its
+  first is the one that starts first, or in a tie, the longest.
 - A cut passage on one line keeps all from its first match to its last, if that fits. One that has
   several lines with matches keeps its first and last lines before those between.
 - If a rank has just one wanted part, short fields give way to what that part has to keep (rule 15).
@@ -90,5 +90,6 @@
 - The file can be a pipe. The run then waits for its reader, as it does for standard output's. Runs
   that share a pipe take turns too, so if its reader stops for 10 seconds, the lines of the runs that
   are waiting their turn count as unsaved. Other programs that write to it have to take its lock.
+  A pipe can't be cut back, so if a run is killed in mid-line, the next line follows that part.
 - With `--rejects`, a line of over 1 MiB is copied to a temporary file as it arrives (rule 7). If that
   fails, it only matters if the line is then rejected, when it counts as one that couldn't be saved.

@@ -172,6 +172,8 @@ crash would leave the later records unread. [REVIEWS.md](REVIEWS.md) lists the b
 - `--keep` finds the right passages and rows, keeps them all whole if there's any way to fit them,
   and never causes a rejection. These are tried against the same model. If they don't all fit, they
   get most of the room, and the first and last stay.
+- A cut passage keeps its last match and then its first, and a cut row keeps the passages and rows
+  inside it. That's tried at the smallest limits that the model says can hold them.
 - A record gets the same answer however it arrives and wherever it stands, and a finished line doesn't
   wait for later input.
 - `--rejects` saves just the rejected lines, byte for byte, and changes nothing else. That's tried on
@@ -179,7 +181,9 @@ crash would leave the later records unread. [REVIEWS.md](REVIEWS.md) lists the b
   a file or a pipe, and on a line of 300 MB. The input and the output are refused under other names
   too.
 - A path with an index or a leading `$` is refused.
-- A first rank that's too large to stay whole gets most of the room, wherever its fields are.
+- A first rank that's too large to stay whole gets most of the room, wherever its fields are. Short
+  fields get at most a quarter, beside a rank or wanted parts that are up to 25 levels down.
+- A record of a few kilobytes takes under a second, on deep records with all kinds of names.
 - What counts as valid JSON, which is compared with the standard library's parser.
 - The memory used, on records of up to a gigabyte and with millions of matches, and that a
   record with too many protected fields is rejected before its end.

@@ -1,5 +1,7 @@
 # Reviews
 
+Bugs 1, 2, 4, 5 and 6 have been fixed. Bug 3 and the other points are still as described.
+
 ## 2027-01-07, at 8af6265
 
 ### Bugs, worst first

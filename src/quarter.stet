@@ -18,8 +18,7 @@ fn reserve_glimpses(
 ) {
   claim drops_none(old grants, grants)
 
-  // The rank's room is what's left by the better ranks, and by the names and notes on the way to
-  // it.
+  // The rank's room is what the better ranks leave, less the names and notes on the way to it.
   Reach { way, last_match, .. } = reach_in(branch, cut_rank)
   taken = if way is some(size) and size <= budget { size } else { branch.need(cut_rank - 1) }
   own_quarter = (budget - taken) / 4
