@@ -2,14 +2,15 @@
 // first, then their first ones, and then the text beside those.
 part of excerpt
 
-// The side of a piece that gets the room first.
+// The side of a piece or a passage that gets the room first.
 type Side = before | after | both
 
 // A part of a passage that stays. It has no gap in it.
 type Piece { stretch: Stretch, side: Side }
 
-// `share` is about how many of the passage's bytes there's room for.
-type Cut { passage: Passage, share: Int, pieces: List<Piece> = [] }
+// `share` is about how many of the passage's bytes there's room for. `side` faces the string's
+// nearer end, and the middle passage has two of those.
+type Cut { passage: Passage, share: Int, side: Side, pieces: List<Piece> = [] }
 
 // What stays of all the string's passages. The cuts come in the order that they get the room.
 type Selection { whole: List<Stretch>, cuts: List<Cut> }
@@ -43,13 +44,20 @@ fn Excerpt.cut_passages(self, take selection: Selection, budget: Int) -> List<St
   selection.stretches()
 }
 
-// Shares the spare bytes between the pieces of one cut.
+// Spends the spare bytes on the pieces of one cut, starting from its side.
 fn Excerpt.widen_cut(self, edit selection: Selection, at: Int, budget: Int) {
-  for index in reverse 0..selection.cuts[at].pieces.size {
-    extra = @spare(selection, budget) / (index + 1)
+  (side, count) = (selection.cuts[at].side, selection.cuts[at].pieces.size)
+  for done in 0..count {
+    index = if side == :before { done } else { count - 1 - done }
+    extra = @spare(selection, budget) / if side == :both { count - done } else { 1 }
     edit cut = selection.cuts[at]
     cut.pieces[index].stretch = @widened(cut.pieces[index], cut.passage.stretch, extra)
   }
+}
+
+fn nearer_end(index: Int, count: Int) -> Side {
+  if 2 * index + 1 == count { return :both }
+  if outer_first.is_in_front_half(index, count) { :before } else { :after }
 }
 
 fn Excerpt.spare(self, selection: Selection, budget: Int) -> Int {
@@ -95,11 +103,11 @@ fn Excerpt.widened(self, piece: Piece, passage: Stretch, extra: Size) -> Stretch
   floor = max(passage.from.offset, start_after(@sections, @gaps_before(from.offset)).offset)
   following = @text_from(to.offset).first_items(passage.to.offset - to.offset)
 
-  // The other side still gets a little.
+  // The other side still gets a little, unless that would keep this one from reaching its end.
   little = min(extra, glimpse_size) / 2
   wish = match piece.side {
-    :before => extra - little
-    :after => little
+    :before => if from.offset - floor <= extra { extra } else { extra - little }
+    :after => if following.size <= extra { 0 } else { little }
     :both => extra / 2
   }
 

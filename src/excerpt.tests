@@ -122,3 +122,11 @@ test "a passage that's only a little too large loses its middle, and not its las
   cut = cut_for_x(lines.join(`\n`), each(400..=584))
   expect cut.starts_with("\"{lines[0]}") and cut.ends_with("{lines[8]}\"")
 }
+
+test "of two passages that are cut, the string's first and last lines stay before the others" {
+  lines = List.filled_by(4, index => "X{index}:{filler[..60]}\\n")
+  text = "{lines[0]}{lines[1]}{filler}\\n{lines[2]}{lines[3]}"
+  cut = cut_for_x(text, each(210..=280))
+  expect cut.starts_with("\"{lines[0]}") and cut.ends_with("{lines[3]}\"")
+  expect cut.count("X") == 4
+}

@@ -107,7 +107,8 @@ fn Excerpt.outer_passages(self, budget: Int) -> List<Stretch> {
     if shares[index] == costs[index].whole {
       whole.push(passage.stretch)
     } else if shares[index] > 0 or is_tried {
-      cuts.push(Cut { passage, share: shares[index] - note_size })
+      side = nearer_end(index, @passages.size)
+      cuts.push(Cut { passage, share: shares[index] - note_size, side })
     }
   }
 

@@ -485,8 +485,13 @@ test "wanted parts that don't all fit get most of the room, the first and last f
     panic("it was rejected")
   }
 
+  // Lines that touch are one passage, whose first match comes before the rest of its last line.
+  var from = 1, to = parts.size - 1
+  while from < to and value.contains(parts[from - 1] + parts[from]) { from += 1 }
+  while from < to and value.contains(parts[to - 1] + parts[to]) { to -= 1 }
+
   // Each nested value divides its own share, which in a small room may hold only its last part.
-  has_middle = parts[1..parts.size - 1].any(part => output.contains(part))
+  has_middle = parts[from..to].any(part => output.contains(part))
   if (depth == 0 and has_middle) or limit > 1500 {
     expect output.contains(parts[0]) and output.contains(parts[parts.size - 1])
   }
