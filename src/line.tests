@@ -1,17 +1,10 @@
-import ./helpers { policy_of, run, run_reads }
+import ./helpers { deep, numbers, object, policy_of, quoted, run, run_reads, shrunk }
 
 fn outcome(input: Str, limit: Int, protect: Str = "", rank: Str = "") -> Outcome {
   run(input, policy_of(limit, protect, rank))
 }
 
-fn shrunk(input: Str, limit: Int, protect: Str = "", rank: Str = "") -> Text {
-  :record(bytes) = outcome(input, limit, protect, rank) else panic("the record was rejected")
-  bytes.utf8_lossy()
-}
-
 const one_gone = `"_omitted_fields":1`
-
-fn quoted(letter: Str, count: Int) -> Text { "\"{letter.repeat(count)}\"" }
 
 test "whitespace goes first, and all else keeps its spelling" {
   expect shrunk(`{ "a b" : [ 1.50 , "\u00e9" , { } ] , "a b" : null }`, 37)
@@ -24,25 +17,20 @@ test "a number or a name that's over the limit is left out whole" {
 }
 
 test "a very deep branch is kept whole or summarized" {
-  opening = "[".repeat(32)
-  closing = "]".repeat(32)
-  expect shrunk("{opening}[[1,2]]{closing} ", 71) == "{opening}[[1,2]]{closing}"
-  expect shrunk("{opening}\{\"a\":[1,2],\"b\":{quoted("x", 999)}}{closing}", 200)
-    == "{opening}\{\"_omitted_fields\":2}{closing}"
+  expect shrunk(deep("[[1,2]]", 32) + " ", 71) == deep("[[1,2]]", 32)
+  expect shrunk(deep(object([("a", "[1,2]"), ("b", quoted("x", 999))]), 32), 200)
+    == deep(`{"_omitted_fields":2}`, 32)
 }
-
-// Puts a value inside 32 arrays.
-fn deep(json: Str) -> Text { "{"[".repeat(32)}{json}{"]".repeat(32)}" }
 
 test "a very deep branch's note counts each of its own children once" {
   children = [quoted("x", 999), "123", "null", `{"a":1,"b":"bb"}`, "\{}", "[1,[2,3]]", `""`]
-  expect shrunk(deep("[{children.join(",")}]"), 200) == deep(`["[7 elements omitted]"]`)
-  expect shrunk(deep(object(children.map(json => ("name", json)))), 200)
-    == deep(`{"_omitted_fields":7}`)
+  expect shrunk(deep("[{children.join(",")}]", 32), 200) == deep(`["[7 elements omitted]"]`, 32)
+  expect shrunk(deep(object(children.map(json => ("name", json))), 32), 200)
+    == deep(`{"_omitted_fields":7}`, 32)
 }
 
 test "a very deep branch is ranked if a ranked path could lead into it" {
-  branch = deep("[{quoted("x", 200)}]")
+  branch = deep("[{quoted("x", 200)}]", 32)
   input = object([("a", branch), ("b", quoted("b", 250))])
   expect shrunk(input, 320, rank: "a.id,b").contains(branch)
 }
@@ -55,15 +43,8 @@ test "a protected field that's over the limit rejects the record" {
 }
 
 test "a very deep branch is protected if a protected path could lead into it" {
-  input = "{"[".repeat(40)}\{\"id\":1,\"b\":{quoted("x", 999)}}{"]".repeat(40)}"
+  input = deep(object([("id", "1"), ("b", quoted("x", 999))]), 40)
   expect outcome(input, 200, protect: "id") == :rejected(:protected_too_large)
-}
-
-fn numbers(count: Int) -> Text { "[{List.filled_by(count, index => "{index}").join(",")}]" }
-
-// Writes an object from its names and its values' JSON.
-fn object(fields: [(Str, Text)]) -> Text {
-  "\{{fields.map(((name, json)) => "\"{name}\":{json}").join(",")}}"
 }
 
 test "a long string loses its middle, and its short neighbors stay" {
@@ -329,8 +310,7 @@ test "a nested first rank gives up just one quarter of its room" {
 
 test "nested wanted parts give up just one quarter of their room" {
   input = among_short_fields(deep_names, quoted("E", 50_000))
-  :record(output) = run(input, policy_of(4096, keep: ["E"])) else panic("it was rejected")
-  expect output.count(byte => byte == 'E') >= 2900
+  expect shrunk(input, 4096, keep: ["E"]).count("E") >= 2900
 }
 
 test "a better-ranked short field gets the quarter first, even if it's further down" {

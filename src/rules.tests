@@ -3,7 +3,7 @@ import json
 import random
 import ./builder { Policy }
 import ./field_path
-import ./helpers { policy_of, run, run_reads }
+import ./helpers { policy_of, record_of, run, run_reads }
 import ./model { Node, Wishes }
 import ./samples {
   Doc, random_needles, random_path, random_record, random_text, tight_doc, with_traces,
@@ -188,9 +188,8 @@ test "a cut passage keeps its last match and its first, if there's any way to fi
   for matches in [needles[2..], [needles[0], needles[2]]] {
     need = Wishes { ..wishes, kept: matches, cut_depth: 32, context: 0 }.apply(doc).least_size(1)
     for limit in [need, need + rng.below(30), need + rng.below(600)] {
-      outcome = run(doc.written(), wishes.policy(limit), 1 + rng.below(3000))
-      :record(output) = outcome else panic("it was rejected")
-      expect root.allows(output.utf8_lossy(), 0) and matches.all(each => output.contains(each))
+      output = record_of(run(doc.written(), wishes.policy(limit), 1 + rng.below(3000)))
+      expect root.allows(output, 0) and matches.all(each => output.contains(each))
     }
   }
 }
@@ -211,7 +210,7 @@ test "each passage spends its room on its last match, then its first, then the r
   needles = passages.flat_map(each => [each.first, each.last, "X"])
   for _ in 0..20 {
     policy = policy_of(30 + rng.below(30 * 3.pow(1 + rng.below(4))), keep: needles)
-    :record(output) = run(doc.written(), policy, 1 + rng.below(3000)) else panic("it was rejected")
+    output = record_of(run(doc.written(), policy, 1 + rng.below(3000)))
     if strings.size == 1 {
       last = passages[passages.size - 1].last
       smallest = `{"a":"[99999 chars omitted][450 chars omitted]"}`.size + last.size + 1
@@ -220,7 +219,7 @@ test "each passage spends its room on its last match, then its first, then the r
 
     for Marked { letter, first, last, .. } in passages {
       matches = [first, last].filter(each => output.contains(each))
-      room = output.utf8_lossy().count(letter) + matches.sum(each => each.size)
+      room = output.count(letter) + matches.sum(each => each.size)
       if room >= last.size { expect matches.has(last) }
 
       // Keeping both takes another note.
@@ -229,16 +228,12 @@ test "each passage spends its room on its last match, then its first, then the r
   }
 }
 
-fn shrunk(doc: Doc, limit: Int, piece_size: Int) -> Text {
-  :record(output) = run(doc.written(), policy_of(limit), piece_size) else panic("it was rejected")
-  output.utf8_lossy()
-}
-
 test "long strings fill the room, to within a character" (seed: u64) {
   var rng = random.new(seed)
   fields: List<(Text, Doc)> = List.filled_by(1 + rng.below(5), _ => ("a", random_text(edit rng)))
   (long, limit) = (Doc.text(List.filled(1000 + rng.below(9000), "é")), 200 + rng.below(1800))
-  output = shrunk(:object(fields + [("b", long)]), limit, 1 + rng.below(300))
+  input = Doc.object(fields + [("b", long)]).written()
+  output = record_of(run(input, policy_of(limit), 1 + rng.below(300)))
 
   // The longest character has 12 bytes, and a count can be 3 digits shorter than was allowed for.
   expect limit - 15 < output.size <= limit
@@ -247,7 +242,8 @@ test "long strings fill the room, to within a character" (seed: u64) {
 test "a long array fills the room, and keeps as much of one end as of the other" (seed: u64) {
   var rng = random.new(seed)
   (count, limit) = (200 + rng.below(800), 50 + rng.below(900))
-  output = shrunk(:array(List.filled(count, Doc.scalar("true"))), limit, 1 + rng.below(300))
+  input = Doc.array(List.filled(count, Doc.scalar("true"))).written()
+  output = record_of(run(input, policy_of(limit), 1 + rng.below(300)))
 
   (front, back) = (output.cut('"').0.count("true"), output.cut_last('"').1?.count("true") else 0)
   expect 0 < back <= front <= back + 1
@@ -280,9 +276,7 @@ test "a star stands for any name, whatever it's made of" (seed: u64) {
   name = List.filled_by(rng.below(6), _ => pieces[rng.below(pieces.size)]).join("")
   field = "\"id\":\"{"i".repeat(200)}\""
   input = "\{\"a\":\{\"{name}\":\{{field},\"b\":\"{"b".repeat(999)}\"}}}"
-  :record(output) = run(input, policy_of(300, each("a.*.id", "*.*.id")), 1 + rng.below(50)) else {
-    panic("it was rejected")
-  }
+  output = record_of(run(input, policy_of(300, each("a.*.id", "*.*.id")), 1 + rng.below(50)))
 
   expect output.contains(field)
 }
@@ -309,12 +303,10 @@ test "a first rank that's too large gets most of the room, wherever its fields a
   }
 
   input = Doc.object([("results", results), ("time", :scalar("1700000000"))]).written()
-  :record(output) = run(input, policy_of(limit, rank: path), 1 + rng.below(300)) else {
-    panic("it was rejected")
-  }
+  output = record_of(run(input, policy_of(limit, rank: path), 1 + rng.below(300)))
 
   // Up to a quarter keeps short things below them, and their own names and notes take some more.
-  expect output.count(byte => byte == 'E') > limit / 2
+  expect output.count("E") > limit / 2
 }
 
 // Puts copies of a value in an object named "a" or an array, among short values that are all v's.
@@ -352,13 +344,11 @@ test "short fields get one quarter of a cut rank's room, however it's nested" (s
     policy_of(limit, keep: ["E"])
   }
 
-  :record(output) = run(doc.written(), policy, 1 + rng.below(3000)) else panic("it was rejected")
-  expect output.count(byte => byte == 'v') <= limit / 4
+  output = record_of(run(doc.written(), policy, 1 + rng.below(3000)))
+  expect output.count("v") <= limit / 4
 
   // A cut passage has one more note than a cut string.
-  if stacks == 1 {
-    expect output.count(byte => byte == 'E') >= (limit - frame) * 3 / 4 - 25
-  }
+  if stacks == 1 { expect output.count("E") >= (limit - frame) * 3 / 4 - 25 }
 }
 
 // Buries a value in objects and arrays. Returns the record, the steps to the value as some tool or
@@ -481,9 +471,7 @@ test "wanted parts that don't all fit get most of the room, the first and last f
   value = with_numbered_parts(edit rng, edit parts, depth)
   input = "\{\"time\":1700000000,\"v\":{value},\"body\":\"{"b".repeat(rng.below(9000))}\"}"
   limit = 200 + rng.below(min(parts.sum(part => part.size) - 200, 4000))
-  :record(output) = run(input, policy_of(limit, keep: ["X"]), 1 + rng.below(3000)) else {
-    panic("it was rejected")
-  }
+  output = record_of(run(input, policy_of(limit, keep: ["X"]), 1 + rng.below(3000)))
 
   // Lines that touch are one passage, whose first match comes before the rest of its last line.
   var from = 1, to = parts.size - 1
@@ -497,6 +485,6 @@ test "wanted parts that don't all fit get most of the room, the first and last f
   }
 
   // Their names and notes take about a third.
-  if limit > 1500 { expect output.count(byte => byte == 'w') > limit / 3 }
+  if limit > 1500 { expect output.count("w") > limit / 3 }
   expect output.starts_with(`{"time":1700000000,`)
 }

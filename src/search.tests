@@ -1,11 +1,5 @@
 // What `--keep` does to whole records.
-import ./helpers { policy_of, run }
-
-fn kept(input: Str, limit: Int, keep: [Text], protect: Str = "", rank: Str = "") -> Text {
-  outcome = run(input, policy_of(limit, protect, rank, keep), each(1, 50, 4096))
-  :record(bytes) = outcome else panic("the record was rejected")
-  bytes.utf8_lossy()
-}
+import ./helpers { deep, shrunk }
 
 fn frames(package: Str, count: Int) -> Text {
   List.filled_by(count, step => "\\n\\tat {package}.step{step}(Shop.java:{10 + step})").join("")
@@ -15,7 +9,7 @@ test "each cause in a stack trace stays" {
   input = `{"id":"a41f","stack":"IllegalStateException: checkout`
     + "{frames("web", 20)}\\nCaused by: Timeout"
     + "{frames("pool", 20)}\\nCaused by: deadlock detected{frames("db", 20)}\"}"
-  expect kept(input, 135, ["Caused by:"], protect: "id")
+  expect shrunk(input, 135, protect: "id", keep: ["Caused by:"])
     == `{"id":"a41f","stack":"[601 chars omitted]\nCaused by: Timeout\n[589 chars omitted]`
       + `\nCaused by: deadlock detected\n[549 chars omitted]"}`
 }
@@ -23,7 +17,7 @@ test "each cause in a stack trace stays" {
 test "a match in a long line keeps 200 characters a side, as they were written" {
   input = "\{\"body\":\"{"é".repeat(450)}caf\\u00e9, closed{"z".repeat(330)}café closed"
     + "{"y".repeat(300)}\"}"
-  expect kept(input, 666, ["café, closed"])
+  expect shrunk(input, 666, keep: ["café, closed"])
     == "\{\"body\":\"[250 chars omitted]{"é".repeat(200)}caf\\u00e9, closed{"z".repeat(200)}"
       + `[441 chars omitted]"}`
 }
@@ -31,7 +25,7 @@ test "a match in a long line keeps 200 characters a side, as they were written" 
 test "a stretch between passages stays if it's shorter than its note" {
   lines = `\nERROR one\nWARN two\nok\nERROR three\n`
   input = "\{\"log\":\"{".".repeat(150)}{lines}{"-".repeat(150)}\\nlast WARN\"}"
-  expect kept(input, 99, ["ERROR", "WARN"])
+  expect shrunk(input, 99, keep: ["ERROR", "WARN"])
     == "\{\"log\":\"[150 chars omitted]{lines}[150 chars omitted]\\nlast WARN\"}"
 }
 
@@ -41,7 +35,7 @@ fn amid(line: Str, count: Int) -> Text { "\"{"n".repeat(count)}\\n{line}\\n{"m".
 test "a passage comes after the better ranks, and before the rest of its own" {
   message = `"msg":"the upload of the nightly export was refused by the storage service"`
   input = "\{{message},\"note\":{amid("upload failed", 120)},\"body\":{amid("retry failed", 120)}}"
-  expect kept(input, 162, ["failed"], rank: "msg,note")
+  expect shrunk(input, 162, rank: "msg,note", keep: ["failed"])
     == "\{{message},"
       + `"note":"[120 chars omitted]\nupload failed\n[120 chars omitted]","_omitted_fields":1}`
 }
@@ -49,22 +43,21 @@ test "a passage comes after the better ranks, and before the rest of its own" {
 test "a passage that can't fit goes, and a record that fits is untouched" {
   input = "\{\"id\":\"a41f\",\"stack\":\"Boom{frames("web", 9)}\\nCaused by: deadlock"
     + "{frames("db", 9)}\"}"
-  expect kept(input, 33, ["Caused by:"], protect: "id") == `{"id":"a41f","_omitted_fields":1}`
-  expect kept(`{ "m": "Caused by: x" }`, 33, ["Caused by:"]) == `{ "m": "Caused by: x" }`
+  expect shrunk(input, 33, protect: "id", keep: ["Caused by:"])
+    == `{"id":"a41f","_omitted_fields":1}`
+  expect shrunk(`{ "m": "Caused by: x" }`, 33, keep: ["Caused by:"]) == `{ "m": "Caused by: x" }`
 }
 
 test "short values outlast trimming, in case a match comes after them" {
   input = "[0,\{\"a\":[{"1,".repeat(999)}1],\"b\":{amid("X", 999)}}]"
   smallest = `[0,{"b":"[999 chars omitted]\nX\n[999 chars omitted]","_omitted_fields":1}]`
-  expect kept(input, smallest.size, ["X"]) == smallest
+  expect shrunk(input, smallest.size, keep: ["X"]) == smallest
 }
 
-fn deep(json: Str, depth: Int) -> Text { "{"[".repeat(depth)}{json}{"]".repeat(depth)}" }
-
 test "a string inside 32 branches is searched, but a branch there isn't" {
-  expect kept(deep(amid("X", 999), 32), 109, ["X"])
+  expect shrunk(deep(amid("X", 999), 32), 109, keep: ["X"])
     == deep(`"[999 chars omitted]\nX\n[999 chars omitted]"`, 32)
-  expect kept(deep(amid("X", 999), 33), 200, ["X"]) == deep(`"[1 element omitted]"`, 33)
+  expect shrunk(deep(amid("X", 999), 33), 200, keep: ["X"]) == deep(`"[1 element omitted]"`, 33)
 }
 
 // Writes `count` rows, of which those that are listed have other fields than a status of "ok".
@@ -85,7 +78,7 @@ test "a row stays whole if it holds a match at any depth, but not for a name or 
     (41, `"tries": [{"ms": 9, "error": "charge failed"}]`),
   ])
 
-  expect kept("\{\"rows\": {batch}}", 165, ["failed"])
+  expect shrunk("\{\"rows\": {batch}}", 165, keep: ["failed"])
     == `{"rows":["[17 elements omitted]",{"sku":17,"status":"failed"},"[23 elements omitted]",`
       + `{"sku":41,"tries":[{"ms":9,"error":"charge failed"}]},"[18 elements omitted]"]}`
 }
@@ -98,7 +91,7 @@ test "an element of 1,000 bytes is a row, and in a larger one only the passage i
 
   spaced = row.replace(",", each(",", " , "))
   input = "\{\"jobs\":[{large},\"{"q".repeat(300)}\",\"{"r".repeat(300)}\",{spaced}]}"
-  expect kept(input, 1111, ["failed"])
+  expect shrunk(input, 1111, keep: ["failed"])
     == `{"jobs":[{"log":"[60 chars omitted]\nfailed\n[60 chars omitted]","_omitted_fields":2},`
       + "\"[2 elements omitted]\",{row}]}"
 }
@@ -110,7 +103,7 @@ test "a match in a protected field makes its row wanted" {
     + pad
     + `,"error":{"codes":["X"]}},`
     + `"[9 elements omitted]",{"error":{"X":1},"_omitted_fields":2},"[38 elements omitted]"]`
-  expect kept(batch, smallest.size, ["X"], protect: "error") == smallest
+  expect shrunk(batch, smallest.size, protect: "error", keep: ["X"]) == smallest
 }
 
 test "each field of a row keeps its rank, even if the row is many times the limit" {
@@ -118,11 +111,11 @@ test "each field of a row keeps its rank, even if the row is many times the limi
   batch = rows(3, [(0, id), (1, "{id}, {pad}, \"status\": \"X\""), (2, id)])
   smallest = `["[1 element omitted]",{"id":"iiiiiiiiiiiiiiiiiiii","_omitted_fields":3},`
     + `"[1 element omitted]"]`
-  expect kept(batch, smallest.size, ["X"], rank: "id") == smallest
+  expect shrunk(batch, smallest.size, rank: "id", keep: ["X"]) == smallest
 }
 
 test "a number isn't searched" {
-  expect kept("[{"1,".repeat(50)}404{",1".repeat(50)}]", 60, ["404"]).count("404") == 0
+  expect shrunk("[{"1,".repeat(50)}404{",1".repeat(50)}]", 60, keep: ["404"]).count("404") == 0
 }
 
 fn failed_every(period: Int, count: Int) -> Text {
@@ -133,7 +126,7 @@ fn failed_every(period: Int, count: Int) -> Text {
 }
 
 test "if the wanted rows don't all fit, the first and last stay, and the array's ends" {
-  expect kept(failed_every(10, 1000), 300, ["failed"])
+  expect shrunk(failed_every(10, 1000), 300, keep: ["failed"])
     == `[{"sku":0,"status":"ok"},"[4 elements omitted]",{"sku":5,"status":"failed"},`
       + `"[9 elements omitted]",{"sku":15,"status":"failed"},"[969 elements omitted]",`
       + `{"sku":985,"status":"failed"},"[9 elements omitted]",{"sku":995,"status":"failed"},`
@@ -141,7 +134,7 @@ test "if the wanted rows don't all fit, the first and last stay, and the array's
 }
 
 test "if there's room for just one wanted row, it's the last" {
-  expect kept(failed_every(10, 1000), 80, ["failed"])
+  expect shrunk(failed_every(10, 1000), 80, keep: ["failed"])
     == `["[995 elements omitted]",{"sku":995,"status":"failed"},"[4 elements omitted]"]`
 }
 
@@ -151,7 +144,7 @@ test "wanted parts that don't all fit share the room, and short fields stay besi
     + stack
     + `"},"rows":`
     + "{failed_every(10, 1000)},\"body\":\"{"b".repeat(9000)}\"}"
-  output = kept(input, 1000, ["failed", "Caused by:"])
+  output = shrunk(input, 1000, keep: ["failed", "Caused by:"])
   expect output.starts_with(`{"time":1700000000,"level":"error",`)
   for part in [`\nCaused by: 0\n`, `\nCaused by: 499"`, `{"sku":5,"status":"failed"}`, "995"] {
     expect output.contains(part)
@@ -162,26 +155,26 @@ test "wanted parts that don't all fit share the room, and short fields stay besi
 
 test "if an object's fields are too many for each to show its passage, fewer stay" {
   fields = List.filled_by(30, at => "\"job{at}\":\{\"log\":{amid("X failed", 300)},\"n\":1}")
-  output = kept("\{{fields.join(",")}}", 1200, ["X"])
+  output = shrunk("\{{fields.join(",")}}", 1200, keep: ["X"])
   expect output.count(`\nX failed\n`) == output.count("job") and output.count("job") >= 12
 }
 
 test "a row that's too large for its room keeps its match" {
   fields = List.filled_by(40, at => "\"field{at}\":{at}").join(",")
   row = each(amid("X is the cause", 400), "\{{fields},\"error\":{amid("X is the cause", 99)}}")
-  expect kept("[1,{row},2]", 150, ["X"]).contains(`\nX is the cause\n`)
+  expect shrunk("[1,{row},2]", 150, keep: ["X"]).contains(`\nX is the cause\n`)
 }
 
 test "a wanted row in the middle doesn't come in as one of the array's ends" {
   batch = rows(99, [10, 97, 98].map(at => (at, "\"status\": \"failed\"")))
-  output = kept(batch, each(60..140), ["failed"])
+  output = shrunk(batch, each(60..140), keep: ["failed"])
   expect output.contains(`"sku":10,`) or not output.contains(`"sku":97,`)
 }
 
 test "a deep record that was shrunk before takes no longer the second time" {
   nested = (`{"cause":`.repeat(30), `,"_omitted_fields":1}`.repeat(30))
   stack = "{"x".repeat(500)}Caused by: deadlock{"y".repeat(500)}"
-  expect kept("{nested.0}\{\"stack\":\"{stack}\"}{nested.1}", 969, ["Caused by: deadlock"])
+  expect shrunk("{nested.0}\{\"stack\":\"{stack}\"}{nested.1}", 969, keep: ["Caused by: deadlock"])
     == nested.0 + `{"stack":"[500 chars omitted]Caused by: deadlock[500 chars omitted]"}` + nested.1
 }
 
@@ -196,25 +189,27 @@ fn errors_with_cause() -> Text {
 
 test "a row that's too large keeps a match that's in an array inside it" {
   input = "\{\"errors\":{errors_with_cause()}}"
-  expect kept(input, each(102, 120, 500, 660), ["Caused by:"]).contains(`"Caused by: deadlock"`)
-  expect kept(input.replace(`"id":1,`, ""), 95, ["Caused by:"])
+  expect shrunk(input, each(102, 120, 500, 660), keep: ["Caused by:"])
+    .contains(`"Caused by: deadlock"`)
+  expect shrunk(input.replace(`"id":1,`, ""), 95, keep: ["Caused by:"])
     == `{"errors":[{"frames":["[20 elements omitted]","Caused by: deadlock",`
       + `"[19 elements omitted]"]}]}`
 }
 
 test "a row that's too large keeps the smaller row inside it" {
-  expect kept("\{\"rows\":[{among(71, 30, `"failed"`, _ => `"ok"`)}]}", 69, ["failed"])
+  expect shrunk("\{\"rows\":[{among(71, 30, `"failed"`, _ => `"ok"`)}]}", 69, keep: ["failed"])
     == `{"rows":[["[30 elements omitted]","failed","[40 elements omitted]"]]}`
 
   steps = among(25, 12, `{"n":12,"status":"failed"}`, at => "\{\"n\":{at},\"status\":\"ok\"}")
-  expect kept("\{\"jobs\":[\{\"steps\":{steps}}]}", 97, ["failed"])
+  expect shrunk("\{\"jobs\":[\{\"steps\":{steps}}]}", 97, keep: ["failed"])
     == `{"jobs":[{"steps":["[12 elements omitted]",{"n":12,"status":"failed"},`
       + `"[12 elements omitted]"]}]}`
 }
 
 test "rows that share the room each keep their match" {
   input = "\{{List.filled_by(40, at => "\"errors{at}\":{errors_with_cause()}").join(",")}}"
-  expect kept(input, each(6000, 16_384), ["Caused by:"]).count(`"Caused by: deadlock"`) == 40
+  expect shrunk(input, each(6000, 16_384), keep: ["Caused by:"]).count(`"Caused by: deadlock"`)
+    == 40
 }
 
 const no_connection = "java.sql.SQLTransientConnectionException: Connection is not available"
@@ -223,30 +218,30 @@ fn in_long_line(text: Str) -> Text { "\"{"a".repeat(500)}{text}{"b".repeat(600)}
 
 test "a passage that's too large keeps a long match whole" {
   input = "\{\"msg\":{in_long_line(no_connection)}}"
-  expect kept(input, 117, [no_connection])
+  expect shrunk(input, 117, keep: [no_connection])
     == "\{\"msg\":\"[500 chars omitted]{no_connection}[600 chars omitted]\"}"
-  expect kept(input, each(150, 500), [no_connection]).contains("aaa{no_connection}bbb")
+  expect shrunk(input, each(150, 500), keep: [no_connection]).contains("aaa{no_connection}bbb")
 }
 
 test "passages that share the room each keep their match" {
   input = "\{{List.filled_by(40, at => "\"m{at}\":{in_long_line(no_connection)}").join(",")}}"
-  expect kept(input, each(4631, 16_384), [no_connection]).count(no_connection) == 40
+  expect shrunk(input, each(4631, 16_384), keep: [no_connection]).count(no_connection) == 40
 }
 
 test "a passage that's too large keeps its last match, and then its first" {
   refused = "upstream connection refused by peer"
   input = "\{\"msg\":{in_long_line("{refused}{"-".repeat(90)}{refused}")}}"
-  expect kept(input, 83, [refused])
+  expect shrunk(input, 83, keep: [refused])
     == "\{\"msg\":\"[625 chars omitted]{refused}[600 chars omitted]\"}"
-  expect kept(input, 136, [refused])
+  expect shrunk(input, 136, keep: [refused])
     == "\{\"msg\":\"[500 chars omitted]{refused}[90 chars omitted]{refused}[600 chars omitted]\"}"
-  expect kept(input, 400, [refused]).count(refused) == 2
+  expect shrunk(input, 400, keep: [refused]).count(refused) == 2
 }
 
 test "of two passages, the last one's match gets the room first, even if it has to be cut" {
   input = in_long_line("{no_connection}{"-".repeat(500)}{no_connection}")
   (limit, count) = each((100, 0), (110, 1), (196, 1), (197, 2), (260, 2))
-  output = kept(input, limit, [no_connection])
+  output = shrunk(input, limit, keep: [no_connection])
   expect output.count(no_connection) == count
   expect output.count("java.sql.SQLTransientConnectionException") == max(count, 1)
 }
@@ -254,11 +249,11 @@ test "of two passages, the last one's match gets the room first, even if it has 
 test "a field whose match fits stays before one whose match is too long or too deep" {
   other = each(in_long_line(no_connection), deep(amid("X", 999), 25))
   input = "\{\"e\":\{\"a\":{amid("X", 999)},\"b\":{other}},\"c\":{other}}"
-  expect kept(input, each(100..120), ["X", no_connection]).contains("X")
+  expect shrunk(input, each(100..120), keep: ["X", no_connection]).contains("X")
 }
 
 test "short fields don't take the room that one of several matches needs" {
   long = in_long_line("X")
   smallest = `{"a":"[500 chars omitted]X[600 chars omitted]","_omitted_fields":2}`
-  expect kept("\{\"n\":1,\"a\":{long},\"b\":{long}}", smallest.size, ["X"]) == smallest
+  expect shrunk("\{\"n\":1,\"a\":{long},\"b\":{long}}", smallest.size, keep: ["X"]) == smallest
 }
