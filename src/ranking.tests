@@ -1,4 +1,4 @@
-import ./helpers { policy_of }
+import ./helpers { object, outcome_of, policy_of, quoted, shrunk }
 
 // `route` has the names that lead to a value, with spaces between them and [] for an array.
 fn rank_at(route: Str, protect: Str = "", rank: Str = "") -> Rank {
@@ -64,4 +64,13 @@ test "a place remembers each step of a path at most once" {
   var place = ranking.root()
   for _ in 0..32 { place = ranking.elements_of(place) }
   expect place.partial_matches.size == 5
+}
+
+test "a star stands for a name that has dots in it, such as a host's" {
+  status = quoted("s", 100)
+  host = object([("status", status), ("log", quoted("x", 500))])
+  input = object([("hosts", object([(each("cache", "db.example.com", "10.0.0.1"), host)]))])
+  expect shrunk(input, 200, protect: "hosts.*.status").contains(status)
+  expect shrunk(input, 200, rank: "hosts.*.status").contains(status)
+  expect outcome_of(input, 100, protect: "hosts.*.status") == :rejected(:protected_too_large)
 }

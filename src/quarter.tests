@@ -1,0 +1,42 @@
+// The quarter for short fields: that they get it, which get it first, and that there's only one.
+import ./helpers { among_short_fields, deep_names, in_long_line, object, quoted, shrunk }
+
+test "a huge field of the first rank leaves room for short ones below it" {
+  input = object([("stack", quoted("s", 900)), ("level", `"error"`), ("time", "1700000000")])
+  expect shrunk(input, 300, rank: "stack").ends_with(`s","level":"error","time":1700000000}`)
+}
+
+test "short fields before a first-ranked one stay, whatever its size" {
+  stack = quoted("s", each(500..2000))
+  input = object([("level", `"error"`), ("stack", stack), ("blob", quoted("b", 9000))])
+  expect shrunk(input, 500, rank: "stack").starts_with(`{"level":"error","stack":"sss`)
+}
+
+test "of the short fields below a huge one, the better-ranked stays, even if it's longer" {
+  input = object([("stack", quoted("s", 500)), ("a", quoted("a", 20)), ("b", quoted("b", 30))])
+  expect shrunk(input, 200, rank: "stack,b")
+    .ends_with("s\",\"b\":{quoted("b", 30)},\"_omitted_fields\":1}")
+}
+
+test "a better-ranked short field gets the quarter first, even if it's further down" {
+  message = "\"message\":{quoted("m", 40)}"
+  input = among_short_fields(["error"], "\{\"stack\":{quoted("E", 5000)},{message}}")
+  expect shrunk(input, 1000, rank: "error.stack,error.message").contains(message)
+}
+
+test "short fields don't take the room that one of several matches needs" {
+  long = in_long_line("X")
+  smallest = `{"a":"[500 chars omitted]X[600 chars omitted]","_omitted_fields":2}`
+  expect shrunk("\{\"n\":1,\"a\":{long},\"b\":{long}}", smallest.size, keep: ["X"]) == smallest
+}
+
+test "a nested first rank gives up just one quarter of its room" {
+  input = among_short_fields(deep_names, quoted("E", 50_000))
+  output = shrunk(input, 4096, rank: "event.error.cause.stack")
+  expect output.count("E") >= 2900 and output.count(quoted("v", 30)) >= 24
+}
+
+test "nested wanted parts give up just one quarter of their room" {
+  input = among_short_fields(deep_names, quoted("E", 50_000))
+  expect shrunk(input, 4096, keep: ["E"]).count("E") >= 2900
+}
