@@ -8,6 +8,11 @@ test "a number or a name that's over the limit is left out whole" {
   expect shrunk("\{{quoted("k", 99)}:1,\"a\":2}", 50) == `{"a":2,"_omitted_fields":1}`
 }
 
+test "a number that's over the limit leaves a note, beside a protected field too" {
+  expect shrunk(object([("id", "8"), ("n", "9".repeat(100))]), 60, protect: "id")
+    == `{"id":8,"n":"[100 chars omitted]"}`
+}
+
 test "a protected field that's over the limit rejects the record" {
   expect outcome_of("\{\"id\":{quoted("x", 99)}}", 50, protect: "id")
     == :rejected(:protected_too_large)
@@ -18,6 +23,8 @@ test "a protected field that's over the limit rejects the record" {
 test "a very deep branch is kept whole or summarized" {
   expect shrunk(deep("[[1,2]]", 32) + " ", 71) == deep("[[1,2]]", 32)
   expect shrunk(deep(object([("a", "[1,2]"), ("b", quoted("x", 999))]), 32), 200)
+    == deep(`{"_omitted_fields":2}`, 32)
+  expect shrunk(deep(object([("a", quoted("x", 100)), ("b", "[1,2,3]")]), 32), 90)
     == deep(`{"_omitted_fields":2}`, 32)
 }
 

@@ -32,3 +32,10 @@ test "of two passages, the last one's match gets the room first, even if it has 
   expect output.count(no_connection) == count
   expect output.count("java.sql.SQLTransientConnectionException") == max(count, 1)
 }
+
+test "a last match that can't fit keeps its start, with a little of what's before it" {
+  text = "{"a".repeat(300)}{no_connection}{"-".repeat(500)}{no_connection}{"b".repeat(300)}"
+  expect shrunk("\{\"msg\":\"{text}\"}", 108, keep: [no_connection])
+    == `{"msg":"[864 chars omitted]-----java.sql.SQLTransientConnectionException: Connection is`
+      + `[314 chars omitted]"}`
+}

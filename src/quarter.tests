@@ -24,6 +24,22 @@ test "a better-ranked short field gets the quarter first, even if it's further d
   expect shrunk(input, 1000, rank: "error.stack,error.message").contains(message)
 }
 
+// Writes eight short fields, whose names start with this letter.
+fn eight_fields(letter: Str) -> Text {
+  List.filled_by(8, index => "\"{letter}{index}\":{quoted("v", 20)}").join(",")
+}
+
+test "the quarter goes to the best rank, and then to the outermost" {
+  code = `"code":"DB_DEADLOCK_DETECTED"`
+  error = "\{\"stack\":{quoted("E", 2000)},{code},{eight_fields("e")}}"
+  input = "\{\"event\":\{\"error\":{error},{eight_fields("d")}},{eight_fields("t")}}"
+  stack = "\"{"E".repeat(115)}[1770 chars omitted]{"E".repeat(115)}\""
+  expect shrunk(input, 400, rank: "event.error.stack,event.error.code")
+    == "\{\"event\":\{\"error\":\{\"stack\":{stack},{code},"
+      + `"_omitted_fields":8},"_omitted_fields":8},`
+      + "\"t0\":{quoted("v", 20)},\"_omitted_fields\":7}"
+}
+
 test "short fields don't take the room that one of several matches needs" {
   long = in_long_line("X")
   smallest = `{"a":"[500 chars omitted]X[600 chars omitted]","_omitted_fields":2}`

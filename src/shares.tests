@@ -36,6 +36,14 @@ test "an element of up to a quarter of the room comes in whole" {
     == "[{row},{row},\"[6 elements omitted]\",{row},{row}]"
 }
 
+test "a string and an array share the room, and no character is split" {
+  message = "\"{"é".repeat(40)}{"😀".repeat(40)}\""
+  frames = "[{List.filled_by(300, index => "{index + 1}").join(",")}]"
+  expect shrunk(object([("level", `"error"`), ("msg", message), ("frames", frames)]), 120)
+    == `{"level":"error","msg":"ééééé[73 chars omitted]😀😀",`
+      + `"frames":[1,2,3,4,5,6,"[292 elements omitted]",299,300]}`
+}
+
 test "a lower rank is cut first, even if it's smaller" {
   input = object([("a", quoted("a", 50)), ("b", object([("c", quoted("c", 100))]))])
   expect shrunk(input, 141, rank: "b.c")
@@ -87,6 +95,11 @@ test "a dropped field with a note's name takes no room from those that stay" {
   expected = `{"id":7,"_omitted_fields":1}`
   expect shrunk(input, expected.size, protect: "id") == expected
   expect shrunk(input, expected.size, rank: "id") == expected
+}
+
+test "a field with a note's name stays beside a protected one, and the note takes another" {
+  input = object([("id", "7"), ("_omitted_fields", "3"), ("k".repeat(50), quoted("x", 50))])
+  expect shrunk(input, 60, protect: "id") == `{"id":7,"_omitted_fields":3,"_omitted_fields_2":1}`
 }
 
 test "a field with a note's name only stays if there's room for the longer note too" {

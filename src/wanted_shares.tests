@@ -40,6 +40,13 @@ test "if the wanted rows don't all fit, the first and last stay, and the array's
       + `"[3 elements omitted]",{"sku":999,"status":"ok"}]`
 }
 
+test "of the wanted rows between the first and the last, the later gets the room first" {
+  expect shrunk("\{\"rows\":{failed_every(10, 100).replace(" ", "")}}", 214, keep: ["failed"])
+    == `{"rows":[{"sku":0,"status":"ok"},"[4 elements omitted]",{"sku":5,"status":"failed"},`
+      + `"[79 elements omitted]",{"sku":85,"status":"failed"},"[9 elements omitted]",`
+      + `{"sku":95,"status":"failed"},"[4 elements omitted]"]}`
+}
+
 test "if there's room for just one wanted row, it's the last" {
   expect shrunk(failed_every(10, 1000), 80, keep: ["failed"])
     == `["[995 elements omitted]",{"sku":995,"status":"failed"},"[4 elements omitted]"]`
@@ -107,6 +114,15 @@ test "a row that's too large keeps the smaller row inside it" {
   expect shrunk("\{\"jobs\":[\{\"steps\":{steps}}]}", 97, keep: ["failed"])
     == `{"jobs":[{"steps":["[12 elements omitted]",{"n":12,"status":"failed"},`
       + `"[12 elements omitted]"]}]}`
+}
+
+test "a row that's too large keeps its ranked field, and the smaller row inside it" {
+  steps = among(41, 20, `"failed"`, _ => `"ok"`)
+  job = "\{\"id\":7,\"pad\":\"{"p".repeat(300)}\",\"steps\":{steps}}"
+  input = "\{\"jobs\":{among(91, 30, job, _ => `"skipped"`)}}"
+  expect shrunk(input, 154, rank: "jobs.id", keep: ["failed"])
+    == `{"jobs":["[30 elements omitted]",{"id":7,"steps":["[20 elements omitted]","failed",`
+      + `"[20 elements omitted]"],"_omitted_fields":1},"[60 elements omitted]"]}`
 }
 
 test "rows that share the room each keep their match" {

@@ -49,6 +49,13 @@ for name in ["errors", "/dev/stderr"]:
 # Pipes and devices work too.
 assert shell("logfit --rejects /dev/stderr") == (1, b"1\n2\n", b"panic\n" + MESSAGE)
 assert shell("logfit --rejects /dev/null > /dev/null") == (1, b"", MESSAGE)
+records = b'{"a":1}\n[%s]\n{"n":NaN}\n{"a":2}\n' % b",".join(b"%d" % n for n in range(50))
+assert shell('"$PROGRAM" --limit 24 --rejects /dev/null', records) == (
+    1,
+    b'{"a":1}\n{"a":2}\n',
+    b"logfit: line 2 rejected: it can't be shrunk to 24 bytes\n"
+    b"logfit: line 3 rejected: invalid JSON at byte 6\n",
+)
 os.mkfifo("pipe")
 script = "cat pipe > piped & logfit --rejects pipe; code=$?; wait; exit $code"
 assert shell(script, RECORDS + b"again")[:2] == (1, b"1\n2\n")
@@ -80,7 +87,7 @@ for letter, lines in inputs.items():
     assert [line for line in saved if line.startswith(letter)] == lines
 
 
-def share_a_pipe(script, inputs, pause=0):
+def share_a_pipe(script, inputs, pause):
     """Runs a script for each input at once. Returns their exit codes, and what the pipe got."""
     runs = []
     reader = os.open("pipe", os.O_RDONLY | os.O_NONBLOCK)
@@ -106,30 +113,26 @@ def read_slowly(reader, pause):
     return b"".join(pieces)
 
 
-inputs = {letter: [letter * 20_000] * 300 for letter in [b"a", b"b"]}
-codes, saved = share_a_pipe("--rejects pipe 2> /dev/null", inputs)
-spoiled = [line for line in saved if line not in (b"a" * 20_000, b"b" * 20_000)]
-assert (codes, len(saved), len(spoiled)) == ([1, 1], 600, 0), (codes, len(saved), len(spoiled))
-
 # However the runs come to share it, the pipe gets just their lines and messages, each one whole.
+# `burst` is how many long lines each run starts with, so that all of them write without a break.
 rng = random.Random(0)
-for script, pause in [
-    ("--rejects pipe 2> /dev/null", 0),
-    ("--rejects pipe 2> /dev/null", 0.002),
-    ("--rejects /dev/fd/3 3>&2 2> /dev/null", 0),
-    ("--rejects pipe", 0),
-    ("--rejects /dev/stderr", 0),
-    ("--rejects /dev/stderr", 0.002),
+for script, pause, burst in [
+    ("--rejects pipe 2> /dev/null", 0, 300),
+    ("--rejects pipe 2> /dev/null", 0.002, 0),
+    ("--rejects /dev/fd/3 3>&2 2> /dev/null", 0, 0),
+    ("--rejects pipe", 0, 0),
+    ("--rejects /dev/stderr", 0, 0),
+    ("--rejects /dev/stderr", 0.002, 0),
 ]:
     inputs = {}
     for letter in [b"a", b"b", b"c", b"d"]:
         sizes = rng.choices([1, 100, 4095, 4096, 20_000, 70_000], k=60) + [1_200_000]
         rng.shuffle(sizes)
-        inputs[letter] = [letter * size for size in sizes]
+        inputs[letter] = [letter * size for size in [20_000] * burst + sizes]
     codes, received = share_a_pipe(script, inputs, pause)
     message = rb"logfit: line \d+ rejected: invalid JSON at byte 1"
     saved = [line for line in received if not re.fullmatch(message, line)]
-    assert codes == [1, 1, 1, 1] and len(saved) == 4 * 61, (script, codes, len(saved))
+    assert codes == [1, 1, 1, 1] and len(saved) == 4 * (burst + 61), (script, codes, len(saved))
     for letter, lines in inputs.items():
         assert [line for line in saved if line.startswith(letter)] == lines, script
 
