@@ -31,7 +31,7 @@ spec fn OpenLeaf.original(self) -> Leaf {
 // The rank of the value that this token begins.
 pub spec fn Builder.rank_of(self, token: Token, ranking: Ranking) -> Rank {
   parent = @branches.last() else return ranking.last_rank
-  is_deep = @branches.size == max_levels and token is :begin(:object | :array)
+  is_deep = @branches.size == max_nesting and token is :begin(:object | :array)
   if is_deep { ranking.best_rank_within(parent.child_place) } else { parent.child_place.rank }
 }
 

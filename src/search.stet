@@ -1,8 +1,8 @@
 // Follows a record's tokens, and tells the builder which parts `--keep` makes wanted. It only gives
 // advice, so no mistake here can spoil a note or a protected field.
-import ./builder { max_levels }
 import ./lexer { Kind, Token }
 import ./passages { Finder, Needle, Passage }
+import ./value { max_nesting }
 
 // The most bytes that an array's element can have and be a row, not counting whitespace.
 const max_row_size = 1000
@@ -28,7 +28,7 @@ pub fn Search.add(edit self, token: Token, bytes: [u8], needles: [Needle]) {
   match token {
     :begin(kind) => {
       is_element = @open.last()?.kind == :array
-      if @depth <= max_levels {
+      if @depth <= max_nesting {
         @open.push(Open { kind, is_element, start: @offset - bytes.size })
       }
 
@@ -40,7 +40,7 @@ pub fn Search.add(edit self, token: Token, bytes: [u8], needles: [Needle]) {
     }
     :end => {
       @depth -= 1
-      if @depth <= max_levels { @close() }
+      if @depth <= max_nesting { @close() }
     }
     :separator => {}
   }

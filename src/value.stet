@@ -8,6 +8,9 @@ import ./original { Member, Original, Verbatim, own_count }
 import ./ranking { Rank, protected_rank }
 import ./short_runs { ShortRun }
 
+// A branch inside this many others is read as a block. That bounds the recursion.
+pub const max_nesting = 32
+
 pub type Value = block(Block) | text(Rank, Excerpt) | branch(Branch)
 
 // What the value was before anything was removed. The claims on Block, Excerpt and Branch say how
