@@ -97,24 +97,24 @@ fn OpenBranch.last_short_run(self, best_rank: Rank, policy: Policy) -> List<Chil
 
   // Later fields may take the note's name, but no record within the limit has this many.
   variant = policy.limit
-  var level = best_rank
-  while level < policy.ranking.last_rank {
-    runs = short_runs.find(@is_object, @children, @total, level, variant)
+  var rank = best_rank
+  while rank < policy.ranking.last_rank {
+    runs = short_runs.find(@is_object, @children, @total, rank, variant)
     if runs.last() is some(run) and run.to == @children.size {
-      return @children[run.from..].filter(child => child.value.best_rank() > level)
+      return @children[run.from..].filter(child => child.value.best_rank() > rank)
     }
 
-    level = @rank_after(level, policy.ranking)
+    rank = @next_child_rank(rank, policy.ranking)
   }
 
   []
 }
 
 // Returns the next rank that any of its children has, or else the last.
-fn OpenBranch.rank_after(self, level: Rank, ranking: Ranking) -> Rank {
+fn OpenBranch.next_child_rank(self, rank: Rank, ranking: Ranking) -> Rank {
   var next = ranking.last_rank
   for child in @children {
-    if child.value.best_rank() > level { next = min(next, child.value.best_rank()) }
+    if child.value.best_rank() > rank { next = min(next, child.value.best_rank()) }
   }
 
   next

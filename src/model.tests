@@ -199,11 +199,11 @@ pub fn Node.largest_whole(self) -> Int {
   }
 }
 
-// Splits a text into stretches, and says of each whether it's ranked below this level.
-fn stretches(characters: [Text], ranks: [Int], level: Int) -> List<(List<Text>, Bool)> {
+// Splits a text into stretches, and says of each whether it's ranked below this rank.
+fn stretches(characters: [Text], ranks: [Int], whole_rank: Int) -> List<(List<Text>, Bool)> {
   var parts = List<(List<Text>, Bool)>()
   for at, character in characters {
-    if parts.last()?.1 != (ranks[at] > level) { parts.push(([], ranks[at] > level)) }
+    if parts.last()?.1 != (ranks[at] > whole_rank) { parts.push(([], ranks[at] > whole_rank)) }
     parts[parts.size - 1].0.push(character)
   }
 
@@ -211,12 +211,12 @@ fn stretches(characters: [Text], ranks: [Int], level: Int) -> List<(List<Text>, 
 }
 
 // Writes all of this rank or better, with notes for the rest.
-pub fn Node.pruned(self, level: Int) -> Text {
+pub fn Node.pruned(self, whole_rank: Int) -> Text {
   var parts = List<Text>(), missing = 0
   match @shape {
-    :whole(text, summary) => if @rank <= level { text } else { summary }
+    :whole(text, summary) => if @rank <= whole_rank { text } else { summary }
     :text(characters, ranks) => {
-      parts = stretches(characters, ranks, level).map(((stretch, may_go)) => {
+      parts = stretches(characters, ranks, whole_rank).map(((stretch, may_go)) => {
         if may_go { "[{stretch.size} chars omitted]" } else { stretch.join("") }
       })
 
@@ -224,13 +224,13 @@ pub fn Node.pruned(self, level: Int) -> Text {
     }
     :array(items) => {
       for item in items {
-        if item.best_rank() > level {
+        if item.best_rank() > whole_rank {
           missing += 1
           continue
         }
 
         if missing > 0 { parts.push(elements_note(missing)) }
-        parts.push(item.pruned(level))
+        parts.push(item.pruned(whole_rank))
         missing = 0
       }
 
@@ -238,8 +238,8 @@ pub fn Node.pruned(self, level: Int) -> Text {
       "[{parts.join(",")}]"
     }
     :object(fields) => {
-      kept = fields.filter(((_, field)) => field.best_rank() <= level)
-      parts = kept.map(((name, field)) => "\"{name}\":{field.pruned(level)}")
+      kept = fields.filter(((_, field)) => field.best_rank() <= whole_rank)
+      parts = kept.map(((name, field)) => "\"{name}\":{field.pruned(whole_rank)}")
       note = fields_note(fields.size - kept.size, kept.map(((name, _)) => name))
       if kept.size < fields.size { parts.push(note) }
       "\{{parts.join(",")}}"
@@ -251,13 +251,17 @@ fn lowest(sizes: [Int]) -> Int { sizes.min() else panic("there's always a way") 
 
 // Returns the size of the smallest way to write it with all of this rank or better. It searches,
 // and has no view of what's worth keeping.
-pub fn Node.least_size(self, level: Int) -> Int {
+pub fn Node.least_size(self, whole_rank: Int) -> Int {
   match @shape {
-    :whole(text, summary) => if @rank <= level { text.size } else { min(text.size, summary.size) }
-    :text(characters, ranks) =>
-      2 + stretches(characters, ranks, level).sum(((part, may_go)) => least_text_size(part, may_go))
-    :array(items) => max(2, 1 + least_items_size(items, level))
-    :object(fields) => max(2, 1 + least_fields_size(fields, level))
+    :whole(text, summary) => if @rank <= whole_rank {
+      text.size
+    } else {
+      min(text.size, summary.size)
+    }
+    :text(characters, ranks) => 2 + stretches(characters, ranks, whole_rank)
+      .sum(((part, may_go)) => least_text_size(part, may_go))
+    :array(items) => max(2, 1 + least_items_size(items, whole_rank))
+    :object(fields) => max(2, 1 + least_fields_size(fields, whole_rank))
   }
 }
 
@@ -277,11 +281,11 @@ fn least_text_size(characters: [Text], may_cut: Bool) -> Int {
 }
 
 // Here and below, each item, field and note is counted with a comma after it.
-fn least_items_size(items: [Node], level: Int) -> Int {
-  is_needed = items.map(item => item.best_rank() <= level)
+fn least_items_size(items: [Node], whole_rank: Int) -> Int {
+  is_needed = items.map(item => item.best_rank() <= whole_rank)
   var best: List<Int> = [0]  // The answer for the first so many items.
   for at, item in items {
-    var size = best[at] + item.least_size(level) + 1
+    var size = best[at] + item.least_size(whole_rank) + 1
     for from in reverse 0..=at {
       if is_needed[from] { break }
       size = min(size, best[from] + elements_note(at + 1 - from).size + 1)
@@ -293,13 +297,14 @@ fn least_items_size(items: [Node], level: Int) -> Int {
   best[items.size]
 }
 
-fn least_fields_size(fields: [(Text, Node)], level: Int) -> Int {
+fn least_fields_size(fields: [(Text, Node)], whole_rank: Int) -> Int {
   // The note depends on how many fields go, and on which names like its own stay. This has the
   // least size of the fields so far for each of those.
   var best = Map<(Int, List<Text>), Int>()
   best[(0, [])] = 0
   for (name, field) in fields {
-    (cost, may_go) = ("\"{name}\":,".size + field.least_size(level), field.best_rank() > level)
+    (cost, may_go) =
+      ("\"{name}\":,".size + field.least_size(whole_rank), field.best_rank() > whole_rank)
     rival: List<Text> = if decoded(name).starts_with("_omitted_fields") { [name] } else { [] }
     var next = Map<(Int, List<Text>), Int>()
     for (gone, names), size in best {
@@ -346,7 +351,7 @@ fn is_cut_text(
   characters: [Text],
   ranks: [Int],
   output: Str,
-  level: Int,
+  whole_rank: Int,
   is_after_gap: Bool = false,
 ) -> Bool {
   var rest = output, may_omit = not is_after_gap
@@ -354,8 +359,8 @@ fn is_cut_text(
     if may_omit and count_in(rest) is some(count) and 0 < count <= characters.size - at {
       end = at + count
       if rest.strip_prefix("[{count} chars omitted]") is some(after)
-          and ranks[at..end].all(rank => rank > level)
-          and is_cut_text(characters[end..], ranks[end..], after, level, true) {
+          and ranks[at..end].all(rank => rank > whole_rank)
+          and is_cut_text(characters[end..], ranks[end..], after, whole_rank, true) {
         return true
       }
     }
@@ -384,28 +389,34 @@ fn keeps_ends(items: [Node], kept: [Int]) -> Bool {
 }
 
 // The earlier parts have accounted for the items before `at`, and `kept` lists those that stayed.
-fn is_cut_array(items: [Node], parts: [Text], level: Int, at: Int = 0, kept: [Int] = []) -> Bool {
+fn is_cut_array(
+  items: [Node],
+  parts: [Text],
+  whole_rank: Int,
+  at: Int = 0,
+  kept: [Int] = [],
+) -> Bool {
   [part, ..] = parts else return at == items.size and keeps_ends(items, kept)
-  if items.get(at) is some(item) and item.allows(part, level) {
-    if is_cut_array(items, parts[1..], level, at + 1, kept + [at]) { return true }
+  if items.get(at) is some(item) and item.allows(part, whole_rank) {
+    if is_cut_array(items, parts[1..], whole_rank, at + 1, kept + [at]) { return true }
   }
 
   count = count_in(part.trim_prefix("\"")) else return false
   part == elements_note(count)
     and 0 < count <= items.size - at
-    and items[at..at + count].all(item => item.best_rank() > level)
-    and is_cut_array(items, parts[1..], level, at + count, kept)
+    and items[at..at + count].all(item => item.best_rank() > whole_rank)
+    and is_cut_array(items, parts[1..], whole_rank, at + count, kept)
 }
 
 // Says whether the parts are some of the fields, in order.
-fn are_kept_fields(fields: [(Text, Node)], parts: [Text], level: Int) -> Bool {
+fn are_kept_fields(fields: [(Text, Node)], parts: [Text], whole_rank: Int) -> Bool {
   // These are the numbers of parts that the fields so far could account for.
   var counts = Set.of([0])
   for (name, field) in fields {
-    var next = if field.best_rank() > level { copy counts } else { Set<Int>() }
+    var next = if field.best_rank() > whole_rank { copy counts } else { Set<Int>() }
     for count in counts {
       value = parts.get(count)?.strip_prefix("\"{name}\":") else continue
-      if field.allows(value, level) { next.add(count + 1) }
+      if field.allows(value, whole_rank) { next.add(count + 1) }
     }
 
     counts = next
@@ -414,8 +425,8 @@ fn are_kept_fields(fields: [(Text, Node)], parts: [Text], level: Int) -> Bool {
   counts.has(parts.size)
 }
 
-fn is_cut_object(fields: [(Text, Node)], parts: [Text], level: Int) -> Bool {
-  if parts.size == fields.size and are_kept_fields(fields, parts, level) { return true }
+fn is_cut_object(fields: [(Text, Node)], parts: [Text], whole_rank: Int) -> Bool {
+  if parts.size == fields.size and are_kept_fields(fields, parts, whole_rank) { return true }
   if not 0 < parts.size <= fields.size { return false }
 
   kept = parts[..parts.size - 1]
@@ -423,19 +434,20 @@ fn is_cut_object(fields: [(Text, Node)], parts: [Text], level: Int) -> Bool {
     .map(((name, _)) => name)
     .filter(name => kept.any(part => part.starts_with("\"{name}\":")))
   parts[kept.size] == fields_note(fields.size - kept.size, names)
-    and are_kept_fields(fields, kept, level)
+    and are_kept_fields(fields, kept, whole_rank)
 }
 
 // Says whether `output`, which is valid JSON, is this value as it was spelled, with exact notes for
-// what's gone, and nothing gone of rank `level` or better. Names may be repeated, and the input may
+// what's gone, and nothing gone of `whole_rank` or better. Names may be repeated, and the input may
 // look like a note, so it's enough that one reading of the output is right.
-pub fn Node.allows(self, output: Str, level: Int) -> Bool {
+pub fn Node.allows(self, output: Str, whole_rank: Int) -> Bool {
   match @shape {
-    :whole(text, summary) => output == text or (@rank > level and output == summary)
+    :whole(text, summary) => output == text or (@rank > whole_rank and output == summary)
     :text(characters, ranks) =>
-      output.starts_with("\"") and is_cut_text(characters, ranks, output[1..], level)
-    :array(items) => output.starts_with("[") and is_cut_array(items, parts_of(output), level)
-    :object(fields) => output.starts_with("\{") and is_cut_object(fields, parts_of(output), level)
+      output.starts_with("\"") and is_cut_text(characters, ranks, output[1..], whole_rank)
+    :array(items) => output.starts_with("[") and is_cut_array(items, parts_of(output), whole_rank)
+    :object(fields) =>
+      output.starts_with("\{") and is_cut_object(fields, parts_of(output), whole_rank)
   }
 }
 

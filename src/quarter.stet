@@ -20,7 +20,12 @@ fn reserve_glimpses(
 
   // The rank's room is what the better ranks leave, less the names and notes on the way to it.
   Reach { way, last_match, .. } = reach_in(branch, cut_rank)
-  taken = if way is some(size) and size <= budget { size } else { branch.need(cut_rank - 1) }
+  taken = if way is some(size) and size <= budget {
+    size
+  } else {
+    branch.need(previous_rank(cut_rank))
+  }
+
   own_quarter = (budget - taken) / 4
   left = quarter.left else own_quarter
 
@@ -29,7 +34,7 @@ fn reserve_glimpses(
   if last_match <= budget { allowance = min(allowance, budget - last_match) }
 
   var offers = glimpse_offers(branch, grants, cut_rank)
-  if offers.any(each => each.rank > branch.rank_after(cut_rank)) {
+  if offers.any(each => each.rank > branch.next_possible_rank(cut_rank)) {
     offers.append(offers_further_down(branch, cut_rank))
   }
 
@@ -40,10 +45,8 @@ fn reserve_glimpses(
 fn glimpse_offers(branch: Branch, grants: Grants, cut_rank: Rank) -> List<Offer> {
   var offers = List<Offer>()
   for index, child in branch.children {
-    need = child.value.need_if_kept(cut_rank)
-    is_below = need is none or need == child.value.need_if_kept(cut_rank - 1)
     is_middle_element = not branch.is_object and 0 < child.position < branch.total - 1
-    if not is_below or is_middle_element { continue }
+    if is_middle_element or child.holds(cut_rank) { continue }
 
     size = min(child.value.size(), (grants[index] else child.value.least_size()) + glimpse_size)
     offers.push(offer(branch, grants, index, size))
@@ -61,7 +64,7 @@ fn offers_further_down(branch: Branch, cut_rank: Rank) -> List<Offer> {
     :branch(inner) = branch.children[index].value else continue
     if inner.is_row { continue }
 
-    for each in glimpse_offers(inner, least_grants(inner, cut_rank - 1), cut_rank) {
+    for each in glimpse_offers(inner, least_grants(inner, previous_rank(cut_rank)), cut_rank) {
       offers.push(Offer { ..each, index: none })
     }
 

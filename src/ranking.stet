@@ -3,7 +3,8 @@ import ./characters
 import ./field_path { FieldPath, Step }
 
 // Lower ranks are worth more. The ranked paths have 2, 4 and so on, and unlisted fields come after
-// them. The odd number before each is for the parts of that rank that `--keep` makes wanted.
+// them. The odd number before each is for the parts of that rank that `--keep` makes wanted. Other
+// modules only rely on their order, and go from one to another by the functions below.
 pub type Rank = Size
 pub const protected_rank: Rank = 0
 
@@ -14,6 +15,19 @@ pub fn wanted(rank: Rank) -> Rank {
   claim (result == protected_rank) == (rank == protected_rank)
 
   if rank == protected_rank or is_wanted(rank) { rank } else { rank - 1 }
+}
+
+// Undoes `wanted`.
+pub fn unwanted(rank: Rank) -> Rank {
+  if is_wanted(rank) { rank + 1 } else { rank }
+}
+
+// Returns the worst of the ranks that are better than this one, which mustn't be protected.
+pub fn previous_rank(rank: Rank) -> Rank { rank - 1 }
+
+// Returns the best of the ranks that are worse than this one, with or without the wanted ones.
+pub fn next_rank(rank: Rank, with_wanted: Bool) -> Rank {
+  if with_wanted or is_wanted(rank) { rank + 1 } else { rank + 2 }
 }
 
 type Rule { path: FieldPath, rank: Rank }

@@ -1,44 +1,38 @@
 // Works out how many bytes a value takes to show some of a rank that it can't keep whole.
 part of shares
 
-// A child holds a rank if it has something of just that rank, unless it takes no more bytes to keep
-// that than the better ranks alone.
-fn holds(child: Child, level: Rank) -> Bool {
-  child.value.need_if_kept(level) is some(need) and need != child.value.need_if_kept(level - 1)
-}
-
 // Returns the indexes of the first and last holders, or of the only one. Each branch of a deep
 // record looks all the way down, so it would be slow to look into them all.
-fn outer_holders(branch: Branch, level: Rank) -> List<Int> {
-  first = branch.children.find_where(child => holds(child, level)) else return []
-  last = branch.children[first + 1..].find_last_where(child => holds(child, level))
+fn outer_holders(branch: Branch, rank: Rank) -> List<Int> {
+  first = branch.children.find_where(child => child.holds(rank)) else return []
+  last = branch.children[first + 1..].find_last_where(child => child.holds(rank))
   if last is some(after_first) { [first, first + 1 + after_first] } else { [first] }
 }
 
 // A branch's only holder of some rank, and the fewest bytes that the rest of the branch takes.
 type LoneHolder { index: Int, size_around: Int }
 
-fn lone_holder(branch: Branch, level: Rank) -> LoneHolder? {
-  [index] = outer_holders(branch, level) else return none
-  LoneHolder { index, size_around: branch.need(level) - branch.children[index].value.need(level) }
+fn lone_holder(branch: Branch, rank: Rank) -> LoneHolder? {
+  [index] = outer_holders(branch, rank) else return none
+  LoneHolder { index, size_around: branch.need(rank) - branch.children[index].value.need(rank) }
 }
 
 // Returns the bytes in which a value keeps whole as much as it must, given this much room. For a
 // wanted rank, that's all of it, or else what's inside a row that's too large, or else some of its
 // matches. For any other, it's just the frame. It's none if not even the least of those fits.
-fn vital_size(value: Value, level: Rank, room: Int) -> Int? {
-  if not ranking.is_wanted(level) { return if_within(reach_of(value, level).frame, room) }
-  if value.need(level) <= room { return value.need(level) }
+fn vital_size(value: Value, rank: Rank, room: Int) -> Int? {
+  if not ranking.is_wanted(rank) { return if_within(reach_of(value, rank).frame, room) }
+  if value.need(rank) <= room { return value.need(rank) }
 
   match value {
     :block(_) => none
     :text(_, excerpt) => excerpt.vital_size(room)
-    :branch(branch) if branch.need(level) <= room => branch.need(level)
-    :branch(branch) if lone_holder(branch, level) is some(lone) => {
+    :branch(branch) if branch.need(rank) <= room => branch.need(rank)
+    :branch(branch) if lone_holder(branch, rank) is some(lone) => {
       holder = branch.children[lone.index].value
-      lone.size_around + try vital_size(holder, level, room - lone.size_around)
+      lone.size_around + try vital_size(holder, rank, room - lone.size_around)
     }
-    :branch(_) => if_within(reach_of(value, level).last_match, room)
+    :branch(_) => if_within(reach_of(value, rank).last_match, room)
   }
 }
 
@@ -59,22 +53,22 @@ fn Reach.of_summary(size: Int) -> Reach {
   Reach { frame: size, last_match: size, glimpse: size + glimpse_size }
 }
 
-fn reach_of(value: Value, level: Rank) -> Reach {
-  summary = Reach.of_summary(value.need(level - 1))
+fn reach_of(value: Value, rank: Rank) -> Reach {
+  summary = Reach.of_summary(value.need(previous_rank(rank)))
   reach = match value {
-    :text(_, excerpt) if ranking.is_wanted(level) => Reach {
+    :text(_, excerpt) if ranking.is_wanted(rank) => Reach {
       ..summary,
       last_match: excerpt.last_match_size(),
     }
     :text(..) | :block(_) => summary
     :branch(branch) if branch.is_row => {
-      inner = reach_in(branch, level)
+      inner = reach_in(branch, rank)
       Reach { ..inner, way: none, glimpse: max(inner.glimpse, summary.glimpse) }
     }
-    :branch(branch) => reach_in(branch, level)
+    :branch(branch) => reach_in(branch, rank)
   }
 
-  need = value.need(level)
+  need = value.need(rank)
   Reach {
     ..reach,
     frame: min(reach.frame, need),
@@ -83,20 +77,24 @@ fn reach_of(value: Value, level: Rank) -> Reach {
   }
 }
 
-fn reach_in(branch: Branch, level: Rank) -> Reach {
-  holders = if branch.rank == level { [] } else { outer_holders(branch, level) }
+fn reach_in(branch: Branch, rank: Rank) -> Reach {
+  holders = if branch.rank == rank { [] } else { outer_holders(branch, rank) }
   reaches = holders.last_items(if branch.is_object { 2 } else { 1 })
-    .map(index => { (index, reach_of(branch.children[index].value, level)) })
+    .map(index => { (index, reach_of(branch.children[index].value, rank)) })
 
   cheapest =
     reaches.min_by(((index, reach)) => branch.children[index].label.size + reach.last_match)
-  (holder, inner) = cheapest else return Reach.of_summary(branch.need(level - 1))
+  (holder, inner) = cheapest else return Reach.of_summary(branch.need(previous_rank(rank)))
   around = branch.size_with(index => {
-    if index == holder { 0 } else { branch.children[index].value.need_if_kept(level - 1) }
+    if index == holder {
+      0
+    } else {
+      branch.children[index].value.need_if_kept(previous_rank(rank))
+    }
   })
 
   Reach {
-    way: inner.way.map(way => around + way) else branch.need(level - 1),
+    way: inner.way.map(way => around + way) else branch.need(previous_rank(rank)),
     frame: around + inner.frame,
     last_match: around + inner.last_match,
     glimpse: around + inner.glimpse,
@@ -112,7 +110,7 @@ fn Reach.least_within(self, room: Int) -> Int {
 
 // Returns the fewest bytes in which a value is worth keeping for the sake of this rank. If the rank
 // is further down, then with any fewer, all of them would go to lower ones.
-fn frame_size(value: Value, level: Rank) -> Int {
-  is_further_down = value.best_rank() == level and value.rank() > level
-  if is_further_down { reach_of(value, level).frame } else { value.least_size() }
+fn frame_size(value: Value, rank: Rank) -> Int {
+  is_further_down = value.best_rank() == rank and value.rank() > rank
+  if is_further_down { reach_of(value, rank).frame } else { value.least_size() }
 }

@@ -13,9 +13,9 @@ const repeats_allowed = json.Options { allow_duplicates: true }
 
 fn least_sizes(root: Node, wishes: Wishes) -> List<Int> {
   var sizes = List<Int>()
-  for level in 0..=wishes.last_rank() {
-    is_unused = level % 2 == 1 and not root.has_match
-    sizes.push(if is_unused { sizes[level - 1] } else { root.least_size(level) })
+  for rank in 0..=wishes.last_rank() {
+    is_unused = rank % 2 == 1 and not root.has_match
+    sizes.push(if is_unused { sizes[rank - 1] } else { root.least_size(rank) })
   }
 
   sizes
@@ -64,8 +64,8 @@ fn expect_rules_at_any_limit(edit rng: random.Rng, doc: Doc, wishes: Wishes) {
   var limits: List<Int> = [input.size, 1 + rng.below(100), 1 + rng.below(2000)]
   limits.push(1 + rng.below(input.size))
   needs = least_sizes(root, wishes)
-  for level, need in needs {
-    for size in [need, root.pruned(level).size] {
+  for rank, need in needs {
+    for size in [need, root.pruned(rank).size] {
       limits.push_unique(max(size - 1, 1))
       limits.push_unique(size)
     }

@@ -2,7 +2,7 @@
 part quarter, reach, wanted_shares
 
 import ./outer_first { Cost, glimpse_size }
-import ./ranking { Rank }
+import ./ranking { Rank, previous_rank }
 import ./value { Branch, Child, Value }
 
 // How many bytes each child's value may take, or none if the child is dropped.
@@ -47,40 +47,40 @@ pub fn divide(branch: Branch, budget: Int, limit: Int, edit quarter: Quarter) ->
   }
 
   var whole_rank = ranking.protected_rank
-  while branch.need(branch.rank_after(whole_rank)) <= min(budget, limit) {
-    whole_rank = branch.rank_after(whole_rank)
+  while branch.need(branch.next_possible_rank(whole_rank)) <= min(budget, limit) {
+    whole_rank = branch.next_possible_rank(whole_rank)
   }
 
-  var level = branch.rank_after(whole_rank)
+  var rank = branch.next_possible_rank(whole_rank)
   var grants = least_grants(branch, whole_rank)
-  if level < branch.worst_rank() or ranking.is_wanted(level) {
-    if lone_grants(branch, level, min(budget, limit)) is some(lone) { grants = lone }
-    reserve_glimpses(branch, edit grants, level, budget, edit quarter)
+  if rank < branch.worst_rank() or ranking.is_wanted(rank) {
+    if lone_grants(branch, rank, min(budget, limit)) is some(lone) { grants = lone }
+    reserve_glimpses(branch, edit grants, rank, budget, edit quarter)
   }
 
-  while level <= branch.worst_rank() {
-    if ranking.is_wanted(level) {
-      admit_wanted(branch, edit grants, level, budget)
+  while rank <= branch.worst_rank() {
+    if ranking.is_wanted(rank) {
+      admit_wanted(branch, edit grants, rank, budget)
     } else if branch.is_object {
-      admit_fields(branch, edit grants, level, budget)
+      admit_fields(branch, edit grants, rank, budget)
     } else {
-      admit_ends(branch, edit grants, level, budget)
+      admit_ends(branch, edit grants, rank, budget)
     }
 
-    top_up(branch, edit grants, level, budget)
-    level = branch.rank_after(level)
+    top_up(branch, edit grants, rank, budget)
+    rank = branch.next_possible_rank(rank)
   }
 
   grants
 }
 
-// Returns the grants that keep all of this rank or better in `branch.need(level)` bytes.
-fn least_grants(branch: Branch, level: Rank) -> Grants {
-  claim drops_none(branch.children.map(child => child.value.need_if_kept(level)), result)
+// Returns the grants that keep all of this rank or better in `branch.need(rank)` bytes.
+fn least_grants(branch: Branch, rank: Rank) -> Grants {
+  claim drops_none(branch.children.map(child => child.value.need_if_kept(rank)), result)
 
-  var grants = branch.children.map(child => child.value.need_if_kept(level))
-  for run in branch.short_runs(level) {
-    for index in run.from..run.to { grants[index] = branch.children[index].value.need(level) }
+  var grants = branch.children.map(child => child.value.need_if_kept(rank))
+  for run in branch.short_runs(rank) {
+    for index in run.from..run.to { grants[index] = branch.children[index].value.need(rank) }
   }
 
   grants
@@ -88,14 +88,14 @@ fn least_grants(branch: Branch, level: Rank) -> Grants {
 
 // If just one child has anything of this rank, these grants give it what's vital before short
 // fields can take the room. It's none if there are more, or if nothing vital fits.
-fn lone_grants(branch: Branch, level: Rank, room: Int) -> Grants? {
+fn lone_grants(branch: Branch, rank: Rank, room: Int) -> Grants? {
   claim if result is some(grants) {
-    drops_none(branch.children.map(child => child.value.need_if_kept(level)), grants)
+    drops_none(branch.children.map(child => child.value.need_if_kept(rank)), grants)
   }
 
-  lone = try lone_holder(branch, level)
-  size = try vital_size(branch.children[lone.index].value, level, room - lone.size_around)
-  var grants = least_grants(branch, level)
+  lone = try lone_holder(branch, rank)
+  size = try vital_size(branch.children[lone.index].value, rank, room - lone.size_around)
+  var grants = least_grants(branch, rank)
   grants[lone.index] = size
   grants
 }
@@ -133,17 +133,17 @@ fn accept(branch: Branch, edit grants: Grants, take offers: List<Offer>, allowan
   }
 }
 
-// Keeps all the fields of this level if there's room for their names and notes. If there isn't,
+// Keeps all the fields of this rank if there's room for their names and notes. If there isn't,
 // it's more use to keep fewer, and show something of each.
-fn admit_fields(object: Branch, edit grants: Grants, level: Rank, budget: Int) {
+fn admit_fields(object: Branch, edit grants: Grants, rank: Rank, budget: Int) {
   claim drops_none(old grants, grants)
 
   var with_all = copy grants, offers = List<Offer>()
   for index, child in object.children {
     if grants[index] is not none { continue }
 
-    need = child.value.need_if_kept(level) else continue
-    least = frame_size(child.value, level)
+    need = child.value.need_if_kept(rank) else continue
+    least = frame_size(child.value, rank)
     with_all[index] = least
     offers.push(offer(object, grants, index, min(need, least + glimpse_size)))
   }
@@ -158,10 +158,10 @@ fn admit_fields(object: Branch, edit grants: Grants, level: Rank, budget: Int) {
 // One end of an array, as it grows toward the middle.
 type End { index: Int, position: Int, step: Int, spent: Int = 0, is_open: Bool = true }
 
-// Keeps the elements of this level from both ends, with about as many bytes at each, and passes
+// Keeps the elements of this rank from both ends, with about as many bytes at each, and passes
 // over lower-ranked ones. An element comes in whole unless it would take over a quarter of the
 // room.
-fn admit_ends(array: Branch, edit grants: Grants, level: Rank, budget: Int) {
+fn admit_ends(array: Branch, edit grants: Grants, rank: Rank, budget: Int) {
   claim drops_none(old grants, grants)
 
   var left = spare(array, grants, budget)
@@ -173,19 +173,19 @@ fn admit_ends(array: Branch, edit grants: Grants, level: Rank, budget: Int) {
     edit end = if is_front { front } else { back }
     child = array.children[end.index]
     if grants[end.index] is none {
-      need = child.value.need_if_kept(level) else {
+      need = child.value.need_if_kept(rank) else {
         end.index += end.step
         continue
       }
 
-      size = min(need, max(portion, frame_size(child.value, level) + glimpse_size))
+      size = min(need, max(portion, frame_size(child.value, rank) + glimpse_size))
       gap = (child.position - end.position).abs()
       cost = offer(array, grants, end.index, size).cost + array.gap_size(gap)
 
       // Going past a gap takes another note, which is only worth it for a better-ranked field. An
       // element with a wanted part has had its turn, and mustn't come in before the first of them.
       is_passed_over = array.has_wanted and ranking.is_wanted(child.value.best_rank())
-      if (gap > 0 and child.value.rank() <= level) or is_passed_over or cost > left {
+      if (gap > 0 and child.value.rank() <= rank) or is_passed_over or cost > left {
         end.is_open = false
         continue
       }
@@ -201,12 +201,12 @@ fn admit_ends(array: Branch, edit grants: Grants, level: Rank, budget: Int) {
 }
 
 // Shares the spare bytes evenly among the kept children, so the bulkiest are the ones left short.
-fn top_up(branch: Branch, edit grants: Grants, level: Rank, budget: Int) {
+fn top_up(branch: Branch, edit grants: Grants, rank: Rank, budget: Int) {
   claim drops_none(old grants, grants)
 
   var wanting = List<(Int, Size)>()
   for index, child in branch.children {
-    want = child.value.need(level) - (grants[index] else continue)
+    want = child.value.need(rank) - (grants[index] else continue)
     if want > 0 { wanting.push((index, want)) }
   }
 

@@ -1,6 +1,6 @@
 // Finds the children that could be left out, but take less room than their note would.
 //
-// One note stands for a run of children: all of an object's that are ranked below some level, or
+// One note stands for a run of children: all of an object's that are ranked below some rank, or
 // those of an array that are next to each other. It never pays to keep just a part of a run, since
 // a child takes at least two bytes and shortens the note by at most one.
 import ./notes
@@ -17,22 +17,22 @@ pub fn find(
   is_object: Bool,
   children: [Child],
   total: Int,
-  level: Rank,
+  rank: Rank,
   variant: Int,
 ) -> List<ShortRun> {
   if is_object {
-    in_object(children, total, level, variant)
+    in_object(children, total, rank, variant)
   } else {
-    in_array(children, total, level)
+    in_array(children, total, rank)
   }
 }
 
-fn in_object(fields: [Child], total: Int, level: Rank, variant: Int) -> List<ShortRun> {
+fn in_object(fields: [Child], total: Int, rank: Rank, variant: Int) -> List<ShortRun> {
   if fields.size < total { return [] }  // It has its note already.
 
   var size = 0, count = 0
   for field in fields {
-    if field.value.best_rank() <= level { continue }
+    if field.value.best_rank() <= rank { continue }
     size += field.least_size()
     count += 1
   }
@@ -41,10 +41,10 @@ fn in_object(fields: [Child], total: Int, level: Rank, variant: Int) -> List<Sho
   if count > 0 and saving > 0 { [ShortRun { from: 0, to: fields.size, saving }] } else { [] }
 }
 
-fn in_array(elements: [Child], total: Int, level: Rank) -> List<ShortRun> {
+fn in_array(elements: [Child], total: Int, rank: Rank) -> List<ShortRun> {
   var runs = List<ShortRun>(), from = 0, start = 0
   for to in 0..=elements.size {
-    if to < elements.size and elements[to].value.best_rank() > level { continue }
+    if to < elements.size and elements[to].value.best_rank() > rank { continue }
 
     end = elements.get(to)?.position else total
     is_all_there = to - from == end - start

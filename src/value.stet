@@ -5,7 +5,7 @@ import ./characters
 import ./excerpt { Excerpt }
 import ./notes
 import ./original { Member, Original, Verbatim, own_count }
-import ./ranking { Rank, protected_rank }
+import ./ranking { Rank, previous_rank, protected_rank }
 import ./short_runs { ShortRun }
 
 // A branch inside this many others is read as a block. That bounds the recursion.
@@ -73,6 +73,12 @@ pub data Child { position: Int, label: List<u8>, value: Value }
 pub fn Child.size(self) -> Int { @label.size + @value.size() + 1 }
 pub fn Child.least_size(self) -> Int { @label.size + @value.least_size() + 1 }
 
+// A child holds a rank if it has something of just that rank, unless it takes no more bytes to keep
+// that than the better ranks alone.
+pub fn Child.holds(self, rank: Rank) -> Bool {
+  @value.need_if_kept(rank) is some(need) and need != @value.need_if_kept(previous_rank(rank))
+}
+
 // An object or an array. Its notes are worked out from `total` and the children's positions, so
 // dropping a child can't leave a count wrong.
 //
@@ -85,7 +91,7 @@ pub type Branch {
   pub readonly total: Int,  // How many children the original had.
   pub readonly children: List<Child>,
   pub readonly best_rank: Rank,
-  pub readonly has_wanted: Bool,  // If it hasn't, it passes over the odd ranks.
+  pub readonly has_wanted: Bool,  // Whether anything in it has a wanted rank.
   note_variant: Int,
   needs: List<Int>,  // What `Value.need` returns for each rank, as far as the worst one inside.
   pub readonly members: ProofOnly<List<Member>>,  // All the children that the original had.
@@ -154,19 +160,23 @@ pub fn Branch.new(
   }
 
   var needs = List.filled(worst_rank + 1, branch.measure_bare_need())
-  for level in best_child_rank..worst_rank {
+  for each_rank in best_child_rank..worst_rank {
     // Most branches have only a few of the ranks.
-    is_absent = level > best_child_rank
-      and (branch.rank_after(level - 1) != level or branch.children.all(child => {
-        child.value.need_if_kept(level) == child.value.need_if_kept(level - 1)
-      }))
-
-    needs[level] = if is_absent { needs[level - 1] } else { branch.measure_need(level) }
+    is_absent = each_rank > best_child_rank and not branch.has_holder(each_rank)
+    needs[each_rank] = if is_absent {
+      needs[previous_rank(each_rank)]
+    } else {
+      branch.measure_need(each_rank)
+    }
   }
 
   needs[worst_rank] = branch.size_with(index => branch.children[index].value.size())
   branch.needs = needs
   branch
+}
+
+fn Branch.has_holder(self, rank: Rank) -> Bool {
+  (@has_wanted or not ranking.is_wanted(rank)) and @children.any(child => child.holds(rank))
 }
 
 // A quicker `measure_need` for the ranks that no child has, where all the children are one run.
@@ -177,15 +187,15 @@ fn Branch.measure_bare_need(self) -> Int {
   summary_size - short_runs.saving_of(@children, summary_size - "[]".size)
 }
 
-fn Branch.measure_need(self, level: Rank) -> Int {
-  @size_with(index => @children[index].value.need_if_kept(level))
-    - @short_runs(level).sum(run => run.saving)
+fn Branch.measure_need(self, rank: Rank) -> Int {
+  @size_with(index => @children[index].value.need_if_kept(rank))
+    - @short_runs(rank).sum(run => run.saving)
 }
 
 // Returns the runs of children below this rank that it takes fewer bytes to keep than to omit.
-pub fn Branch.short_runs(self, level: Rank) -> List<ShortRun> {
-  variant = @variant_with(index => @children[index].value.best_rank() <= level)
-  short_runs.find(@is_object, @children, @total, level, variant)
+pub fn Branch.short_runs(self, rank: Rank) -> List<ShortRun> {
+  variant = @variant_with(index => @children[index].value.best_rank() <= rank)
+  short_runs.find(@is_object, @children, @total, rank, variant)
 }
 
 fn Branch.variant_with(self, is_kept: fn(Int) -> Bool) -> Int {
@@ -208,13 +218,11 @@ fn free_variant(fields: [Child], is_kept: fn(Int) -> Bool) -> Int {
 // has the note's name.
 pub fn Branch.note_growth(self) -> Int { notes.suffix_size(@note_variant) }
 
-// Returns the next rank that anything in it could have.
-pub fn Branch.rank_after(self, level: Rank) -> Rank {
-  if @has_wanted or ranking.is_wanted(level) { level + 1 } else { level + 2 }
-}
+// Returns the next rank that anything in it could have, whether or not something does.
+pub fn Branch.next_possible_rank(self, rank: Rank) -> Rank { ranking.next_rank(rank, @has_wanted) }
 
 pub fn Branch.worst_rank(self) -> Rank { @needs.size - 1 }
-pub fn Branch.need(self, level: Rank) -> Int { @needs[min(level, @worst_rank())] }
+pub fn Branch.need(self, rank: Rank) -> Int { @needs[min(rank, @worst_rank())] }
 pub fn Branch.size(self) -> Int { @need(@worst_rank()) }
 
 pub fn Branch.into_children(take self) -> List<Child> { take @children }
@@ -226,7 +234,7 @@ fn Branch.outer_rank(self, rank: Rank) -> Rank {
 
 // Returns the worst of its own ranks that its parent sees as this one or better.
 fn Branch.inner_rank(self, rank: Rank) -> Rank {
-  if @is_row and ranking.is_wanted(rank) { rank + 1 } else { rank }
+  if @is_row { ranking.unwanted(rank) } else { rank }
 }
 
 // Returns the size that the branch would have if each child's value had the size that `size_of`
@@ -353,22 +361,22 @@ pub fn Value.worst_rank(self) -> Rank {
 }
 
 // Returns the fewest bytes in which the value can keep all that it has of this rank or better.
-pub fn Value.need(self, level: Rank) -> Int {
+pub fn Value.need(self, rank: Rank) -> Int {
   match self {
     :block(block) => {
       json = block.json else return block.summary.size()
-      if block.rank <= level { json.size } else { min(json.size, block.summary.size()) }
+      if block.rank <= rank { json.size } else { min(json.size, block.summary.size()) }
     }
-    :text(rank, excerpt) if rank <= level => excerpt.size()
-    :text(_, excerpt) if @best_rank() <= level => excerpt.wanted_size()
+    :text(own_rank, excerpt) if own_rank <= rank => excerpt.size()
+    :text(_, excerpt) if @best_rank() <= rank => excerpt.wanted_size()
     :text(_, excerpt) => excerpt.least_size()
-    :branch(branch) => branch.need(branch.inner_rank(level))
+    :branch(branch) => branch.need(branch.inner_rank(rank))
   }
 }
 
 // Returns none if the value has nothing of this rank or better, and so could be left out.
-pub fn Value.need_if_kept(self, level: Rank) -> Int? {
-  if @best_rank() <= level { @need(level) } else { none }
+pub fn Value.need_if_kept(self, rank: Rank) -> Int? {
+  if @best_rank() <= rank { @need(rank) } else { none }
 }
 
 pub fn Value.size(self) -> Int {

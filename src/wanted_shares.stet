@@ -1,18 +1,18 @@
 // Divides a branch's bytes among the wanted parts of one rank, when they don't all fit.
 part of shares
 
-fn admit_wanted(branch: Branch, edit grants: Grants, level: Rank, budget: Int) {
+fn admit_wanted(branch: Branch, edit grants: Grants, rank: Rank, budget: Int) {
   claim drops_none(old grants, grants)
 
   var holders = List<Int>()
   for index, child in branch.children {
-    if holds(child, level) { holders.push(index) }
+    if child.holds(rank) { holders.push(index) }
   }
 
   if branch.is_object {
-    admit_wanted_fields(branch, edit grants, holders, level, budget)
+    admit_wanted_fields(branch, edit grants, holders, rank, budget)
   } else {
-    admit_wanted_elements(branch, edit grants, holders, level, budget)
+    admit_wanted_elements(branch, edit grants, holders, rank, budget)
   }
 }
 
@@ -22,7 +22,7 @@ fn admit_wanted_fields(
   object: Branch,
   edit grants: Grants,
   holders: [Int],
-  level: Rank,
+  rank: Rank,
   budget: Int,
 ) {
   claim drops_none(old grants, grants)
@@ -35,7 +35,7 @@ fn admit_wanted_fields(
       if value.has_passages() != has_match { continue }
 
       most = room - object.note_growth() - offer(object, grants, index, 0).cost
-      size = max(reach_of(value, level).least_within(most), grants[index] else 0)
+      size = max(reach_of(value, rank).least_within(most), grants[index] else 0)
       with_all[index] = size
       offers.push(offer(object, grants, index, size))
     }
@@ -53,7 +53,7 @@ fn admit_wanted_elements(
   array: Branch,
   edit grants: Grants,
   holders: [Int],
-  level: Rank,
+  rank: Rank,
   budget: Int,
 ) {
   claim drops_none(old grants, grants)
@@ -65,15 +65,15 @@ fn admit_wanted_elements(
     note_size = array.gap_size(outer_gap(array, grants, holders, at))
     overhead = offer(array, grants, index, 0).cost + note_size
     costs.push(Cost {
-      whole: max(value.need(level) + overhead, 0),
-      least: max(reach_of(value, level).least_within(room - overhead) + overhead, 0),
+      whole: max(value.need(rank) + overhead, 0),
+      least: max(reach_of(value, rank).least_within(room - overhead) + overhead, 0),
     })
   }
 
   for at, share in outer_first.share(costs, room) {
     value = array.children[holders[at]].value
-    size = value.need(level) - (costs[at].whole - share)
-    if share > 0 and size >= value.need(level - 1) { grants[holders[at]] = size }
+    size = value.need(rank) - (costs[at].whole - share)
+    if share > 0 and size >= value.need(previous_rank(rank)) { grants[holders[at]] = size }
   }
 }
 
