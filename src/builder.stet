@@ -236,26 +236,25 @@ fn Builder.add_value(edit self, take value: Value, policy: Policy) {
     return
   }
 
-  if @search.has_ended_row { value = value.into_row() }
-  parent.end_child(value)
+  parent.end_child(value, is_row: @search.has_ended_row)
 
   // What a row needs isn't known until it ends, which is soon.
   if parent.held_size > policy.high_water() and not @search.could_be_in_row() { @make_room(policy) }
 }
 
-fn OpenBranch.end_child(edit self, take value: Value) {
+fn OpenBranch.end_child(edit self, take value: Value, is_row: Bool) {
   proved require @is_faithful()
   claim if succeeds { @is_faithful() }
 
   spec member = Member { label: @whole_label, value: value.original() }
-  @add(value, replace(edit @child_label, []))
+  @add(value, replace(edit @child_label, []), is_row)
   @total += 1
   @members = proof_only(@members + [member])
   @whole_label = proof_only([])
 }
 
 // Adds the child that's being read. It's left out if it has no label.
-fn OpenBranch.add(edit self, take value: Value, take label: List<u8>?) {
+fn OpenBranch.add(edit self, take value: Value, take label: List<u8>?, is_row: Bool) {
   proved require @total == @members.size
     and are_left_of(@children, @members)
     and is_whole_or_gone(label, @whole_label)
@@ -269,7 +268,7 @@ fn OpenBranch.add(edit self, take value: Value, take label: List<u8>?) {
 
   if label is none and value.has_protected() { fail ProtectedTooLarge {} }
 
-  child = Child { position: @total, label: take label else return, value }
+  child = Child { position: @total, label: take label else return, value, is_row }
   @held_size += child.size()
   @children.push(child)
 }

@@ -65,7 +65,7 @@ fn OpenBranch.close_around(edit self, take unfinished: Branch) -> Branch {
   }
 
   spec members = @members + [Member { label: @whole_label, value: unfinished.original() }]
-  @add(:branch(unfinished), copy @child_label)
+  @add(:branch(unfinished), copy @child_label, is_row: false)
   Branch.new(@is_object, @place.rank, @total + 1, replace(edit @children, []), proof_only(members))
 }
 
@@ -101,7 +101,7 @@ fn OpenBranch.last_short_run(self, best_rank: Rank, policy: Policy) -> List<Chil
   while rank < policy.ranking.last_rank {
     runs = short_runs.find(@is_object, @children, @total, rank, variant)
     if runs.last() is some(run) and run.to == @children.size {
-      return @children[run.from..].filter(child => child.value.best_rank() > rank)
+      return @children[run.from..].filter(child => child.best_rank() > rank)
     }
 
     rank = @next_child_rank(rank, policy.ranking)
@@ -114,7 +114,7 @@ fn OpenBranch.last_short_run(self, best_rank: Rank, policy: Policy) -> List<Chil
 fn OpenBranch.next_child_rank(self, rank: Rank, ranking: Ranking) -> Rank {
   var next = ranking.last_rank
   for child in @children {
-    if child.value.best_rank() > rank { next = min(next, child.value.best_rank()) }
+    if child.best_rank() > rank { next = min(next, child.best_rank()) }
   }
 
   next

@@ -61,8 +61,7 @@ fn glimpse_offers(branch: Branch, grants: Grants, cut_rank: Rank) -> List<Offer>
 fn offers_further_down(branch: Branch, cut_rank: Rank) -> List<Offer> {
   var offers = List<Offer>()
   for index in outer_holders(branch, cut_rank) {
-    :branch(inner) = branch.children[index].value else continue
-    if inner.is_row { continue }
+    Child { value: :branch(inner), is_row: false, .. } = branch.children[index] else continue
 
     for each in glimpse_offers(inner, least_grants(inner, previous_rank(cut_rank)), cut_rank) {
       offers.push(Offer { ..each, index: none })

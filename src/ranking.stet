@@ -5,7 +5,9 @@ import ./field_path { FieldPath, Step }
 // Lower ranks are worth more. The ranked paths have 2, 4 and so on, and unlisted fields come after
 // them. The odd number before each is for the parts of that rank that `--keep` makes wanted. Other
 // modules only rely on their order, and go from one to another by the functions below.
-pub type Rank = Size
+//
+// With a wider type, a Child would take over 128 bytes, and be much slower to move.
+pub type Rank = u32
 pub const protected_rank: Rank = 0
 
 pub fn is_wanted(rank: Rank) -> Bool { rank % 2 == 1 }
@@ -42,7 +44,7 @@ pub fn Ranking.new(protected: [FieldPath], ranked: [FieldPath]) -> Ranking {
   claim every path in protected { result.has_protected_path(path) }
 
   var rules = protected.map(path => Rule { path, rank: protected_rank })
-  for index, path in ranked { rules.push(Rule { path, rank: 2 * (index + 1) }) }
+  for index, path in ranked { rules.push(Rule { path, rank: u32(2 * (index + 1)) }) }
   rules.sort_by(rule => rule.path.count(step => step == :any_name))
 
   var longest_name = 0
@@ -52,7 +54,7 @@ pub fn Ranking.new(protected: [FieldPath], ranked: [FieldPath]) -> Ranking {
     }
   }
 
-  Ranking { rules, last_rank: 2 * (ranked.size + 1), longest_name }
+  Ranking { rules, last_rank: u32(2 * (ranked.size + 1)), longest_name }
 }
 
 // A rule whose first `matched` steps lead to a place.

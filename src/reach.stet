@@ -14,25 +14,25 @@ type LoneHolder { index: Int, size_around: Int }
 
 fn lone_holder(branch: Branch, rank: Rank) -> LoneHolder? {
   [index] = outer_holders(branch, rank) else return none
-  LoneHolder { index, size_around: branch.need(rank) - branch.children[index].value.need(rank) }
+  LoneHolder { index, size_around: branch.need(rank) - branch.children[index].need(rank) }
 }
 
 // Returns the bytes in which a value keeps whole as much as it must, given this much room. For a
 // wanted rank, that's all of it, or else what's inside a row that's too large, or else some of its
 // matches. For any other, it's just the frame. It's none if not even the least of those fits.
-fn vital_size(value: Value, rank: Rank, room: Int) -> Int? {
-  if not ranking.is_wanted(rank) { return if_within(reach_of(value, rank).frame, room) }
-  if value.need(rank) <= room { return value.need(rank) }
+fn vital_size(child: Child, rank: Rank, room: Int) -> Int? {
+  if not ranking.is_wanted(rank) { return if_within(reach_of(child, rank).frame, room) }
+  if child.need(rank) <= room { return child.need(rank) }
 
-  match value {
+  match child.value {
     :block(_) => none
     :text(_, excerpt) => excerpt.vital_size(room)
     :branch(branch) if branch.need(rank) <= room => branch.need(rank)
     :branch(branch) if lone_holder(branch, rank) is some(lone) => {
-      holder = branch.children[lone.index].value
+      holder = branch.children[lone.index]
       lone.size_around + try vital_size(holder, rank, room - lone.size_around)
     }
-    :branch(_) => if_within(reach_of(value, rank).last_match, room)
+    :branch(_) => if_within(reach_of(child, rank).last_match, room)
   }
 }
 
@@ -53,22 +53,22 @@ fn Reach.of_summary(size: Int) -> Reach {
   Reach { frame: size, last_match: size, glimpse: size + glimpse_size }
 }
 
-fn reach_of(value: Value, rank: Rank) -> Reach {
-  summary = Reach.of_summary(value.need(previous_rank(rank)))
-  reach = match value {
+fn reach_of(child: Child, rank: Rank) -> Reach {
+  summary = Reach.of_summary(child.need(previous_rank(rank)))
+  reach = match child.value {
     :text(_, excerpt) if ranking.is_wanted(rank) => Reach {
       ..summary,
       last_match: excerpt.last_match_size(),
     }
     :text(..) | :block(_) => summary
-    :branch(branch) if branch.is_row => {
+    :branch(branch) if child.is_row => {
       inner = reach_in(branch, rank)
       Reach { ..inner, way: none, glimpse: max(inner.glimpse, summary.glimpse) }
     }
     :branch(branch) => reach_in(branch, rank)
   }
 
-  need = value.need(rank)
+  need = child.need(rank)
   Reach {
     ..reach,
     frame: min(reach.frame, need),
@@ -80,17 +80,13 @@ fn reach_of(value: Value, rank: Rank) -> Reach {
 fn reach_in(branch: Branch, rank: Rank) -> Reach {
   holders = if branch.rank == rank { [] } else { outer_holders(branch, rank) }
   reaches = holders.last_items(if branch.is_object { 2 } else { 1 })
-    .map(index => { (index, reach_of(branch.children[index].value, rank)) })
+    .map(index => { (index, reach_of(branch.children[index], rank)) })
 
   cheapest =
     reaches.min_by(((index, reach)) => branch.children[index].label.size + reach.last_match)
   (holder, inner) = cheapest else return Reach.of_summary(branch.need(previous_rank(rank)))
   around = branch.size_with(index => {
-    if index == holder {
-      0
-    } else {
-      branch.children[index].value.need_if_kept(previous_rank(rank))
-    }
+    if index == holder { 0 } else { branch.children[index].need_if_kept(previous_rank(rank)) }
   })
 
   Reach {
@@ -110,7 +106,7 @@ fn Reach.least_within(self, room: Int) -> Int {
 
 // Returns the fewest bytes in which a value is worth keeping for the sake of this rank. If the rank
 // is further down, then with any fewer, all of them would go to lower ones.
-fn frame_size(value: Value, rank: Rank) -> Int {
-  is_further_down = value.best_rank() == rank and value.rank() > rank
-  if is_further_down { reach_of(value, rank).frame } else { value.least_size() }
+fn frame_size(child: Child, rank: Rank) -> Int {
+  is_further_down = child.best_rank() == rank and child.rank() > rank
+  if is_further_down { reach_of(child, rank).frame } else { child.value.least_size() }
 }

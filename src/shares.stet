@@ -3,7 +3,7 @@ part quarter, reach, wanted_shares
 
 import ./outer_first { Cost, glimpse_size }
 import ./ranking { Rank, previous_rank }
-import ./value { Branch, Child, Value }
+import ./value { Branch, Child }
 
 // How many bytes each child's value may take, or none if the child is dropped.
 pub type Grants = List<Int?>
@@ -76,11 +76,11 @@ pub fn divide(branch: Branch, budget: Int, limit: Int, edit quarter: Quarter) ->
 
 // Returns the grants that keep all of this rank or better in `branch.need(rank)` bytes.
 fn least_grants(branch: Branch, rank: Rank) -> Grants {
-  claim drops_none(branch.children.map(child => child.value.need_if_kept(rank)), result)
+  claim drops_none(branch.children.map(child => child.need_if_kept(rank)), result)
 
-  var grants = branch.children.map(child => child.value.need_if_kept(rank))
+  var grants = branch.children.map(child => child.need_if_kept(rank))
   for run in branch.short_runs(rank) {
-    for index in run.from..run.to { grants[index] = branch.children[index].value.need(rank) }
+    for index in run.from..run.to { grants[index] = branch.children[index].need(rank) }
   }
 
   grants
@@ -90,11 +90,11 @@ fn least_grants(branch: Branch, rank: Rank) -> Grants {
 // fields can take the room. It's none if there are more, or if nothing vital fits.
 fn lone_grants(branch: Branch, rank: Rank, room: Int) -> Grants? {
   claim if result is some(grants) {
-    drops_none(branch.children.map(child => child.value.need_if_kept(rank)), grants)
+    drops_none(branch.children.map(child => child.need_if_kept(rank)), grants)
   }
 
   lone = try lone_holder(branch, rank)
-  size = try vital_size(branch.children[lone.index].value, rank, room - lone.size_around)
+  size = try vital_size(branch.children[lone.index], rank, room - lone.size_around)
   var grants = least_grants(branch, rank)
   grants[lone.index] = size
   grants
@@ -116,7 +116,7 @@ fn offer(branch: Branch, grants: Grants, index: Int, size: Int) -> Offer {
     none => branch.children[index].label.size + size + 1
   }
 
-  Offer { index, rank: branch.children[index].value.best_rank(), size, cost }
+  Offer { index, rank: branch.children[index].best_rank(), size, cost }
 }
 
 // Accepts the offers that the allowance covers: best rank first, and within a rank, the branch's
@@ -142,8 +142,8 @@ fn admit_fields(object: Branch, edit grants: Grants, rank: Rank, budget: Int) {
   for index, child in object.children {
     if grants[index] is not none { continue }
 
-    need = child.value.need_if_kept(rank) else continue
-    least = frame_size(child.value, rank)
+    need = child.need_if_kept(rank) else continue
+    least = frame_size(child, rank)
     with_all[index] = least
     offers.push(offer(object, grants, index, min(need, least + glimpse_size)))
   }
@@ -173,19 +173,19 @@ fn admit_ends(array: Branch, edit grants: Grants, rank: Rank, budget: Int) {
     edit end = if is_front { front } else { back }
     child = array.children[end.index]
     if grants[end.index] is none {
-      need = child.value.need_if_kept(rank) else {
+      need = child.need_if_kept(rank) else {
         end.index += end.step
         continue
       }
 
-      size = min(need, max(portion, frame_size(child.value, rank) + glimpse_size))
+      size = min(need, max(portion, frame_size(child, rank) + glimpse_size))
       gap = (child.position - end.position).abs()
       cost = offer(array, grants, end.index, size).cost + array.gap_size(gap)
 
       // Going past a gap takes another note, which is only worth it for a better-ranked field. An
       // element with a wanted part has had its turn, and mustn't come in before the first of them.
-      is_passed_over = array.has_wanted and ranking.is_wanted(child.value.best_rank())
-      if (gap > 0 and child.value.rank() <= rank) or is_passed_over or cost > left {
+      is_passed_over = array.has_wanted and ranking.is_wanted(child.best_rank())
+      if (gap > 0 and child.rank() <= rank) or is_passed_over or cost > left {
         end.is_open = false
         continue
       }
@@ -206,9 +206,11 @@ fn top_up(branch: Branch, edit grants: Grants, rank: Rank, budget: Int) {
 
   var wanting = List<(Int, Size)>()
   for index, child in branch.children {
-    want = child.value.need(rank) - (grants[index] else continue)
+    want = child.need(rank) - (grants[index] else continue)
     if want > 0 { wanting.push((index, want)) }
   }
+
+  if wanting.is_empty() { return }
 
   share = fair_share(wanting.map(((_, want)) => want), spare(branch, grants, budget))
   for (index, want) in wanting {

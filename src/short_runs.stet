@@ -32,7 +32,7 @@ fn in_object(fields: [Child], total: Int, rank: Rank, variant: Int) -> List<Shor
 
   var size = 0, count = 0
   for field in fields {
-    if field.value.best_rank() <= rank { continue }
+    if field.best_rank() <= rank { continue }
     size += field.least_size()
     count += 1
   }
@@ -44,7 +44,7 @@ fn in_object(fields: [Child], total: Int, rank: Rank, variant: Int) -> List<Shor
 fn in_array(elements: [Child], total: Int, rank: Rank) -> List<ShortRun> {
   var runs = List<ShortRun>(), from = 0, start = 0
   for to in 0..=elements.size {
-    if to < elements.size and elements[to].value.best_rank() > rank { continue }
+    if to < elements.size and elements[to].best_rank() > rank { continue }
 
     end = elements.get(to)?.position else total
     is_all_there = to - from == end - start

@@ -17,11 +17,7 @@ pub fn trim(take value: Value, budget: Int, limit: Int, edit quarter: Quarter) -
       shorter.cut(budget)
       :text(rank, shorter)
     }
-    :branch(branch) => {
-      is_row = branch.is_row
-      shorter: Value = :branch(trim_branch(branch, budget, limit, edit quarter))
-      if is_row { shorter.into_row() } else { shorter }
-    }
+    :branch(branch) => :branch(trim_branch(branch, budget, limit, edit quarter))
   }
 }
 
@@ -65,7 +61,7 @@ pub fn trim_branch(take branch: Branch, budget: Int, limit: Int, edit quarter: Q
   }
 
   // What one child can't use goes to the next. Strings can use any amount, so they come last.
-  too_large.sort_by(((child, _)) => (child.value is :text(..), child.value.best_rank()))
+  too_large.sort_by(((child, _)) => (child.value is :text(..), child.best_rank()))
   spec (whole, to_cut) = (kept, too_large)
   for done, (child, grant) in take too_large {
     invariant every each in kept { each.is_from(members) }
@@ -74,9 +70,10 @@ pub fn trim_branch(take branch: Branch, budget: Int, limit: Int, edit quarter: Q
         == copies(whole, position) + to_cut[..done].count(each => each.0.position == position)
     }
 
-    value = trim(take child.value, grant + unused, limit, edit quarter)
+    Child { position, label, value: uncut, is_row } = take child
+    value = trim(uncut, grant + unused, limit, edit quarter)
     unused += grant - value.size()
-    kept.push(Child { position: child.position, label: take child.label, value })
+    kept.push(Child { position, label, value, is_row })
   }
 
   kept.append(fields_within(dropped, unused - note_growth))
@@ -110,7 +107,7 @@ fn fields_within(take fields: List<Child>, room: Int) -> List<Child> {
   claim every position: Int { copies(result, position) <= copies(old fields, position) }
 
   fields.retain(field => field.size() <= room)
-  fields.sort_by(field => (field.value.best_rank(), field.size()))
+  fields.sort_by(field => (field.best_rank(), field.size()))
 
   var chosen = List<Child>(), left = room
   spec sorted = fields

@@ -67,26 +67,59 @@ pub fn Block.summarized(self) -> Block {
 
 // A field or an element. `label` is a field's quoted name and its colon, and is empty for an
 // element. `position` is its index in the original.
-pub data Child { position: Int, label: List<u8>, value: Value }
+//
+// All of a row is wanted, but only as its parent sees it, so a parent asks the Child about ranks
+// and not its value. The value's own ranks stay as they were, and it's cut like any other.
+pub data Child { position: Int, label: List<u8>, value: Value, is_row: Bool = false }
 
-// These count the comma after it.
+// These count its label and the comma after it.
 pub fn Child.size(self) -> Int { @label.size + @value.size() + 1 }
 pub fn Child.least_size(self) -> Int { @label.size + @value.least_size() + 1 }
+
+fn Child.as_parent_sees(self, rank: Rank) -> Rank {
+  if @is_row { ranking.wanted(rank) } else { rank }
+}
+
+// Returns its own rank, whatever the ranks of the fields or passages inside it.
+pub fn Child.rank(self) -> Rank {
+  @as_parent_sees(match @value {
+    :block(block) => block.rank
+    :text(rank, _) => rank
+    :branch(branch) => branch.rank
+  })
+}
+
+pub fn Child.best_rank(self) -> Rank { @as_parent_sees(@value.best_rank()) }
+
+fn Child.worst_rank(self) -> Rank {
+  if @value is :branch(branch) { branch.worst_rank() } else { @rank() }
+}
+
+fn Child.has_wanted(self) -> Bool {
+  :branch(branch) = @value else return ranking.is_wanted(@best_rank())
+  @is_row or branch.has_wanted
+}
+
+// Returns the fewest bytes in which its value can keep all that it has of this rank or better.
+pub fn Child.need(self, rank: Rank) -> Int {
+  @value.need(if @is_row { ranking.unwanted(rank) } else { rank })
+}
+
+// Returns none if it has nothing of this rank or better, and so could be left out.
+pub fn Child.need_if_kept(self, rank: Rank) -> Int? {
+  if @best_rank() <= rank { @need(rank) } else { none }
+}
 
 // A child holds a rank if it has something of just that rank, unless it takes no more bytes to keep
 // that than the better ranks alone.
 pub fn Child.holds(self, rank: Rank) -> Bool {
-  @value.need_if_kept(rank) is some(need) and need != @value.need_if_kept(previous_rank(rank))
+  @need_if_kept(rank) is some(need) and need != @need_if_kept(previous_rank(rank))
 }
 
 // An object or an array. Its notes are worked out from `total` and the children's positions, so
 // dropping a child can't leave a count wrong.
-//
-// All of a row is wanted, but only as its parent sees it, through Value's methods. Its own ranks
-// stay as they were, so if it has to be cut, it's cut like any other branch.
 pub type Branch {
   pub readonly is_object: Bool,
-  pub readonly is_row: Bool = false,
   pub readonly rank: Rank,
   pub readonly total: Int,  // How many children the original had.
   pub readonly children: List<Child>,
@@ -134,15 +167,15 @@ pub fn Branch.new(
     and result.members == members
     and result.children == old children
 
-  var best_child_rank = Int.max_value(), worst_rank = rank, has_wanted = false
+  var best_child_rank = u32.max_value(), worst_rank = rank, has_wanted = false
   for done, child in children {
     invariant 0 <= best_child_rank
-      and every each in children[..done] { best_child_rank <= each.value.best_rank() }
+      and every each in children[..done] { best_child_rank <= each.best_rank() }
 
-    child_rank = child.value.best_rank()
+    child_rank = child.best_rank()
     best_child_rank = min(best_child_rank, child_rank)
-    worst_rank = max(worst_rank, child.value.worst_rank())
-    if child.value.has_wanted() { has_wanted = true }
+    worst_rank = max(worst_rank, child.worst_rank())
+    if child.has_wanted() { has_wanted = true }
   }
 
   best_rank = min(rank, best_child_rank)
@@ -188,13 +221,13 @@ fn Branch.measure_bare_need(self) -> Int {
 }
 
 fn Branch.measure_need(self, rank: Rank) -> Int {
-  @size_with(index => @children[index].value.need_if_kept(rank))
+  @size_with(index => @children[index].need_if_kept(rank))
     - @short_runs(rank).sum(run => run.saving)
 }
 
 // Returns the runs of children below this rank that it takes fewer bytes to keep than to omit.
 pub fn Branch.short_runs(self, rank: Rank) -> List<ShortRun> {
-  variant = @variant_with(index => @children[index].value.best_rank() <= rank)
+  variant = @variant_with(index => @children[index].best_rank() <= rank)
   short_runs.find(@is_object, @children, @total, rank, variant)
 }
 
@@ -221,21 +254,11 @@ pub fn Branch.note_growth(self) -> Int { notes.suffix_size(@note_variant) }
 // Returns the next rank that anything in it could have, whether or not something does.
 pub fn Branch.next_possible_rank(self, rank: Rank) -> Rank { ranking.next_rank(rank, @has_wanted) }
 
-pub fn Branch.worst_rank(self) -> Rank { @needs.size - 1 }
+pub fn Branch.worst_rank(self) -> Rank { u32(@needs.size - 1) }
 pub fn Branch.need(self, rank: Rank) -> Int { @needs[min(rank, @worst_rank())] }
 pub fn Branch.size(self) -> Int { @need(@worst_rank()) }
 
 pub fn Branch.into_children(take self) -> List<Child> { take @children }
-
-// Returns how its parent sees one of its ranks.
-fn Branch.outer_rank(self, rank: Rank) -> Rank {
-  if @is_row { ranking.wanted(rank) } else { rank }
-}
-
-// Returns the worst of its own ranks that its parent sees as this one or better.
-fn Branch.inner_rank(self, rank: Rank) -> Rank {
-  if @is_row { ranking.unwanted(rank) } else { rank }
-}
 
 // Returns the size that the branch would have if each child's value had the size that `size_of`
 // gives for its index. A child is left out if that's none. It asks just once about each, since
@@ -317,22 +340,8 @@ pub fn Value.best_rank(self) -> Rank {
   match self {
     :block(block) => block.rank
     :text(rank, excerpt) => if excerpt.has_passages() { ranking.wanted(rank) } else { rank }
-    :branch(branch) => branch.outer_rank(branch.best_rank)
+    :branch(branch) => branch.best_rank
   }
-}
-
-// Returns its own rank, whatever the ranks of the fields or passages inside it.
-pub fn Value.rank(self) -> Rank {
-  match self {
-    :block(block) => block.rank
-    :text(rank, _) => rank
-    :branch(branch) => branch.outer_rank(branch.rank)
-  }
-}
-
-fn Value.has_wanted(self) -> Bool {
-  :branch(branch) = self else return ranking.is_wanted(@best_rank())
-  branch.is_row or branch.has_wanted
 }
 
 // Says whether it has a match that isn't protected.
@@ -345,21 +354,6 @@ pub fn Value.has_passages(self) -> Bool {
   }
 }
 
-// Makes all of it wanted, with each part before the rest of its own rank.
-pub fn Value.into_row(take self) -> Value {
-  claim result.original() == (old self).original()
-
-  match take self {
-    :block(block) => :block(block)  // A block only has a match if it's protected.
-    :text(rank, excerpt) => :text(ranking.wanted(rank), excerpt)
-    :branch(branch) => :branch(Branch { ..take branch, is_row: true })
-  }
-}
-
-pub fn Value.worst_rank(self) -> Rank {
-  if self is :branch(branch) { branch.worst_rank() } else { @rank() }
-}
-
 // Returns the fewest bytes in which the value can keep all that it has of this rank or better.
 pub fn Value.need(self, rank: Rank) -> Int {
   match self {
@@ -370,13 +364,8 @@ pub fn Value.need(self, rank: Rank) -> Int {
     :text(own_rank, excerpt) if own_rank <= rank => excerpt.size()
     :text(_, excerpt) if @best_rank() <= rank => excerpt.wanted_size()
     :text(_, excerpt) => excerpt.least_size()
-    :branch(branch) => branch.need(branch.inner_rank(rank))
+    :branch(branch) => branch.need(rank)
   }
-}
-
-// Returns none if the value has nothing of this rank or better, and so could be left out.
-pub fn Value.need_if_kept(self, rank: Rank) -> Int? {
-  if @best_rank() <= rank { @need(rank) } else { none }
 }
 
 pub fn Value.size(self) -> Int {

@@ -52,8 +52,8 @@ test "a block that's gone leaves a summary" {
 test "a branch needs room for the better ranks, and a note for the rest" {
   long_label = "\"{"x".repeat(50)}\":"
   value = object(2, [digit(0, `"a":`, protected_rank), digit(1, long_label, 4)])
-  expect value.need(each(0..=3)) == `{"a":0,"_omitted_fields":1}`.size
-  expect value.need(each(4..=6)) == value.json().size
+  expect value.need(u32(each(0..=3))) == `{"a":0,"_omitted_fields":1}`.size
+  expect value.need(u32(each(4..=6))) == value.json().size
 }
 
 test "a branch that's smaller than its note needs only its own size" {
@@ -68,7 +68,7 @@ test "a string's passages come just before the rest of its rank" {
   excerpt.want(finder.add(text, ["X"]))
 
   value = array(1, [Child { position: 0, label: [], value: :text(4, excerpt) }])
-  expect value.need(each(0..=2)) == `["[103 chars omitted]"]`.size
+  expect value.need(u32(each(0..=2))) == `["[103 chars omitted]"]`.size
   expect value.need(3) == `["[50 chars omitted]\nX\n[50 chars omitted]"]`.size
   expect value.need(4) == value.json().size
 }

@@ -31,11 +31,11 @@ fn admit_wanted_fields(
     room = spare(object, grants, budget)
     var with_all = copy grants, offers = List<Offer>()
     for index in holders {
-      value = object.children[index].value
-      if value.has_passages() != has_match { continue }
+      field = object.children[index]
+      if field.value.has_passages() != has_match { continue }
 
       most = room - object.note_growth() - offer(object, grants, index, 0).cost
-      size = max(reach_of(value, rank).least_within(most), grants[index] else 0)
+      size = max(reach_of(field, rank).least_within(most), grants[index] else 0)
       with_all[index] = size
       offers.push(offer(object, grants, index, size))
     }
@@ -61,19 +61,19 @@ fn admit_wanted_elements(
   room = spare(array, grants, budget)
   var costs = List<Cost>()
   for at, index in holders {
-    value = array.children[index].value
+    element = array.children[index]
     note_size = array.gap_size(outer_gap(array, grants, holders, at))
     overhead = offer(array, grants, index, 0).cost + note_size
     costs.push(Cost {
-      whole: max(value.need(rank) + overhead, 0),
-      least: max(reach_of(value, rank).least_within(room - overhead) + overhead, 0),
+      whole: max(element.need(rank) + overhead, 0),
+      least: max(reach_of(element, rank).least_within(room - overhead) + overhead, 0),
     })
   }
 
   for at, share in outer_first.share(costs, room) {
-    value = array.children[holders[at]].value
-    size = value.need(rank) - (costs[at].whole - share)
-    if share > 0 and size >= value.need(previous_rank(rank)) { grants[holders[at]] = size }
+    element = array.children[holders[at]]
+    size = element.need(rank) - (costs[at].whole - share)
+    if share > 0 and size >= element.need(previous_rank(rank)) { grants[holders[at]] = size }
   }
 }
 
