@@ -126,12 +126,11 @@ pub fn Excerpt.last_match_size(self) -> Int {
   @size_keeping(@passages.last_items(1).map(passage => passage.last))
 }
 
-// Returns the bytes in which it keeps as much as it must, given this much room: all its passages,
-// or else a lone passage's first and last matches, or else its last match.
-pub fn Excerpt.vital_size(self, room: Int) -> Int? {
-  var sizes: List<Int> = [@wanted_size(), @last_match_size()]
-  if @passages is [only] { sizes.push(@size_keeping([only.first, only.last])) }
-  sizes.filter(size => size <= room).max()
+// Returns the smallest budget that it can be cut to with its first and last matches whole, if it
+// has just one passage.
+pub fn Excerpt.first_and_last_size(self) -> Int? {
+  [only] = @passages else return none
+  @size_keeping([only.first, only.last])
 }
 
 // While the string is still arriving, its last `spared` bytes may yet turn out to be in a passage.

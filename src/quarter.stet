@@ -18,20 +18,12 @@ fn reserve_glimpses(
 ) {
   claim drops_none(old grants, grants)
 
-  // The rank's room is what the better ranks leave, less the names and notes on the way to it.
-  Reach { way, last_match, .. } = reach_in(branch, cut_rank)
-  taken = if way is some(size) and size <= budget {
-    size
-  } else {
-    branch.need(previous_rank(cut_rank))
-  }
-
-  own_quarter = (budget - taken) / 4
+  room = room_needed.room_for_rank(branch, cut_rank, budget)
+  own_quarter = room.size / 4
   left = quarter.left else own_quarter
 
   spare_before = spare(branch, grants, budget)
-  var allowance = min(min(left, own_quarter), spare_before)
-  if last_match <= budget { allowance = min(allowance, budget - last_match) }
+  allowance = min(min(left, own_quarter), min(spare_before, room.can_give))
 
   var offers = glimpse_offers(branch, grants, cut_rank)
   if offers.any(each => each.rank > branch.next_possible_rank(cut_rank)) {
@@ -60,7 +52,7 @@ fn glimpse_offers(branch: Branch, grants: Grants, cut_rank: Rank) -> List<Offer>
 // stay.
 fn offers_further_down(branch: Branch, cut_rank: Rank) -> List<Offer> {
   var offers = List<Offer>()
-  for index in outer_holders(branch, cut_rank) {
+  for index in branch.outer_holders(cut_rank) {
     Child { value: :branch(inner), is_row: false, .. } = branch.children[index] else continue
 
     for each in glimpse_offers(inner, least_grants(inner, previous_rank(cut_rank)), cut_rank) {

@@ -1,8 +1,9 @@
 // Divides a branch's bytes among its children.
-part quarter, reach, wanted_shares
+part quarter, wanted_shares
 
 import ./outer_first { Cost, glimpse_size }
 import ./ranking { Rank, previous_rank }
+import ./room_needed { least_worth_keeping }
 import ./value { Branch, Child }
 
 // How many bytes each child's value may take, or none if the child is dropped.
@@ -93,10 +94,9 @@ fn lone_grants(branch: Branch, rank: Rank, room: Int) -> Grants? {
     drops_none(branch.children.map(child => child.need_if_kept(rank)), grants)
   }
 
-  lone = try lone_holder(branch, rank)
-  size = try vital_size(branch.children[lone.index], rank, room - lone.size_around)
+  (index, size) = try room_needed.vital_grant(branch, rank, room)
   var grants = least_grants(branch, rank)
-  grants[lone.index] = size
+  grants[index] = size
   grants
 }
 
@@ -143,7 +143,7 @@ fn admit_fields(object: Branch, edit grants: Grants, rank: Rank, budget: Int) {
     if grants[index] is not none { continue }
 
     need = child.need_if_kept(rank) else continue
-    least = frame_size(child, rank)
+    least = least_worth_keeping(child, rank, budget)
     with_all[index] = least
     offers.push(offer(object, grants, index, min(need, least + glimpse_size)))
   }
@@ -178,7 +178,7 @@ fn admit_ends(array: Branch, edit grants: Grants, rank: Rank, budget: Int) {
         continue
       }
 
-      size = min(need, max(portion, frame_size(child, rank) + glimpse_size))
+      size = min(need, max(portion, least_worth_keeping(child, rank, left) + glimpse_size))
       gap = (child.position - end.position).abs()
       cost = offer(array, grants, end.index, size).cost + array.gap_size(gap)
 

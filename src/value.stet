@@ -212,6 +212,14 @@ fn Branch.has_holder(self, rank: Rank) -> Bool {
   (@has_wanted or not ranking.is_wanted(rank)) and @children.any(child => child.holds(rank))
 }
 
+// Returns the indexes of the first and last children that hold this rank, or of the only one. Each
+// branch of a deep record looks all the way down, so it would be slow to look into them all.
+pub fn Branch.outer_holders(self, rank: Rank) -> List<Int> {
+  first = @children.find_where(child => child.holds(rank)) else return []
+  last = @children[first + 1..].find_last_where(child => child.holds(rank))
+  if last is some(after_first) { [first, first + 1 + after_first] } else { [first] }
+}
+
 // A quicker `measure_need` for the ranks that no child has, where all the children are one run.
 fn Branch.measure_bare_need(self) -> Int {
   summary_size = @size_with(_ => none)

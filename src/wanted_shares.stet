@@ -35,7 +35,7 @@ fn admit_wanted_fields(
       if field.value.has_passages() != has_match { continue }
 
       most = room - object.note_growth() - offer(object, grants, index, 0).cost
-      size = max(reach_of(field, rank).least_within(most), grants[index] else 0)
+      size = max(least_worth_keeping(field, rank, most), grants[index] else 0)
       with_all[index] = size
       offers.push(offer(object, grants, index, size))
     }
@@ -66,7 +66,7 @@ fn admit_wanted_elements(
     overhead = offer(array, grants, index, 0).cost + note_size
     costs.push(Cost {
       whole: max(element.need(rank) + overhead, 0),
-      least: max(reach_of(element, rank).least_within(room - overhead) + overhead, 0),
+      least: max(least_worth_keeping(element, rank, room - overhead) + overhead, 0),
     })
   }
 
