@@ -1,5 +1,5 @@
 // Divides a branch's bytes among its children.
-part quarter, wanted_shares
+part offers, quarter, wanted_shares
 
 import ./outer_first { Cost, glimpse_size }
 import ./ranking { Rank, previous_rank }
@@ -12,6 +12,13 @@ pub type Grants = List<Int?>
 spec fn drops_none(before: [Int?], after: [Int?]) -> Bool {
   after.size == before.size and every index in 0..before.size {
     if before[index] is not none { after[index] is not none }
+  }
+}
+
+// Says whether there's a grant for each child that has anything of this rank or better.
+spec fn keeps_rank(branch: Branch, grants: [Int?], rank: Rank) -> Bool {
+  grants.size == branch.children.size and every index, child in branch.children {
+    if child.best_rank() <= rank { grants[index] is not none }
   }
 }
 
@@ -47,18 +54,14 @@ pub fn divide(branch: Branch, budget: Int, limit: Int, edit quarter: Quarter) ->
     if child.value.has_protected() { result[index] is not none }
   }
 
-  var whole_rank = ranking.protected_rank
-  while branch.need(branch.next_possible_rank(whole_rank)) <= min(budget, limit) {
-    whole_rank = branch.next_possible_rank(whole_rank)
+  cut_rank = first_cut_rank(branch, min(budget, limit))
+  var grants = if has_anything_below(branch, cut_rank) {
+    grants_with_quarter(branch, cut_rank, budget, limit, edit quarter)
+  } else {
+    least_grants(branch, previous_rank(cut_rank))
   }
 
-  var rank = branch.next_possible_rank(whole_rank)
-  var grants = least_grants(branch, whole_rank)
-  if rank < branch.worst_rank() or ranking.is_wanted(rank) {
-    if lone_grants(branch, rank, min(budget, limit)) is some(lone) { grants = lone }
-    reserve_glimpses(branch, edit grants, rank, budget, edit quarter)
-  }
-
+  var rank = cut_rank
   while rank <= branch.worst_rank() {
     if ranking.is_wanted(rank) {
       admit_wanted(branch, edit grants, rank, budget)
@@ -75,9 +78,21 @@ pub fn divide(branch: Branch, budget: Int, limit: Int, edit quarter: Quarter) ->
   grants
 }
 
+// Returns the best rank that can't stay whole in this much room.
+fn first_cut_rank(branch: Branch, room: Int) -> Rank {
+  var rank = branch.next_possible_rank(ranking.protected_rank)
+  while branch.need(rank) <= room { rank = branch.next_possible_rank(rank) }
+  rank
+}
+
+// A wanted part always has the rest of its own rank below it.
+fn has_anything_below(branch: Branch, rank: Rank) -> Bool {
+  rank < branch.worst_rank() or ranking.is_wanted(rank)
+}
+
 // Returns the grants that keep all of this rank or better in `branch.need(rank)` bytes.
 fn least_grants(branch: Branch, rank: Rank) -> Grants {
-  claim drops_none(branch.children.map(child => child.need_if_kept(rank)), result)
+  claim keeps_rank(branch, result, rank)
 
   var grants = branch.children.map(child => child.need_if_kept(rank))
   for run in branch.short_runs(rank) {
@@ -87,50 +102,8 @@ fn least_grants(branch: Branch, rank: Rank) -> Grants {
   grants
 }
 
-// If just one child has anything of this rank, these grants give it what's vital before short
-// fields can take the room. It's none if there are more, or if nothing vital fits.
-fn lone_grants(branch: Branch, rank: Rank, room: Int) -> Grants? {
-  claim if result is some(grants) {
-    drops_none(branch.children.map(child => child.need_if_kept(rank)), grants)
-  }
-
-  (index, size) = try room_needed.vital_grant(branch, rank, room)
-  var grants = least_grants(branch, rank)
-  grants[index] = size
-  grants
-}
-
 pub fn spare(branch: Branch, grants: Grants, budget: Int) -> Int {
   budget - branch.size_with(index => grants[index])
-}
-
-// Raising a child's grant to `size` takes at most `cost` more bytes. It may take fewer, since a
-// note gets shorter or goes away when there's less for it to count.
-//
-// An offer with no index is for something further down, and accepting it only sets its cost aside.
-type Offer { index: Int?, rank: Rank, size: Int, cost: Int }
-
-fn offer(branch: Branch, grants: Grants, index: Int, size: Int) -> Offer {
-  cost = match grants[index] {
-    some(granted) => size - granted
-    none => branch.children[index].label.size + size + 1
-  }
-
-  Offer { index, rank: branch.children[index].best_rank(), size, cost }
-}
-
-// Accepts the offers that the allowance covers: best rank first, and within a rank, the branch's
-// own first, and then the cheapest.
-fn accept(branch: Branch, edit grants: Grants, take offers: List<Offer>, allowance: Int) {
-  claim drops_none(old grants, grants)
-
-  offers.sort_by(each => (each.rank, each.index is none, each.cost))
-  var left = allowance - branch.note_growth()
-  for each in offers {
-    if each.cost > left { continue }
-    if each.index is some(index) { grants[index] = each.size }
-    left -= each.cost
-  }
 }
 
 // Keeps all the fields of this rank if there's room for their names and notes. If there isn't,

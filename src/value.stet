@@ -113,7 +113,8 @@ pub fn Child.need_if_kept(self, rank: Rank) -> Int? {
 // A child holds a rank if it has something of just that rank, unless it takes no more bytes to keep
 // that than the better ranks alone.
 pub fn Child.holds(self, rank: Rank) -> Bool {
-  @need_if_kept(rank) is some(need) and need != @need_if_kept(previous_rank(rank))
+  best = @best_rank()
+  best == rank or (best < rank and @need(rank) != @need(previous_rank(rank)))
 }
 
 // An object or an array. Its notes are worked out from `total` and the children's positions, so
