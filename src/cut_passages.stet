@@ -2,6 +2,13 @@
 // first, then their first ones, and then the text beside those.
 part of excerpt
 
+// How much stays of the start of a match that can't fit whole. With any less, it no longer counts
+// as a match when the string is cut again.
+const scrap_size = 48
+
+// The most that a piece shows on its other side, so that its match doesn't stand against a note.
+const side_margin = 24
+
 // The side of a piece or a passage that gets the room first.
 type Side = before | after | both
 
@@ -55,11 +62,6 @@ fn Excerpt.widen_cut(self, edit selection: Selection, at: Int, budget: Int) {
   }
 }
 
-fn nearer_end(index: Int, count: Int) -> Side {
-  if 2 * index + 1 == count { return :both }
-  if outer_first.is_in_front_half(index, count) { :before } else { :after }
-}
-
 fn Excerpt.spare(self, selection: Selection, budget: Int) -> Int {
   budget - @size_keeping(selection.stretches())
 }
@@ -72,7 +74,7 @@ fn Excerpt.pieces_of(self, cut: Cut, form: Form) -> List<Piece>? {
     :start_of_last => {
       if not cut.pieces.is_empty() or cut.passage != @passages.last() { return none }
 
-      start = characters.run_within(@text_in(last), glimpse_size)
+      start = characters.run_within(@text_in(last), scrap_size)
       [Piece { stretch: Stretch { from: last.from, to: last.from.after(start) }, side: :after }]
     }
     :first_and_last if first == last => none
@@ -103,11 +105,11 @@ fn Excerpt.widened(self, piece: Piece, passage: Stretch, extra: Size) -> Stretch
   floor = max(passage.from.offset, start_after(@sections, @gaps_before(from.offset)).offset)
   following = @text_from(to.offset).first_items(passage.to.offset - to.offset)
 
-  // The other side still gets a little, unless that would keep this one from reaching its end.
-  little = min(extra, glimpse_size) / 2
+  // The other side still gets a margin, unless that would keep this one from reaching its end.
+  margin = min(extra / 2, side_margin)
   wish = match piece.side {
-    :before => if from.offset - floor <= extra { extra } else { extra - little }
-    :after => if following.size <= extra { 0 } else { little }
+    :before => if from.offset - floor <= extra { extra } else { extra - margin }
+    :after => if following.size <= extra { 0 } else { margin }
     :both => extra / 2
   }
 

@@ -1,6 +1,6 @@
 // A JSON string that may have gaps in it. It can be cut again and again, and can grow between cuts,
 // so a string of any length can be read in a fixed space.
-part cut_passages, gaps
+part cut_passages, gaps, passage_shares
 
 import ./characters { Run, count_between }
 import ./notes
@@ -133,22 +133,22 @@ pub fn Excerpt.first_and_last_size(self) -> Int? {
   @size_keeping([only.first, only.last])
 }
 
-// While the string is still arriving, its last `spared` bytes may yet turn out to be in a passage.
-// They stay, even if that takes it over the budget.
-pub fn Excerpt.cut(edit self, budget: Int, spared: Size = 0) {
+// While the string is still arriving, its last `undecided_size` bytes may yet turn out to be in a
+// passage. They stay, even if that takes it over the budget.
+pub fn Excerpt.cut(edit self, budget: Int, undecided_size: Size = 0) {
   require budget >= @least_size()
   claim @whole == old @whole
-  claim if @whole.is_counted_right and spared == 0 { @written().size <= budget }
+  claim if @whole.is_counted_right and undecided_size == 0 { @written().size <= budget }
 
   if @size() <= budget { return }
 
   var gaps = @choose_gaps(budget)
-  if spared > 0 { @spare_last(edit gaps, spared) }
+  if undecided_size > 0 { @keep_last(edit gaps, undecided_size) }
   @omit(gaps)
   if not @has_passages() { return }
 
   @passages = @surviving_passages()
-  if spared == 0 and @size() > budget { panic("the passages were chosen to fit") }
+  if undecided_size == 0 and @size() > budget { panic("the passages were chosen to fit") }
 }
 
 // Returns how many gaps end at or before this offset.

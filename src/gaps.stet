@@ -83,60 +83,8 @@ fn Excerpt.narrowed(self, gaps: [Stretch], spare: Size) -> List<Span> {
   spans
 }
 
-// Returns what stays of the passages when they don't all fit.
-fn Excerpt.outer_passages(self, budget: Int) -> List<Stretch> {
-  note_size = notes.characters_size(@total)  // No note is longer.
-  costs = List.filled_by(@passages.size, index => {
-    (passage, outside) = (@passages[index], @outer_side(index))
-    whole = @size_left(passage.stretch) + min(outside.size(), outside.note_size())
-    Cost { whole, least: min(whole, note_size + max(glimpse_size, passage.last.size())) }
-  })
-
-  // The shares allow for the longest notes, so a little more may fit than they say.
-  shares = outer_first.share(costs, budget - quotes_size - note_size)
-  last = @passages.size - 1
-  if shares[0] == 0 and @size_keeping([@passages[last].stretch]) <= budget {
-    return [@passages[last].stretch]
-  }
-
-  var whole = List<Stretch>(), cuts = List<Cut>()
-  for index, passage in reverse @passages {
-    // The first passage's bare match is only worth the last one's text if it's a long match.
-    is_tried =
-      index == last or (index == 0 and (cuts.is_empty() or passage.last.size() >= glimpse_size / 2))
-    if shares[index] == costs[index].whole {
-      whole.push(passage.stretch)
-    } else if shares[index] > 0 or is_tried {
-      side = nearer_end(index, @passages.size)
-      cuts.push(Cut { passage, share: shares[index] - note_size, side })
-    }
-  }
-
-  @cut_passages(Selection { whole, cuts }, budget)
-}
-
-// Returns the size of what's left of a stretch, with the notes for its gaps.
-fn Excerpt.size_left(self, stretch: Stretch) -> Int {
-  stretch.size() - @sections_in(stretch).sum(section => {
-    gap = section.gap
-    min(gap.to.offset, stretch.to.offset)
-      - max(gap.from.offset, stretch.from.offset)
-      - gap.note_size()
-  })
-}
-
-// Returns what lies between a passage and the next one on its way to the string's nearer end.
-fn Excerpt.outer_side(self, index: Int) -> Stretch {
-  passage = @passages[index].stretch
-  if outer_first.is_in_front_half(index, @passages.size) {
-    Stretch { from: @passages.get(index - 1)?.stretch.to else Mark {}, to: passage.from }
-  } else {
-    Stretch { from: passage.to, to: @passages.get(index + 1)?.stretch.from else @end() }
-  }
-}
-
 // Takes the last `count` bytes out of the gaps. They have to begin with a whole character.
-fn Excerpt.spare_last(self, edit gaps: List<Span>, count: Int) {
+fn Excerpt.keep_last(self, edit gaps: List<Span>, count: Int) {
   limit = @end().offset - count
   gaps.retain(gap => gap.from < limit)
   last = gaps.last() else return
@@ -147,13 +95,13 @@ fn Excerpt.spare_last(self, edit gaps: List<Span>, count: Int) {
   if Stretch { from, to: @mark_at(limit, from) }.saving() <= 0 { gaps.truncate(gaps.size - 1) }
 }
 
-// Returns the passages that still show their last match, or a glimpse of it. A passage that's been
+// Returns the passages that still show their last match, or a scrap of it. A passage that's been
 // cut stays as one, so that the next cut knows which matches are its first and last.
 fn Excerpt.surviving_passages(self) -> List<Passage> {
   @passages.filter_map(passage => {
     var last = passage.last
     if @sections_in(last).first() is some(section) { last.to = section.gap.from }
-    if last.size() < min(passage.last.size(), glimpse_size) { return none }
+    if last.size() < min(passage.last.size(), scrap_size) { return none }
 
     has_first = passage.first != passage.last and @sections_in(passage.first).is_empty()
     first = if has_first { passage.first } else { last }

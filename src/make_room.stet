@@ -13,9 +13,9 @@ fn Builder.make_room(edit self, policy: Policy) {
 
   var best_rank = policy.ranking.best_rank_within(@branches[0].place)
   if not policy.needles.is_empty() { best_rank = wanted(best_rank) }
-  spared = @branches.map(branch => branch.last_short_run(best_rank, policy))
+  short_values = @branches.map(branch => branch.last_short_run(best_rank, policy))
   @trim_so_far(policy)
-  for index, edit branch in @branches { branch.put_back(spared[index]) }
+  for index, edit branch in @branches { branch.put_back(short_values[index]) }
 }
 
 // Trims the record as if it ended here, and then opens its branches again. Trimming each open
