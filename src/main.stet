@@ -7,7 +7,7 @@ import ./field_path { FieldPath }
 import ./line { Line, Rejection }
 import ./passages { Needle }
 import ./ranking { Ranking }
-import ./rejects { Rejects }
+import ./rejects { Rejects, Turn }
 
 // Fits each line of JSON within a byte limit.
 data Options {
@@ -91,29 +91,38 @@ fn describe(rejection: Rejection, limit: Limit) -> Text {
 fn reject(line_number: Int, reason: Str, edit rejects: Rejects?) -> Bool {
   // By the time that it's reported, the line has been saved, or else saving it has failed.
   claim before io.print_error(_) {
-    old rejects is none or Rejects.save_line returned _ or Rejects.save_line failed
+    old rejects is none or Turn.save_line returned _ or Turn.save_line failed
   }
 
   // It's reported in one write, so that the news of a failure can't be lost by itself.
-  claim result == not Rejects.save_line failed
+  claim result == not Turn.save_line failed
   claim io.print_error.calls.size == 1
   claim before io.print_error(message) {
-    if Rejects.save_line failed {
+    if Turn.save_line failed {
       any unsaved_notice returned notice { message.ends_with(notice) }
     }
   }
 
+  edit file = rejects else {
+    report(line_number, reason, "")
+    return true
+  }
+
   var notice = "", is_saved = true
-  if edit rejects is some(file) {
-    file.save_line() catch failure {
+  file.in_turn(turn => {
+    turn.save_line() catch failure {
       notice = unsaved_notice(line_number, failure)
       is_saved = false
     }
-  }
 
-  io.print_error("logfit: line {line_number} rejected: {reason}" + notice)
-  if edit rejects is some(file) { file.end_turn() }
+    report(line_number, reason, notice)
+  })
+
   is_saved
+}
+
+inline fn report(line_number: Int, reason: Str, notice: Str) {
+  io.print_error("logfit: line {line_number} rejected: {reason}" + notice)
 }
 
 fn unsaved_notice(line_number: Int, failure: io.Error) -> Text {
@@ -139,8 +148,8 @@ fn filter(
     after Line.finish returned :rejected(_) { reject called }
   }
 
-  claim before Rejects.save_line(_) { last Line.finish returned :rejected(_) }
-  claim if succeeds { (result == 2) == Rejects.save_line failed }
+  claim before Turn.save_line(_) { last Line.finish returned :rejected(_) }
+  claim if succeeds { (result == 2) == Turn.save_line failed }
 
   var line_number = 0, is_complete = true, has_lost_line = false
   skip_byte_order_mark(edit input)

@@ -3,12 +3,13 @@ import file_changes
 import file_details
 import io
 import ./line_copy { LineCopy }
-import ./turns { Turns, max_wait_for_turn }
+import ./shared_pipe { SharedPipe, max_wait_for_turn }
+
+// A file is opened for each line, and the others stay open.
+type Destination = file(Path) | pipe(SharedPipe) | device(io.File)
 
 pub type Rejects {
-  path: Path,
-  stream: io.File? = none,  // A pipe or a device stays open, and a file is opened for each line.
-  turns: Turns? = none,  // A pipe has these.
+  destination: Destination,
   line: LineCopy = LineCopy.new(),  // The line that's being read.
 }
 
@@ -25,47 +26,63 @@ pub fn Rejects.open(path: Path, input: Path?) -> Rejects {
   kind = io.stat(path)?.kind
 
   // A terminal or /dev/null keeps nothing, so it can have several uses.
-  if kind != :char_device {
-    name = path.display()
-    if io.is_same_file(path, input else "/dev/stdin") { fail Clash { name, other_use: :input } }
-    if io.is_same_file(path, "/dev/stdout") { fail Clash { name, other_use: :output } }
+  if kind != :char_device { refuse_clash(path, input) }
+
+  destination: Destination = match kind {
+    some(:char_device) => :device(file_changes.create(path, durable: false))
+    some(:pipe | :socket) => :pipe(SharedPipe.new(file_changes.create(path, durable: false)))
+    else => {
+      prepare_file(path)
+      :file(path)
+    }
   }
 
-  if kind is some(:pipe | :socket | :char_device) {
-    stream = file_changes.create(path, durable: false)
-    turns = if kind == :char_device { none } else { some(Turns.new(stream)) }
-    return Rejects { path, stream, turns }
-  }
+  Rejects { destination }
+}
 
-  // This creates the file. If it's standard error too, that appends from now on, and so can't write
-  // over a saved line.
+fn refuse_clash(path: Path, input: Path?) {
+  name = path.display()
+  if io.is_same_file(path, input else "/dev/stdin") { fail Clash { name, other_use: :input } }
+  if io.is_same_file(path, "/dev/stdout") { fail Clash { name, other_use: :output } }
+}
+
+// Creates the file if it's missing, and fails if lines couldn't be saved in it.
+fn prepare_file(path: Path) {
+  // If it's standard error too, that appends from now on, and so can't write over a saved line.
   file_details.append(path, [], 0o666)
 
-  // Saving a line has to read the file too, so find out now if it can't.
-  _ = io.open_appender(path, wait: 0s) catch io.Error { reason: :busy, .. } {
-    return Rejects { path }
-  }
-
-  Rejects { path }
+  // Saving a line has to read the file too. It's no fault if another run has its turn just now.
+  _ = io.open_appender(path, wait: 0s) catch io.Error { reason: :busy, .. } { return }
 }
 
 pub fn Rejects.add_to_line(edit self, piece: [u8]) { @line.add(piece) }
 
 pub fn Rejects.drop_line(edit self) { @line = LineCopy.new() }
 
-// The next line starts afresh, even if this fails. Either way, call `end_turn` afterward.
-pub fn Rejects.save_line(edit self) {
-  line = replace(edit @line, LineCopy.new())
-  stream = @stream else return append(@path, line)
-  if edit @turns is some(turns) { turns.begin(stream) }
-  line.write_line(piece => stream.add(piece))
+// The chance to save one line. `missed` says why its turn at a shared pipe never came.
+pub type Turn { destination: read Destination, line: LineCopy, missed: io.Error? = none }
+
+// Passes `act` the turn of the line that has just ended, and starts the next line afresh. Other
+// runs keep off a shared pipe until `act` returns, so it can write a message that goes there too.
+pub fn Rejects.in_turn(edit self, act: fn(take Turn)) {
+  if @destination is :pipe(pipe) {
+    pipe.in_turn(missed => {
+      act(Turn { destination: @destination, line: replace(edit @line, LineCopy.new()), missed })
+    })
+  } else {
+    act(Turn { destination: @destination, line: replace(edit @line, LineCopy.new()) })
+  }
 }
 
-// Lets other runs at the pipe again. This follows the line's message, which may go to the same pipe
-// and so mustn't land in the middle of another run's line.
-pub fn Rejects.end_turn(edit self) {
-  stream = @stream else return
-  if edit @turns is some(turns) { turns.end(stream) }
+pub inline fn Turn.save_line(take self) {
+  if @missed is some(failure) { fail failure }
+
+  line = take @line
+  match @destination {
+    :file(path) => append(path, line)
+    :pipe(pipe) => line.write_line(piece => pipe.file.add(piece))
+    :device(device) => line.write_line(piece => device.add(piece))
+  }
 }
 
 // Other runs may share the file, and its owner may move it between one line and the next.
