@@ -23,5 +23,3 @@ pub fn Stretch.saving(self) -> Int { @size() - @note_size() }
 
 // The bytes between two offsets, either of which may be inside a character.
 pub data Span { from: Int, to: Int }
-
-pub fn Span.size(self) -> Int { @to - @from }
