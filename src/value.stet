@@ -91,6 +91,7 @@ pub fn Child.rank(self) -> Rank {
 
 pub fn Child.best_rank(self) -> Rank { @as_parent_sees(@value.best_rank()) }
 
+// For a branch, this is the worst of its own ranks, even if it's a row.
 fn Child.worst_rank(self) -> Rank {
   if @value is :branch(branch) { branch.worst_rank() } else { @rank() }
 }
@@ -170,8 +171,7 @@ pub fn Branch.new(
 
   var best_child_rank = u32.max_value(), worst_rank = rank, has_wanted = false
   for done, child in children {
-    invariant 0 <= best_child_rank
-      and every each in children[..done] { best_child_rank <= each.best_rank() }
+    invariant every each in children[..done] { best_child_rank <= each.best_rank() }
 
     child_rank = child.best_rank()
     best_child_rank = min(best_child_rank, child_rank)
